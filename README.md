@@ -1,0 +1,3 @@
+# distfit
+
+Fits probability distributions to exact, rounded or binned observations, and ranks them.
