@@ -1,0 +1,105 @@
+// A family together with values for its parameters.
+import ./family { Family }
+import ./special { Tails }
+import ./standard { Axis, Curve, Placed }
+
+pub type Finite = F64 where it.is_finite()
+pub type Positive = F64 where 0.0 < it <= F64.max_value()
+pub type Share = F64 where 0.0 < it < 1.0
+
+pub type Distribution =
+  | normal(mean: Finite, sd: Positive)
+  | logistic(location: Finite, scale: Positive)
+  // This is the Gumbel distribution of maxima, whose long tail is on the right.
+  | gumbel(location: Finite, scale: Positive)
+  // These are the mean and standard deviation of the values' natural logarithms.
+  | lognormal(log_mean: Finite, log_sd: Positive)
+  | loglogistic(shape: Positive, scale: Positive)
+  | weibull(shape: Positive, scale: Positive)
+  | gamma(shape: Positive, scale: Positive)
+  | exponential(mean: Positive)
+
+pub fn Distribution.family(self) -> Family {
+  match self {
+    :normal(_, _) => :normal
+    :logistic(_, _) => :logistic
+    :gumbel(_, _) => :gumbel
+    :lognormal(_, _) => :lognormal
+    :loglogistic(_, _) => :loglogistic
+    :weibull(_, _) => :weibull
+    :gamma(_, _) => :gamma
+    :exponential(_) => :exponential
+  }
+}
+
+// Returns the height of the density curve at x.
+pub fn Distribution.density(self, x: Finite) -> F64 { formula_of(self).ln_density(x).exp() }
+
+// Returns the probability of a value that's at most x.
+pub fn Distribution.cumulative(self, x: Finite) -> F64 { formula_of(self).tails(x).ln_below.exp() }
+
+// Returns the smallest value that has at least this share of the distribution at or below it.
+pub fn Distribution.quantile(self, share: Share) -> F64 {
+  formula = formula_of(self)
+  match formula {
+    :placed(placed) => placed.quantile(share)
+    :gamma(_, _) => first_positive_where(x => has_below(formula.tails(x), share))
+  }
+}
+
+// How a distribution's probabilities are worked out. Several families share each formula.
+pub type Formula = placed(Placed) | gamma(shape: F64, mean: F64)
+
+pub fn formula_of(distribution: Distribution) -> Formula {
+  match distribution {
+    :normal(mean, sd) => placed(:normal, :linear, mean, sd)
+    :logistic(location, scale) => placed(:logistic, :linear, location, scale)
+    :gumbel(location, scale) => placed(:largest_extreme, :linear, location, scale)
+    :lognormal(log_mean, log_sd) => placed(:normal, :logarithmic, log_mean, log_sd)
+    :loglogistic(shape, scale) => placed(:logistic, :logarithmic, scale.ln(), 1.0 / shape)
+    :weibull(shape, scale) => placed(:smallest_extreme, :logarithmic, scale.ln(), 1.0 / shape)
+    :gamma(shape, scale) => :gamma(shape, shape * scale)
+    :exponential(mean) => :gamma(1.0, mean)
+  }
+}
+
+fn placed(curve: Curve, axis: Axis, location: F64, scale: F64) -> Formula {
+  :placed(Placed { curve, axis, location, scale })
+}
+
+pub fn Formula.ln_density(self, x: F64) -> F64 {
+  match self {
+    :placed(placed) => placed.ln_density(x)
+    :gamma(shape, mean) if shape == 1.0 and x >= 0.0 => -x / mean - mean.ln()
+    :gamma(shape, mean) if x > 0.0 => special.gamma_ln_kernel(shape, x, mean) - x.ln()
+    :gamma(_, _) => special.ln_zero
+  }
+}
+
+// Returns the probabilities of a value below x, and of one at or above it. x may be infinite.
+pub fn Formula.tails(self, x: F64) -> Tails {
+  if x == F64.infinity() { return special.all_below }
+  match self {
+    :placed(placed) => placed.tails(x)
+    :gamma(shape, mean) if x > 0.0 => special.gamma_tails(shape, x, mean)
+    :gamma(_, _) => special.all_above
+  }
+}
+
+// This compares the smaller tail, which is the more accurate.
+fn has_below(tails: Tails, share: Share) -> Bool {
+  if share <= 0.5 { tails.ln_below >= share.ln() } else { tails.ln_above <= (-share).log1p() }
+}
+
+// Finds where a test turns from false to true, by halving the floats from 0 to infinity.
+fn first_positive_where(has_passed: fn(F64) -> Bool) -> F64 {
+  var before = F64(0).bits(), after = F64.infinity().bits()
+  while after - before > 1 {
+    decreases after - before
+
+    middle = before + (after - before) / 2
+    if has_passed(F64.from_bits(middle)) { after = middle } else { before = middle }
+  }
+
+  F64.from_bits(after)
+}

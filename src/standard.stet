@@ -1,0 +1,65 @@
+// Most continuous families are a standard curve that's shifted and stretched, either along the
+// values or along their logarithms.
+import ./special { Tails }
+
+pub type Curve = normal | logistic | largest_extreme | smallest_extreme
+pub type Axis = linear | logarithmic
+pub data Placed { curve: Curve, axis: Axis, location: F64, scale: F64 }
+
+pub fn Curve.ln_density(self, z: F64) -> F64 {
+  if z.abs() == F64.infinity() { return special.ln_zero }
+  match self {
+    :normal => special.normal_ln_density(z)
+    :logistic => -z.abs() - 2.0 * (-z.abs()).exp().log1p()
+    :largest_extreme => -z - (-z).exp()
+    :smallest_extreme => z - z.exp()
+  }
+}
+
+fn Curve.tails(self, z: F64) -> Tails {
+  match self {
+    :normal => special.normal_tails(z)
+    :logistic => {
+      ln_inner = -(-z.abs()).exp().log1p()
+      Tails { ln_below: ln_inner + min(z, 0.0), ln_above: ln_inner - max(z, 0.0) }
+    }
+    :largest_extreme => smallest_extreme_tails(-z).mirrored()
+    :smallest_extreme => smallest_extreme_tails(z)
+  }
+}
+
+fn smallest_extreme_tails(z: F64) -> Tails {
+  // Far to the left, the probability below is e^z to every digit, and that would underflow.
+  ln_above = -z.exp()
+  Tails { ln_below: if z < -40.0 { z } else { special.ln_complement(ln_above) }, ln_above }
+}
+
+fn Curve.quantile(self, share: F64) -> F64 {
+  match self {
+    :normal => special.normal_quantile(share)
+    :logistic => share.ln() - (-share).log1p()
+    :largest_extreme => -(-share.ln()).ln()
+    :smallest_extreme => (-(-share).log1p()).ln()
+  }
+}
+
+pub fn Placed.ln_density(self, x: F64) -> F64 {
+  if @axis == :linear {
+    return @curve.ln_density((x - @location) / @scale) - @scale.ln()
+  }
+
+  if x <= 0.0 { return special.ln_zero }
+
+  ln_x = x.ln()
+  @curve.ln_density((ln_x - @location) / @scale) - @scale.ln() - ln_x
+}
+
+pub fn Placed.tails(self, x: F64) -> Tails {
+  if @axis == :linear { return @curve.tails((x - @location) / @scale) }
+  if x <= 0.0 { special.all_above } else { @curve.tails((x.ln() - @location) / @scale) }
+}
+
+pub fn Placed.quantile(self, share: F64) -> F64 {
+  position = @location + @scale * @curve.quantile(share)
+  if @axis == :linear { position } else { position.exp() }
+}
