@@ -1,10 +1,12 @@
 // A family together with values for its parameters.
+import ./counting { Counting }
 import ./family { Family }
 import ./special { Tails }
 import ./standard { Axis, Curve, Placed }
 
 pub type Finite = F64 where it.is_finite()
 pub type Positive = F64 where 0.0 < it <= F64.max_value()
+pub type NonNegative = F64 where 0.0 <= it <= F64.max_value()
 pub type Share = F64 where 0.0 < it < 1.0
 
 pub type Distribution =
@@ -18,6 +20,11 @@ pub type Distribution =
   | weibull(shape: Positive, scale: Positive)
   | gamma(shape: Positive, scale: Positive)
   | exponential(mean: Positive)
+  | poisson(mean: Positive)
+  // This counts the failures before the first success, so it starts at 0.
+  | geometric(probability: Share)
+  // Its variance is mean + dispersion × mean², so with a dispersion of 0 it's the Poisson.
+  | negative_binomial(mean: Positive, dispersion: NonNegative)
 
 pub fn Distribution.family(self) -> Family {
   match self {
@@ -29,14 +36,23 @@ pub fn Distribution.family(self) -> Family {
     :weibull(_, _) => :weibull
     :gamma(_, _) => :gamma
     :exponential(_) => :exponential
+    :poisson(_) => :poisson
+    :geometric(_) => :geometric
+    :negative_binomial(_, _) => :negative_binomial
   }
 }
 
-// Returns the height of the density curve at x.
-pub fn Distribution.density(self, x: Finite) -> F64 { formula_of(self).ln_density(x).exp() }
+// Returns the height of the density curve at x, or for a discrete family, the probability of x.
+pub fn Distribution.density(self, x: Finite) -> F64 {
+  if @family().kind() == :discrete and x != x.floor() { return 0.0 }
+  formula_of(self).ln_density(x).exp()
+}
 
 // Returns the probability of a value that's at most x.
-pub fn Distribution.cumulative(self, x: Finite) -> F64 { formula_of(self).tails(x).ln_below.exp() }
+pub fn Distribution.cumulative(self, x: Finite) -> F64 {
+  end: F64 = if @family().kind() == :discrete { x.floor() + 1.0 } else { x }
+  formula_of(self).tails(end).ln_below.exp()
+}
 
 // Returns the smallest value that has at least this share of the distribution at or below it.
 pub fn Distribution.quantile(self, share: Share) -> F64 {
@@ -44,11 +60,12 @@ pub fn Distribution.quantile(self, share: Share) -> F64 {
   match formula {
     :placed(placed) => placed.quantile(share)
     :gamma(_, _) => first_positive_where(x => has_below(formula.tails(x), share))
+    :counting(_) => first_positive_where(x => has_below(formula.tails(x), share)).floor()
   }
 }
 
 // How a distribution's probabilities are worked out. Several families share each formula.
-pub type Formula = placed(Placed) | gamma(shape: F64, mean: F64)
+pub type Formula = placed(Placed) | gamma(shape: F64, mean: F64) | counting(Counting)
 
 pub fn formula_of(distribution: Distribution) -> Formula {
   match distribution {
@@ -60,6 +77,9 @@ pub fn formula_of(distribution: Distribution) -> Formula {
     :weibull(shape, scale) => placed(:smallest_extreme, :logarithmic, scale.ln(), 1.0 / shape)
     :gamma(shape, scale) => :gamma(shape, shape * scale)
     :exponential(mean) => :gamma(1.0, mean)
+    :poisson(mean) => :counting(Counting { mean, dispersion: 0.0 })
+    :geometric(chance) => :counting(Counting { mean: (1.0 - chance) / chance, dispersion: 1.0 })
+    :negative_binomial(mean, dispersion) => :counting(Counting { mean, dispersion })
   }
 }
 
@@ -73,6 +93,7 @@ pub fn Formula.ln_density(self, x: F64) -> F64 {
     :gamma(shape, mean) if shape == 1.0 and x >= 0.0 => -x / mean - mean.ln()
     :gamma(shape, mean) if x > 0.0 => special.gamma_ln_kernel(shape, x, mean) - x.ln()
     :gamma(_, _) => special.ln_zero
+    :counting(counting) => counting.ln_mass(x)
   }
 }
 
@@ -83,6 +104,7 @@ pub fn Formula.tails(self, x: F64) -> Tails {
     :placed(placed) => placed.tails(x)
     :gamma(shape, mean) if x > 0.0 => special.gamma_tails(shape, x, mean)
     :gamma(_, _) => special.all_above
+    :counting(counting) => counting.tails(x)
   }
 }
 

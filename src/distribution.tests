@@ -39,9 +39,62 @@ test "a continuous quantile undoes the cumulative probability" {
 }
 
 test "the extreme floats have all of a distribution between them" {
-  distribution = each(continuous)
+  distribution = each(continuous + discrete)
   expect distribution.cumulative(F64.min_value()) == 0.0
   expect distribution.cumulative(F64.max_value()) == 1.0
   expect distribution.density(F64.min_value()) == 0.0
   expect distribution.density(F64.max_value()) == 0.0
 }
+
+const discrete: List<Distribution> = [
+  :poisson(0.1),
+  :poisson(1e9),
+  :geometric(0.3),
+  :negative_binomial(40.0, 3.0),
+  :negative_binomial(1e9, 1e-9),
+]
+
+// The expected cumulative probabilities were added up one count at a time.
+test "each discrete family has its textbook probabilities" {
+  for (distribution, count, mass, cumulative) in [
+    (Distribution.poisson(3.5), 0.0, 0.0301973834223185, 0.0301973834223185),
+    (Distribution.poisson(3.5), 6.0, 0.077098349875268, 0.9347119029710463),
+    (Distribution.poisson(20000.0), 19900.0, 0.002201540497260029, 0.2410352471680328),
+    (Distribution.geometric(0.2), 0.0, 0.2, 0.2),
+    (Distribution.geometric(0.2), 9.0, 0.026843545599999998, 0.8926258176),
+    (Distribution.negative_binomial(4.0, 0.5), 2.0, 0.14814814814814814, 0.4074074074074074),
+    (Distribution.negative_binomial(4.0, 0.5), 30.0, 1.796310517513816e-5, 0.9999605970596158),
+    (Distribution.negative_binomial(900.0, 40.0), 3.0, 0.006652633469598921, 0.805034096222625),
+    (
+      Distribution.negative_binomial(900.0, 40.0),
+      25000.0,
+      5.017619110318687e-7,
+      0.9903808535343726,
+    ),
+    (Distribution.negative_binomial(4.0, 1e-13), 2.0, 0.14652511110988808, 0.23810330555360296),
+    (Distribution.negative_binomial(4.0, 1e-13), 7.0, 0.059540362609732306, 0.9488663842071169),
+    (
+      Distribution.negative_binomial(5000.0, 0.0001),
+      4990.0,
+      0.00458197427055921,
+      0.45783357569670485,
+    ),
+  ] {
+    expect agrees(distribution.density(count), mass, 1e-12)
+    expect agrees(distribution.cumulative(count), cumulative, 1e-12)
+    expect distribution.density(count + 0.5) == 0.0
+    expect distribution.cumulative(count + 0.5) == distribution.cumulative(count)
+  }
+}
+
+test "a discrete quantile is the first count that reaches the share" {
+  distribution = each(discrete)
+  for share in [1e-30, 0.001, 0.35, 0.5, 0.9, 0.999999] {
+    count = distribution.quantile(share)
+    expect count == count.floor()
+    expect distribution.cumulative(count - 1.0) < share <= distribution.cumulative(count)
+  }
+}
+
+expect Distribution.negative_binomial(3.0, 0.0).density(2.0)
+  == Distribution.poisson(3.0).density(2.0)

@@ -1,14 +1,29 @@
 // The catalog of families, and the values that each can produce.
 
-pub type Support = any_number | above_zero | zero_or_above
+pub type Kind = continuous | discrete
 
-pub table Family | support: Support | parameter_count: Size {
-  normal         | :any_number      | 2
-  logistic       | :any_number      | 2
-  gumbel         | :any_number      | 2
-  lognormal      | :above_zero      | 2
-  loglogistic    | :above_zero      | 2
-  weibull        | :above_zero      | 2
-  gamma          | :above_zero      | 2
-  exponential    | :zero_or_above   | 1
+// The counts are 0, 1, 2 and so on.
+pub type Support = any_number | above_zero | zero_or_above | counts
+
+pub table Family    | support: Support | parameter_count: Size {
+  normal            | :any_number      | 2
+  logistic          | :any_number      | 2
+  gumbel            | :any_number      | 2
+  lognormal         | :above_zero      | 2
+  loglogistic       | :above_zero      | 2
+  weibull           | :above_zero      | 2
+  gamma             | :above_zero      | 2
+  exponential       | :zero_or_above   | 1
+  poisson           | :counts          | 1
+  geometric         | :counts          | 1
+  negative_binomial | :counts          | 2
 }
+
+pub fn Family.kind(self) -> Kind {
+  claim (result == :discrete) == (self is :poisson | :geometric | :negative_binomial)
+
+  if @support == :counts { :discrete } else { :continuous }
+}
+
+// Lists the whole catalog of one kind.
+pub fn Kind.families(self) -> List<Family> { Family.all.filter(family => family.kind() == self) }

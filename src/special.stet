@@ -134,6 +134,43 @@ fn large_gamma_tails(shape: F64, ratio: F64) -> Tails {
   }
 }
 
+// Returns ln(x^a y^b / beta(a, b)) in Loader's form. y is 1 - x, which is passed in so that it
+// keeps its digits when it's tiny.
+pub fn beta_ln_kernel(a: F64, b: F64, x: F64, y: F64) -> F64 {
+  total = a + b
+  0.5 * (ln_ratio(a, total) + b.ln())
+    - ln_sqrt_tau
+    + stirling_error(total)
+    - stirling_error(a)
+    - stirling_error(b)
+    - a * deviance(x, a / total)
+    - b * deviance(y, b / total)
+}
+
+// Returns the tails at x of the beta distribution. y is 1 - x.
+pub fn beta_tails(a: F64, b: F64, x: F64, y: F64) -> Tails {
+  if (a + 1.0) * y > (b + 1.0) * x {
+    tails_from_below(beta_ln_below(a, b, x, y))
+  } else {
+    tails_from_above(beta_ln_below(b, a, y, x))
+  }
+}
+
+// DiDonato and Morris's continued fraction. Unlike the usual one, it stays accurate for a huge a.
+fn beta_ln_below(a: F64, b: F64, x: F64, y: F64) -> F64 {
+  lead = a * y - b * x + 1.0
+  fraction = continued_fraction(lead * (a / (a + 1.0)), n => {
+    span = a + (2.0 * n - 1.0)
+    step = n * (b - n) * x / span
+    (
+      step * x * (a + b + (n - 1.0)) * ((a + (n - 1.0)) / span),
+      n + step + (lead + n * (1.0 + y)) * ((a + n) / (span + 2.0)),
+    )
+  })
+
+  beta_ln_kernel(a, b, x, y) - fraction.ln()
+}
+
 // The coefficients begin with the constant term.
 fn polynomial(x: F64, coefficients: [F64]) -> F64 {
   var total = 0.0
