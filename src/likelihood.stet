@@ -1,0 +1,61 @@
+// How likely a distribution makes some observations.
+import math { ExactSum }
+import ./distribution { Distribution, Formula, formula_of }
+import ./observation { Observation, Span, can_produce, span_of }
+import ./special { ln_complement, ln_zero }
+
+// Adds up the logarithms of each exact value's density and each range's probability. The sum is
+// exact, so the observations' order can't change it.
+pub fn log_likelihood(distribution: Distribution, observations: [Observation]) -> F64 {
+  family = distribution.family()
+  formula = formula_of(distribution)
+  var total = ExactSum.new()
+  for observation in observations {
+    if observation.count == 0 { continue }
+    if not can_produce(family, observation.value) { return ln_zero }
+
+    span = span_of(observation, family.kind())
+    total.add_product(span.count, ln_likelihood_of(formula, span))
+  }
+
+  total.value()
+}
+
+pub fn ln_likelihood_of(formula: Formula, span: Span) -> F64 {
+  if span.is_point() {
+    formula.ln_density(span.low)
+  } else {
+    ln_probability(formula, span.low, span.high)
+  }
+}
+
+// Returns the logarithm of the probability of a value that's at least `low` and below `high`.
+pub fn ln_probability(formula: Formula, low: F64, high: F64) -> F64 {
+  if formula is :counting(counting) and high - low == 1.0 { return counting.ln_mass(low) }
+
+  // The probability is the difference of two tails, and the smaller pair has more digits to give.
+  (start, end) = (formula.tails(low), formula.tails(high))
+  (outer, inner) = if end.ln_below < start.ln_above {
+    (end.ln_below, start.ln_below)
+  } else {
+    (start.ln_above, end.ln_above)
+  }
+
+  if outer == ln_zero { return ln_zero }
+  if outer - inner < 1e-4 { return ln_narrow_probability(formula, low, high) }
+  outer + ln_complement(inner - outer)
+}
+
+// The two tails would cancel, so this integrates the density, which is nearly flat, by Gauss's
+// two-point rule.
+fn ln_narrow_probability(formula: Formula, low: F64, high: F64) -> F64 {
+  width = high - low
+  (middle, offset) = if formula is :counting(_) {
+    (low + (width - 1.0) / 2.0, ((width * width - 1.0) / 12.0).sqrt())
+  } else {
+    (low + width / 2.0, width / F64(12).sqrt())
+  }
+
+  (left, right) = (formula.ln_density(middle - offset), formula.ln_density(middle + offset))
+  width.ln() + left + ((right - left).expm1() / 2.0).log1p()
+}

@@ -1,0 +1,67 @@
+import ./helpers { agrees, seen, typical }
+import ./observation { Value }
+
+fn ln_chance(distribution: Distribution, value: Value) -> F64 {
+  log_likelihood(distribution, [seen(value)])
+}
+
+test "a family can produce exactly the values that it gives some likelihood" {
+  distribution = each(typical)
+  formula = formula_of(distribution)
+  is_discrete = distribution.family().kind() == :discrete
+  for low in [-2.0, -0.5, 0.0, 0.25, 1.0, 2.5] {
+    expect can_produce(distribution.family(), :exact(low)) == (distribution.density(low) > 0.0)
+    for high in [low + 0.5, low + 2.0] {
+      has_chance = formula.tails(high).ln_below > formula.tails(low).ln_below
+      expect can_produce(distribution.family(), :bin(low, high)) == has_chance
+      expect (ln_chance(distribution, :bin(low, high)) > ln_zero) == has_chance
+    }
+  }
+
+  expect (ln_chance(distribution, :exact(2.5)) == ln_zero) == is_discrete
+}
+
+test "the bins of a histogram share out all the probability" {
+  distribution = each(typical)
+  edges = [-F64.infinity(), -1.0, 0.0, 1.0, 2.5, 4.0, 9.0, 30.0, F64.infinity()]
+  var total = 0.0
+  for i in 1..edges.size {
+    total += ln_chance(distribution, :bin(edges[i - 1], edges[i])).exp()
+  }
+
+  expect agrees(total, 1.0, 1e-14)
+}
+
+test "a range of counts includes the ends that it says it does" {
+  poisson = Distribution.poisson(3.0)
+  (two, three) = (poisson.density(2.0), poisson.density(3.0))
+  expect agrees(ln_chance(poisson, :between(2.0, 3.0)).exp(), two + three, 1e-14)
+  expect agrees(ln_chance(poisson, :bin(2.0, 3.0)).exp(), two, 1e-14)
+  expect agrees(ln_chance(poisson, :at_most(2.0)).exp(), poisson.cumulative(2.0), 1e-14)
+  expect agrees(ln_chance(poisson, :at_least(3.0)).exp(), 1.0 - poisson.cumulative(2.0), 1e-14)
+}
+
+test "a finely rounded value has its density times its step" {
+  distribution = each(typical.filter(each => each.family().kind() == :continuous))
+  step = F64(1).ldexp(each(-24, -45))
+  expected = distribution.density(3.0) * step
+  expect agrees(ln_chance(distribution, :rounded(3.0, step)).exp(), expected, 1e-12)
+}
+
+test "a narrow range of huge counts has the sum of their probabilities" {
+  geometric = Distribution.geometric(1e-14)
+  expected = [1e14, 1e14 + 1.0, 1e14 + 2.0].sum(count => geometric.density(count))
+  expect agrees(ln_chance(geometric, :between(1e14, 1e14 + 2.0)).exp(), expected, 1e-12)
+}
+
+// mpmath gives the expected number.
+test "a range far out in either tail is unlikely, but not impossible" {
+  expect agrees(ln_chance(:normal(0.0, 1.0), :between(100.0, 101.0)), -5005.524208694205, 1e-14)
+  expect agrees(ln_chance(:normal(0.0, 1.0), :between(-101.0, -100.0)), -5005.524208694205, 1e-14)
+}
+
+test "a count repeats an observation, and an empty bin says nothing" {
+  gamma = Distribution.gamma(2.0, 3.0)
+  counted = [seen(:exact(4.0), 2), seen(:bin(-2.0, -1.0), 0)]
+  expect log_likelihood(gamma, counted) == 2.0 * ln_chance(gamma, :exact(4.0))
+}

@@ -1,0 +1,101 @@
+// What a caller knows about the values that they observed, and which families can produce them.
+import ./family { Family, Kind }
+
+pub type Value =
+  | exact(F64)
+  // The true value was nearer to this one than to those a step away, and a half was rounded up.
+  | rounded(value: F64, step: F64)
+  // This includes both ends.
+  | between(low: F64, high: F64)
+  // This includes `low` but not `high`, so that a histogram's bins don't overlap.
+  | bin(low: F64, high: F64)
+  | at_least(F64)
+  | at_most(F64)
+
+Value is Shown {
+  fn text(self) -> Text {
+    match self {
+      :exact(x) => "exactly {x}"
+      :rounded(x, step) => "{x} to the nearest {step}"
+      :between(low, high) => "between {low} and {high}"
+      :bin(low, high) => "from {low} to under {high}"
+      :at_least(x) => "at least {x}"
+      :at_most(x) => "at most {x}"
+    }
+  }
+}
+
+// A value, and how many times it was seen. One that was seen 0 times has no effect on a fit.
+pub data Observation { value: Value, count: Int = 1 }
+
+// Why an observation means nothing.
+pub table Flaw   | description: Str {
+  not_finite     | "isn't a finite number"
+  bad_step       | "needs a finite step above 0"
+  empty_range    | "has no numbers in its range"
+  negative_count | "has a negative count"
+}
+
+pub fn flaw_of(observation: Observation) -> Flaw? {
+  if observation.count < 0 { return :negative_count }
+  match observation.value {
+    :exact(x) | :at_least(x) | :at_most(x) | :rounded(x, _) if not x.is_finite() => :not_finite
+    :rounded(_, step) if not (step > 0.0 and step.is_finite()) => :bad_step
+    :between(low, high) if not (low < high or (low == high and low.is_finite())) => :empty_range
+    :bin(low, high) if not (low < high) => :empty_range
+    else => none
+  }
+}
+
+// The numbers from `low` to `high`, where either may be infinite.
+data Range { low: F64, high: F64, includes_high: Bool = true }
+
+fn range_of(value: Value) -> Range {
+  match value {
+    :exact(x) => Range { low: x, high: x }
+    :rounded(x, step) => {
+      // If the step is too fine for a float of this size, the value is as good as exact.
+      (low, high) = (x - step / 2.0, x + step / 2.0)
+      Range { low, high, includes_high: low == high }
+    }
+    :between(low, high) => Range { low, high }
+    :bin(low, high) => Range { low, high, includes_high: false }
+    :at_least(x) => Range { low: x, high: F64.infinity() }
+    :at_most(x) => Range { low: -F64.infinity(), high: x }
+  }
+}
+
+fn Range.last_whole_number(self) -> F64 {
+  if @includes_high { @high.floor() } else { @high.ceil() - 1.0 }
+}
+
+// Says whether the family gives the value any probability, or for an exact one, any density.
+pub fn can_produce(family: Family, value: Value) -> Bool {
+  range = range_of(value)
+  match family.support {
+    :any_number => true
+    :above_zero => range.high > 0.0
+    :zero_or_above => range.high > 0.0 or range.low == 0.0
+    :counts => max(range.low.ceil(), 0.0) <= range.last_whole_number()
+  }
+}
+
+// An observation as the calculations see it. It's an exact point if its ends are equal, and
+// otherwise includes `low` but not `high`. The count 3 is the span from 3 to 4, so both kinds are
+// alike.
+pub data Span { low: F64, high: F64, count: F64 }
+
+pub fn span_of(observation: Observation, kind: Kind) -> Span {
+  range = range_of(observation.value)
+  count = F64(observation.count)
+  match kind {
+    :continuous => Span { low: range.low, high: range.high, count }
+    :discrete => Span {
+      low: max(range.low.ceil(), 0.0),
+      high: range.last_whole_number() + 1.0,
+      count,
+    }
+  }
+}
+
+pub fn Span.is_point(self) -> Bool { @low == @high }
