@@ -1,0 +1,136 @@
+// Searches along one number. They're for log-likelihoods, which have a single peak, and they judge
+// how close they are by the function's value, so they work at any scale.
+
+// Where to search. `step` is a guess at the peak's width, and `noise` is the rounding error in a
+// value.
+pub data Search { start: F64, step: F64, low: F64, high: F64, noise: F64 }
+
+// It isn't settled if floats are too coarse to find the top, or the function overflows beside it.
+pub data Peak { at: F64, value: F64, is_settled: Bool }
+
+data Probe { at: F64, value: F64 }
+
+// The highest point that's been found, and a point on each side. At a limit, that's the same point.
+data Bracket { left: Probe, best: Probe, right: Probe }
+
+// A difference in log-likelihood that's too small to matter, but much larger than rounding error.
+const negligible = 1e-3
+
+// Returns the highest point of a function between two limits.
+pub fn maximize(search: Search, f: fn(F64) -> F64) -> Peak {
+  bracket = narrow(surround(search, f), search.noise, f)
+  best = bracket.best
+  is_settled = best.value.is_finite() and bracket.headroom() <= negligible + search.noise
+  Peak { at: best.at, value: best.value, is_settled }
+}
+
+// Where the arithmetic breaks down, the point counts as worse than any other.
+fn probe(at: F64, f: fn(F64) -> F64) -> Probe {
+  value = f(at)
+  Probe { at, value: if value.is_finite() { value } else { -F64.infinity() } }
+}
+
+// Walks outward until each side is clearly lower than the best point, or has reached its limit.
+fn surround(search: Search, f: fn(F64) -> F64) -> Bracket {
+  var best = probe(search.start.clamp(search.low, search.high), f)
+  var left = best, right = best, left_steps = 0, right_steps = 0
+  margin = negligible + search.noise
+  for _ in 0..2 * max_strides {
+    is_left_open = left.value >= best.value - margin and left.at > search.low
+    is_right_open = right.value >= best.value - margin and right.at < search.high
+    if is_right_open and (right_steps <= left_steps or not is_left_open) {
+      right = probe(min(right.at + stride(search.step, right_steps), search.high), f)
+      right_steps += 1
+      if right.value > best.value + margin { left = best }
+      if right.value > best.value { best = right }
+    } else if is_left_open {
+      left = probe(max(left.at - stride(search.step, left_steps), search.low), f)
+      left_steps += 1
+      if left.value > best.value + margin { right = best }
+      if left.value > best.value { best = left }
+    } else {
+      break
+    }
+  }
+
+  Bracket { left, best, right }
+}
+
+// Strides grow ever faster, so that this many of them cross all the floats from any first step.
+const max_strides = 100
+
+fn stride(first: F64, taken: Int) -> F64 { first.ldexp(taken + taken * taken / 4) }
+
+// Brent's method: it tries the top of a parabola through the three best points, and cuts the
+// bracket's wider side by the golden ratio whenever that's doing badly.
+fn narrow(start: Bracket, noise: F64, f: fn(F64) -> F64) -> Bracket {
+  var bracket = start
+  var (second, third) = higher_first(start.left, start.right)
+  var last_move = F64.infinity(), earlier_move = F64.infinity()
+
+  // This leaves room for golden cuts alone to undo the longest stride, and reach a float's last
+  // digit.
+  for _ in 0..300 {
+    best = bracket.best
+    if not best.value.is_finite() or bracket.headroom() <= noise { break }
+
+    var at = parabola_guess(bracket, second, third, noise)
+    if not (bracket.is_untried(at) and (at - best.at).abs() < earlier_move / 2.0) {
+      at = best.at * 0.618 + bracket.farther_end() * 0.382
+    }
+
+    if not bracket.is_untried(at) { break }
+    (earlier_move, last_move) = (last_move, (at - best.at).abs())
+
+    // Noise alone mustn't pull the answer off a limit.
+    next = probe(at, f)
+    if next.value > best.value + (if bracket.is_at_limit() { noise } else { 0.0 }) {
+      if at < best.at { bracket.right = best } else { bracket.left = best }
+      (bracket.best, second, third) = (next, best, second)
+    } else {
+      if at < best.at { bracket.left = next } else { bracket.right = next }
+      if next.value > third.value { (second, third) = higher_first(second, next) }
+    }
+  }
+
+  bracket
+}
+
+fn higher_first(a: Probe, b: Probe) -> (Probe, Probe) {
+  if a.value >= b.value { (a, b) } else { (b, a) }
+}
+
+// Returns NaN if the three points don't make a parabola with a top.
+fn parabola_guess(bracket: Bracket, second: Probe, third: Probe, noise: F64) -> F64 {
+  // Distances are in units of the one to `second`, so that squaring them can't overflow.
+  best = bracket.best
+  unit = second.at - best.at
+  third_at = (third.at - best.at) / unit
+  second_slope = second.value - best.value
+  curvature = (second_slope - (third.value - best.value) / third_at) / (third_at - 1.0)
+  if not (0.0 < curvature < F64.infinity()) { return F64.nan() }
+
+  // A move that's lost in the noise would show nothing, so a slightly longer one closes the
+  // bracket.
+  move = (0.5 + second_slope / (2.0 * curvature)) * unit
+  shortest = (noise / curvature).sqrt() / 2.0 * unit.abs()
+  best.at
+    + if move.abs() < shortest { shortest.copysign(bracket.farther_end() - best.at) } else { move }
+}
+
+fn Bracket.is_at_limit(self) -> Bool { @best.at == @left.at or @best.at == @right.at }
+
+fn Bracket.is_untried(self, at: F64) -> Bool { @left.at < at < @right.at and at != @best.at }
+
+fn Bracket.farther_end(self) -> F64 {
+  if @best.at - @left.at > @right.at - @best.at { @left.at } else { @right.at }
+}
+
+// Returns how much higher than the best point a concave function could be inside the bracket.
+fn Bracket.headroom(self) -> F64 {
+  (left_drop, right_drop) = (@best.value - @left.value, @best.value - @right.value)
+  if @is_at_limit() { return max(left_drop, right_drop) }
+
+  ratio = (@right.at - @best.at) / (@best.at - @left.at)
+  max(left_drop * ratio, right_drop / ratio)
+}

@@ -1,0 +1,37 @@
+fn from(start: F64, step: F64) -> Search {
+  Search { start, step, low: F64.min_value(), high: F64.max_value(), noise: 1e-13 }
+}
+
+// This peaks at 0. It falls gently on the left, and so steeply on the right that it soon overflows.
+fn lopsided(z: F64) -> F64 { z - z.exp() }
+
+test "a peak is found at any scale, from a poor start and a poor step" {
+  scale = each(1e-200, 1.0, 1e200)
+  search = from(scale * each(-1e6, 0.0, 3.0, 5000.0), scale * each(1e-20, 1.0, 1e9))
+  peak = maximize(search, x => lopsided(x / scale - 3.0))
+  expect peak.is_settled and (peak.at / scale).is_near(3.0, 1e-6)
+}
+
+test "a good start takes only a few tries" {
+  var tries = 0
+  _ = maximize(from(0.1, 1.0), x => {
+    tries += 1
+    lopsided(x / 30.0) * 900.0
+  })
+
+  expect tries <= 12
+}
+
+test "a peak may be on a limit, or just inside it" {
+  search = Search { ..from(each(0.0, 0.5, 7.0), 1.0), low: 0.0 }
+  expect maximize(search, x => lopsided(x + 1.0)).at == 0.0
+  expect maximize(search, x => lopsided(x - 0.01)).at.is_near(0.01, 1e-6)
+}
+
+test "a peak that can't be reached isn't settled" {
+  expect not maximize(from(0.0, 1.0), x => if x < 5.0 { x } else { F64.nan() }).is_settled
+  expect not maximize(from(0.0, 1.0), _ => -F64.infinity()).is_settled
+
+  // This one is narrower than the gap between two floats.
+  expect not maximize(from(0.0, 1.0), x => -((x - 1.0) * 1e17 - 5.0).powi(2)).is_settled
+}
