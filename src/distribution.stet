@@ -42,6 +42,27 @@ pub fn Distribution.family(self) -> Family {
   }
 }
 
+// Lists the parameters' names and values, in the order that the case has them.
+pub fn Distribution.parameters(self) -> List<(Text, F64)> {
+  claim result.size == @family().parameter_count
+
+  match self {
+    :normal(mean, sd) => [("mean", mean), ("sd", sd)]
+    :logistic(location, scale) | :gumbel(location, scale) => [
+      ("location", location),
+      ("scale", scale),
+    ]
+    :lognormal(log_mean, log_sd) => [("log_mean", log_mean), ("log_sd", log_sd)]
+    :loglogistic(shape, scale) | :weibull(shape, scale) | :gamma(shape, scale) => [
+      ("shape", shape),
+      ("scale", scale),
+    ]
+    :exponential(mean) | :poisson(mean) => [("mean", mean)]
+    :geometric(probability) => [("probability", probability)]
+    :negative_binomial(mean, dispersion) => [("mean", mean), ("dispersion", dispersion)]
+  }
+}
+
 // Returns the height of the density curve at x, or for a discrete family, the probability of x.
 pub fn Distribution.density(self, x: Finite) -> F64 {
   if @family().kind() == :discrete and x != x.floor() { return 0.0 }

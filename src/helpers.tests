@@ -1,5 +1,6 @@
+import random
 import ./distribution { Distribution }
-import ./family { Family }
+import ./family { Family, Kind }
 import ./observation { Observation, Value }
 
 // Says whether a number is within this fraction of the expected one.
@@ -27,3 +28,22 @@ pub const typical: List<Distribution> = [
 ]
 
 expect typical.map(distribution => distribution.family()) == Family.all.list()
+
+pub fn draw(distribution: Distribution, size: Size, edit rng: random.Rng) -> List<F64> {
+  List.filled_by(size, _ => distribution.quantile(rng.float()))
+}
+
+// Small samples with every kind of observation. Their fits were also worked out with mpmath, by
+// solving for where the textbook likelihood is flat.
+pub fn mixed_sample(kind: Kind) -> List<Observation> {
+  match kind {
+    :continuous => exactly([1.2, 2.9, 2.9, 3.4, 7.1]) + [
+      seen(:rounded(4.0, 1.0), 3),
+      seen(:between(1.0, 6.0), 2),
+      seen(:at_least(8.0), 2),
+      seen(:at_most(2.0)),
+    ]
+    :discrete => exactly([0.0, 0.0, 0.0, 1.0, 1.0, 4.0, 4.0, 11.0])
+      + [seen(:between(2.0, 6.0), 2), seen(:at_least(8.0), 2), seen(:at_most(2.0))]
+  }
+}

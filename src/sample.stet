@@ -1,0 +1,46 @@
+// The observations, in the form that's searched and plotted.
+import ./family { Kind }
+import ./observation { Observation, Span, span_of }
+
+// The spans are in order, and equal ones are merged, so rounded data costs only as much as it has
+// different values. `size` is the total of their counts.
+pub data Sample { kind: Kind, spans: List<Span>, size: F64 }
+
+pub fn Sample.new(observations: [Observation], kind: Kind) -> Sample {
+  var seen =
+    observations.filter_map(each => if each.count > 0 { span_of(each, kind) } else { none })
+  seen.sort_by(span => (span.low, span.high))
+
+  var spans = List<Span>()
+  for span in seen {
+    if edit spans.last() is some(last) and last.low == span.low and last.high == span.high {
+      last.count += span.count
+    } else {
+      spans.push(span)
+    }
+  }
+
+  Sample { kind, size: spans.sum(span => span.count), spans }
+}
+
+// Says whether one number is inside every span, or on its edge.
+pub fn Sample.has_common_point(self) -> Bool {
+  var low = -F64.infinity(), high = F64.infinity()
+  for span in @spans {
+    low = max(low, span.low - slack(span))
+    high = min(high, span.high + slack(span))
+  }
+
+  low <= high
+}
+
+// How far rounding may have moved a span's ends. 0.1 + 0.05 isn't quite 0.2 - 0.05, but the spans
+// of those two rounded values are meant to touch, with no gap or overlap.
+pub fn slack(span: Span) -> F64 {
+  magnitude = max(finite_magnitude(span.low), finite_magnitude(span.high))
+  min(8.0 * F64.epsilon() * magnitude, (span.high - span.low) / 4.0)
+}
+
+fn finite_magnitude(x: F64) -> F64 {
+  if x.is_finite() { x.abs() } else { 0.0 }
+}

@@ -1,0 +1,137 @@
+// A family's log-likelihood for one sample, as a surface to search.
+//
+// Each family has the same two coordinates. `position` moves a distribution toward larger values,
+// and `spread` makes it wider. Each parameter depends on just one of them, usually through a
+// logarithm.
+import math
+import ./distribution { Distribution, Finite, NonNegative, Positive, Share, formula_of }
+import ./family { Family }
+import ./likelihood { ln_likelihood_of }
+import ./observation { Span }
+import ./sample { Sample }
+import ./search { Search, maximize }
+import ./special { ln_zero }
+
+pub type Coordinate = position | spread
+
+// A family with one parameter ignores the spread.
+pub data Place { position: F64, spread: F64 }
+
+pub fn Place.get(self, coordinate: Coordinate) -> F64 {
+  if coordinate == :position { @position } else { @spread }
+}
+
+pub fn Place.moved(self, coordinate: Coordinate, to: F64) -> Place {
+  if coordinate == :position {
+    Place { ..self, position: to }
+  } else {
+    Place { ..self, spread: to }
+  }
+}
+
+// `center` and `width` roughly describe the values, or for a family that can't be negative, their
+// logarithms.
+pub type Surface {
+  pub readonly family: Family,
+  pub readonly sample: read Sample,
+  center: F64,
+  width: F64,
+}
+
+pub fn Surface.new(family: Family, sample: Sample) -> Surface {
+  typical = sample.spans.filter_map(span => (try typical_value(span, family), span.count))
+  total = typical.sum(((_, count)) => count)
+  center = typical.sum(((value, count)) => value * (count / total))
+  width = typical.sum(((value, count)) => (value - center).abs() * (count / total))
+  Surface { family, sample, center, width: if width > 0.0 { width } else { 1.0 } }
+}
+
+fn typical_value(span: Span, family: Family) -> F64? {
+  (low, high) = if family.support == :any_number {
+    (span.low, span.high)
+  } else {
+    (max(span.low, 0.0).ln(), span.high.ln())
+  }
+
+  match (low.is_finite(), high.is_finite()) {
+    (true, true) => low / 2.0 + high / 2.0
+    (true, false) => low
+    (false, true) => high
+    (false, false) => none
+  }
+}
+
+// Returns none if a parameter would be too large or too small for a float.
+pub fn Surface.distribution_at(self, place: Place) -> Distribution? {
+  Place { position, spread } = place
+  match @family {
+    :normal => :normal(try Finite.of(position), try exp(spread))
+    :logistic => :logistic(try Finite.of(position), try exp(spread))
+    :gumbel => :gumbel(try Finite.of(position), try exp(spread))
+    :lognormal => :lognormal(try Finite.of(position), try exp(spread))
+    :loglogistic => :loglogistic(try exp(-spread), try exp(position))
+    :weibull => :weibull(try exp(-spread), try exp(position))
+    :gamma => :gamma(try exp(-spread), try exp(position))
+    :exponential => :exponential(try exp(position))
+    :poisson => :poisson(try exp(position))
+    :geometric => :geometric(try Share.of(1.0 / (1.0 + position.exp())))
+    // The dispersion reaches 0 at a spread of 0, where it would only approach it as a logarithm.
+    :negative_binomial => {
+      :negative_binomial(try exp(position), try NonNegative.of(spread.expm1() / @center.exp()))
+    }
+  }
+}
+
+fn exp(x: F64) -> Positive? { Positive.of(x.exp()) }
+
+pub fn Surface.height(self, place: Place) -> F64 {
+  formula = formula_of(@distribution_at(place) else return ln_zero)
+  math.sum_of(@sample.spans, span => span.count * ln_likelihood_of(formula, span))
+}
+
+// A rough guess at the peak.
+pub fn Surface.start(self) -> Place {
+  match @family {
+    :gamma => Place { position: @center + 2.0 * @width.ln(), spread: 2.0 * @width.ln() }
+    :negative_binomial => Place { position: @center, spread: 1.0 }
+    else => Place { position: @center, spread: @width.ln() }
+  }
+}
+
+// Beyond this, e to a coordinate's power, or its reciprocal, would soon overflow.
+const max_exponent = 708.0
+
+pub fn Surface.search(self, coordinate: Coordinate, start: F64) -> Search {
+  (low, high) = match (coordinate, @family) {
+    (:position, :normal | :logistic | :gumbel | :lognormal) => (F64.min_value(), F64.max_value())
+    // Below this, the probability would round to 1.
+    (:position, :geometric) => (F64.epsilon().ln(), max_exponent)
+    (:spread, :negative_binomial) => (0.0, max_exponent)
+    else => (-max_exponent, max_exponent)
+  }
+
+  step = (if coordinate == :position { @width } else { 1.0 }) / @sample.size.sqrt()
+  Search { start, step, low, high, noise: @noise() }
+}
+
+// About how much rounding error a height has. Each observation adds a term of about this size.
+pub fn Surface.noise(self) -> F64 {
+  ln_magnitude = if @family.support == :any_number { 0.0 } else { @center.abs() }
+  4.0 * F64.epsilon() * @sample.size * (2.0 + @width.ln().abs() + ln_magnitude)
+}
+
+pub data Summit { place: Place, height: F64, is_settled: Bool }
+
+// Returns the highest place that has this value of one coordinate, searching from a place nearby.
+pub fn Surface.highest_with(self, fixed: Coordinate, value: F64, near: Place) -> Summit {
+  place = near.moved(fixed, value)
+  if @family.parameter_count == 1 {
+    return Summit { place, height: @height(place), is_settled: true }
+  }
+
+  // The gamma has a narrow ridge where its mean stays the same, so its search starts on that.
+  free: Coordinate = if fixed == :position { :spread } else { :position }
+  start = near.get(free) + if @family == :gamma { value - near.get(fixed) } else { 0.0 }
+  peak = maximize(@search(free, start), at => @height(place.moved(free, at)))
+  Summit { place: place.moved(free, peak.at), height: peak.value, is_settled: peak.is_settled }
+}
