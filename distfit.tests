@@ -1,0 +1,79 @@
+import random
+import ./src/helpers { agrees, draw, mixed_sample, seen, typical }
+
+fn ranked_families(result: Report) -> List<Family> { result.ranking.map(each => each.family) }
+
+test "the family that made the data is the best, or within the margin of it" {
+  truth = each(typical)
+  var rng = random.new(7)
+  values = rounded(draw(truth, 3000, edit rng), 0.5)
+  result = fit(values, truth.family().kind().families(), Options { criterion: :bic })
+  expect result.indistinguishable().has(truth.family())
+}
+
+test "a score is the penalty less twice the log-likelihood" {
+  // The most likely normal has a mean of 5 and a standard deviation of 2.
+  values = exact([2.0, 4.0, 4.0, 4.0, 5.0, 5.0, 7.0, 9.0])
+  expected = -4.0 * ((8.0 * 3.141592653589793).ln() + 1.0)
+  (chosen, penalty) =
+    each((Criterion.aic, 4.0), (Criterion.aicc, 6.4), (Criterion.bic, 2.0 * F64(8).ln()))
+  best = fit(values, [:normal], Options { criterion: chosen }).ranking[0]
+  expect agrees(best.log_likelihood, expected, 1e-13)
+  expect agrees(best.score, penalty - 2.0 * expected, 1e-13)
+}
+
+test "a family is excluded by the first observation that it can't produce" {
+  values = [seen(:bin(-9.0, -8.0), 0), seen(:exact(3.0)), seen(:exact(0.0)), seen(:at_most(-1.0))]
+  result = fit(values, [:lognormal, :normal, :exponential])
+  expect ranked_families(result) == [:normal] and result.observation_count == 3
+  expect result.excluded == [
+    Exclusion { family: :lognormal, reason: :cannot_produce(2, :exact(0.0)) },
+    Exclusion { family: :exponential, reason: :cannot_produce(3, :at_most(-1.0)) },
+  ]
+}
+
+test "a report may have no ranking" {
+  result = fit(exact([1.0, 2.5]), Kind.discrete.families())
+  expect result.best() is none and result.indistinguishable() == []
+  expect result.excluded.map(each => each.reason)
+    == List.filled(3, Reason.cannot_produce(1, :exact(2.5)))
+}
+
+test "the other exclusions give their reasons" {
+  expect fit(exact([3.0, 3.0]), [:gamma]).excluded[0].reason == :no_maximum
+  expect fit(exact([1e17]), [:poisson]).excluded[0].reason == :beyond_precision
+  expect fit(exact([1.0, 2.0, 4.0]), [:gamma], Options { criterion: :aicc }).excluded[0].reason
+    == :too_few_observations
+}
+
+test "the margin includes a family that's exactly that far behind" {
+  (values, candidates) = (mixed_sample(:continuous), Kind.continuous.families())
+  all = fit(values, candidates)
+  gap = all.ranking[2].score - all.ranking[0].score
+  expect fit(values, candidates, Options { margin: gap }).indistinguishable()
+    == ranked_families(all)[..3]
+  expect fit(values, candidates, Options { margin: gap.nextafter(0.0) }).indistinguishable().size
+    == 2
+  expect fit(values, candidates, Options { margin: 0.0 }).indistinguishable().size == 1
+}
+
+test "a histogram fits as its values would, in any order" {
+  candidates = Kind.continuous.families()
+  binned = fit(histogram([0.5, 1.5, 2.5, 3.5, 4.5], [2, 3, 0, 1]), candidates)
+  listed = fit(rounded([2.0, 4.0, 1.0, 2.0, 1.0, 2.0], 1.0), candidates)
+  expect binned.ranking.size == 8 and binned.ranking == listed.ranking
+}
+
+test "a candidate that's named twice is ranked once" {
+  expect ranked_families(fit(exact([1.0, 2.0]), [:gamma, :gamma])) == [:gamma]
+}
+
+test "a request that makes no sense is refused" {
+  values = exact([1.0, 2.0])
+  expect fit(values, []) fails :no_candidates
+  expect fit(values, [:normal, :gamma, :poisson]) fails :mixed_kinds(:normal, :poisson)
+  expect fit([], [:normal]) fails :no_observations
+  expect fit(histogram([0.0, 1.0], [0]), [:normal]) fails :no_observations
+  expect fit(exact([1.0, F64.nan()]), [:normal]) fails :bad_observation(1, :not_finite)
+  expect fit(histogram([0.0, 1.0, 2.0], [Int.max_value(), 1]), [:normal]) fails :counts_overflow
+}

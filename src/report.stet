@@ -1,0 +1,57 @@
+// What a caller gets back.
+import ./criterion { Criterion }
+import ./distribution { Distribution, Finite, NonNegative }
+import ./family { Family }
+import ./observation { Value }
+
+// A family at its most likely parameters.
+pub data Fit {
+  family: Family,
+  distribution: Distribution,
+  log_likelihood: F64,
+  // This is -2 × the log-likelihood, plus the criterion's penalty. Lower is better.
+  score: Finite,
+}
+
+pub type Reason =
+  // This is the first such observation, and its position in the caller's list, from 0.
+  | cannot_produce(index: Int, value: Value)
+  // The data doesn't single out any parameters, as when every value is the same.
+  | no_maximum
+  // Floats are too coarse or too small to hold the most likely parameters.
+  | beyond_precision
+  // AICc needs at least two more observations than the family has parameters.
+  | too_few_observations
+
+pub data Exclusion { family: Family, reason: Reason }
+
+pub type Report {
+  // The best is first. Families with equal scores stay in the caller's order.
+  pub readonly ranking: List<Fit>,
+  pub readonly excluded: List<Exclusion>,
+  // The total of the observations' counts.
+  pub readonly observation_count: Int,
+  pub readonly criterion: Criterion,
+  pub readonly margin: NonNegative,
+}
+
+pub fn ranked(
+  take fits: List<Fit>,
+  take excluded: List<Exclusion>,
+  observation_count: Int,
+  criterion: Criterion,
+  margin: NonNegative,
+) -> Report {
+  fits.sort_with((a, b) => a.score < b.score)
+  Report { ranking: fits, excluded, observation_count, criterion, margin }
+}
+
+// Returns none if every candidate was excluded.
+pub fn Report.best(self) -> read Fit? { @ranking.first() }
+
+// Returns the families whose scores are within the margin of the best, beginning with the best
+// itself.
+pub fn Report.indistinguishable(self) -> List<Family> {
+  best = @best() else return []
+  @ranking.filter_map(fit => if fit.score - best.score <= @margin { fit.family } else { none })
+}
