@@ -8,6 +8,7 @@ import ./src/distribution
 import ./src/estimate { estimate }
 import ./src/family
 import ./src/input
+import ./src/intervals
 import ./src/likelihood { log_likelihood }
 import ./src/observation { can_produce }
 import ./src/report
@@ -29,6 +30,7 @@ pub type Criterion = criterion.Criterion
 pub type Problem = input.Problem
 pub type Report = report.Report
 pub type Fit = report.Fit
+pub type Parameter = intervals.Parameter
 pub type Exclusion = report.Exclusion
 pub type Reason = report.Reason
 
@@ -36,6 +38,8 @@ pub data Options {
   criterion: Criterion = :aic,
   // A family whose score is at most this far above the best is indistinguishable from it.
   margin: NonNegative = 2.0,
+  // How often a parameter's interval should hold its true value.
+  confidence: Share = 0.95,
 }
 
 // Makes an observation of each value.
@@ -110,6 +114,7 @@ fn Study.judge(self, candidate: Family) -> Verdict {
   :fitted(Fit {
     family: candidate,
     distribution: found.distribution,
+    parameters: intervals.parameters_of(surface, found, @options.confidence),
     log_likelihood: ln_likelihood,
     score,
   })

@@ -2,7 +2,7 @@
 import ./distribution { Distribution }
 import ./observation { Span }
 import ./search { maximize }
-import ./surface { Coordinate, Place, Summit, Surface }
+import ./surface { Coordinate, Summit, Surface }
 
 pub type NoEstimate = no_maximum | beyond_precision
 
@@ -15,7 +15,7 @@ pub fn estimate(surface: Surface) -> Estimate fails NoEstimate {
 
   summit = climb(surface)
   if spreads_without_end(surface, summit) { fail :no_maximum }
-  if not summit.is_settled or is_at_float_limit(surface, summit.place) { fail :beyond_precision }
+  if not summit.is_settled or surface.is_at_float_limit(summit.place) { fail :beyond_precision }
 
   distribution =
     surface.distribution_at(summit.place) else panic("a settled peak has a finite height")
@@ -81,13 +81,4 @@ fn has_inexact_counts(surface: Surface) -> Bool {
     and surface.sample.spans.any(
       span => (if has_ceiling(span) { span.high } else { span.low }) >= F64(1 << 53)
     )
-}
-
-// The negative binomial's spread of 0 is the one limit that's a real member of its family.
-fn is_at_float_limit(surface: Surface, place: Place) -> Bool {
-  Coordinate.all[..surface.family.parameter_count].any(coordinate => {
-    at = place.get(coordinate)
-    search = surface.search(coordinate, at)
-    at != 0.0 and (at == search.low or at == search.high)
-  })
 }

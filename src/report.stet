@@ -2,12 +2,14 @@
 import ./criterion { Criterion }
 import ./distribution { Distribution, Finite, NonNegative }
 import ./family { Family }
+import ./intervals { Parameter }
 import ./observation { Value }
 
 // A family at its most likely parameters.
 pub data Fit {
   family: Family,
   distribution: Distribution,
+  parameters: List<Parameter>,
   log_likelihood: F64,
   // This is -2 × the log-likelihood, plus the criterion's penalty. Lower is better.
   score: Finite,

@@ -134,3 +134,45 @@ fn Bracket.headroom(self) -> F64 {
   ratio = (@right.at - @best.at) / (@best.at - @left.at)
   max(left_drop * ratio, right_drop / ratio)
 }
+
+// Returns where an increasing function of the distance from `search.start` reaches 0, on the way to
+// `limit`. Returns none if it never does. `first` is its value at the start.
+pub fn find_crossing(search: Search, first: F64, limit: F64, f: fn(F64) -> F64) -> F64? {
+  var inside = Probe { at: search.start, value: first }
+  for taken in 0..max_strides {
+    if inside.at == limit { break }
+
+    length = stride(search.step, taken)
+    at = if limit > inside.at {
+      min(inside.at + length, limit)
+    } else {
+      max(inside.at - length, limit)
+    }
+
+    next = Probe { at, value: f(at) }
+    if next.value >= 0.0 { return close_in(inside, next, search.noise, f) }
+    inside = next
+  }
+
+  none
+}
+
+// The Illinois method: it tries where a straight line would cross, and halves the weight of an end
+// that has been kept twice. Where that's no help, it cuts the gap in two.
+fn close_in(below: Probe, above: Probe, noise: F64, f: fn(F64) -> F64) -> F64 {
+  var kept = below, latest = above
+  for attempt in 0..300 {
+    if latest.value.abs() <= noise { break }
+
+    (low, high) = (min(kept.at, latest.at), max(kept.at, latest.at))
+    var at = kept.at + (latest.at - kept.at) * (kept.value / (kept.value - latest.value))
+    if not (low < at < high) or (attempt >= 8 and attempt % 2 == 0) { at = low / 2.0 + high / 2.0 }
+    if not (low < at < high) { break }
+
+    next = Probe { at, value: f(at) }
+    if (next.value < 0.0) == (latest.value < 0.0) { kept.value /= 2.0 } else { kept = copy latest }
+    latest = next
+  }
+
+  latest.at
+}

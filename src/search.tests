@@ -35,3 +35,12 @@ test "a peak that can't be reached isn't settled" {
   // This one is narrower than the gap between two floats.
   expect not maximize(from(0.0, 1.0), x => -((x - 1.0) * 1e17 - 5.0).powi(2)).is_settled
 }
+
+test "a crossing is found in either direction, even beside an overflow" {
+  search = from(0.0, each(1e-9, 1.0, 1e9))
+  direction = each(-1.0, 1.0)
+  found = find_crossing(search, -9.0, direction * 1e300, x => x.abs().exp() - 10.0)
+  expect found is some(at) and at.is_near(direction * F64(10).ln(), 1e-12)
+}
+
+expect find_crossing(from(0.0, 1.0), -2.0, F64.max_value(), x => x.tanh() - 2.0) is none

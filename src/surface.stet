@@ -61,32 +61,51 @@ fn typical_value(span: Span, family: Family) -> F64? {
   }
 }
 
-// Returns none if a parameter would be too large or too small for a float.
-pub fn Surface.distribution_at(self, place: Place) -> Distribution? {
-  Place { position, spread } = place
-  match @family {
-    :normal => :normal(try Finite.of(position), try exp(spread))
-    :logistic => :logistic(try Finite.of(position), try exp(spread))
-    :gumbel => :gumbel(try Finite.of(position), try exp(spread))
-    :lognormal => :lognormal(try Finite.of(position), try exp(spread))
-    :loglogistic => :loglogistic(try exp(-spread), try exp(position))
-    :weibull => :weibull(try exp(-spread), try exp(position))
-    :gamma => :gamma(try exp(-spread), try exp(position))
-    :exponential => :exponential(try exp(position))
-    :poisson => :poisson(try exp(position))
-    :geometric => :geometric(try Share.of(1.0 / (1.0 + position.exp())))
+// Returns the value of the parameter that a coordinate stands for.
+pub fn Surface.parameter(self, coordinate: Coordinate, at: F64) -> F64 {
+  match (coordinate, @family) {
+    (:position, :normal | :logistic | :gumbel | :lognormal) => at
+    (:position, :geometric) => 1.0 / (1.0 + at.exp())
+    (:spread, :loglogistic | :weibull | :gamma) => (-at).exp()
     // The dispersion reaches 0 at a spread of 0, where it would only approach it as a logarithm.
-    :negative_binomial => {
-      :negative_binomial(try exp(position), try NonNegative.of(spread.expm1() / @center.exp()))
-    }
+    (:spread, :negative_binomial) => at.expm1() / @center.exp()
+    else => at.exp()
   }
 }
 
-fn exp(x: F64) -> Positive? { Positive.of(x.exp()) }
+// Lists the coordinates in the order of the parameters that they stand for.
+pub fn Surface.coordinates(self) -> List<Coordinate> {
+  match @family {
+    :exponential | :poisson | :geometric => [:position]
+    :loglogistic | :weibull | :gamma => [:spread, :position]
+    :normal | :logistic | :gumbel | :lognormal | :negative_binomial => [:position, :spread]
+  }
+}
 
+// Returns none if a parameter would be too large or too small for a float.
+pub fn Surface.distribution_at(self, place: Place) -> Distribution? {
+  position = @parameter(:position, place.position)
+  spread = @parameter(:spread, place.spread)
+  match @family {
+    :normal => :normal(try Finite.of(position), try Positive.of(spread))
+    :logistic => :logistic(try Finite.of(position), try Positive.of(spread))
+    :gumbel => :gumbel(try Finite.of(position), try Positive.of(spread))
+    :lognormal => :lognormal(try Finite.of(position), try Positive.of(spread))
+    :loglogistic => :loglogistic(try Positive.of(spread), try Positive.of(position))
+    :weibull => :weibull(try Positive.of(spread), try Positive.of(position))
+    :gamma => :gamma(try Positive.of(spread), try Positive.of(position))
+    :exponential => :exponential(try Positive.of(position))
+    :poisson => :poisson(try Positive.of(position))
+    :geometric => :geometric(try Share.of(position))
+    :negative_binomial => :negative_binomial(try Positive.of(position), try NonNegative.of(spread))
+  }
+}
+
+// Where the arithmetic overflows, a place counts as lower than any other.
 pub fn Surface.height(self, place: Place) -> F64 {
   formula = formula_of(@distribution_at(place) else return ln_zero)
-  math.sum_of(@sample.spans, span => span.count * ln_likelihood_of(formula, span))
+  total = math.sum_of(@sample.spans, span => span.count * ln_likelihood_of(formula, span))
+  if total.is_finite() { total } else { ln_zero }
 }
 
 // A rough guess at the peak.
@@ -112,6 +131,15 @@ pub fn Surface.search(self, coordinate: Coordinate, start: F64) -> Search {
 
   step = (if coordinate == :position { @width } else { 1.0 }) / @sample.size.sqrt()
   Search { start, step, low, high, noise: @noise() }
+}
+
+// The negative binomial's spread of 0 is the one limit that's a real member of its family.
+pub fn Surface.is_at_float_limit(self, place: Place) -> Bool {
+  @coordinates().any(coordinate => {
+    at = place.get(coordinate)
+    search = @search(coordinate, at)
+    at != 0.0 and (at == search.low or at == search.high)
+  })
 }
 
 // About how much rounding error a height has. Each observation adds a term of about this size.

@@ -1,0 +1,56 @@
+// Confidence intervals by profile likelihood. A value is inside a parameter's interval if, with the
+// other parameter free, it fits nearly as well as the estimate does. Unlike a standard error, that
+// follows a lopsided likelihood, and never leaves the values that the parameter can have.
+import ./distribution { Share }
+import ./estimate { Estimate }
+import ./search { Search, find_crossing }
+import ./special { normal_quantile }
+import ./surface { Coordinate, Summit, Surface }
+
+// If the data sets no limit on one side, that end is as far as the parameter can go, such as 0 or
+// infinity.
+pub data Parameter { name: Text, estimate: F64, low: F64, high: F64 }
+
+pub fn parameters_of(surface: Surface, found: Estimate, confidence: Share) -> List<Parameter> {
+  z = -normal_quantile((1.0 - confidence) / 2.0)
+  coordinates = surface.coordinates()
+  var parameters = List<Parameter>()
+  for at, (name, estimate) in found.distribution.parameters() {
+    // A parameter may fall as its coordinate rises.
+    a = interval_end(surface, found.summit, coordinates[at], z, direction: -1.0)
+    b = interval_end(surface, found.summit, coordinates[at], z, direction: 1.0)
+    parameters.push(Parameter { name, estimate, low: min(a, b), high: max(a, b) })
+  }
+
+  parameters
+}
+
+// Returns the parameter's value where the best log-likelihood has dropped by z² / 2.
+fn interval_end(
+  surface: Surface,
+  top: Summit,
+  coordinate: Coordinate,
+  z: F64,
+  direction: F64,
+) -> F64 {
+  base = surface.search(coordinate, top.place.get(coordinate))
+  search = Search { ..base, noise: 1e-7 + base.noise }
+  limit = if direction < 0.0 { search.low } else { search.high }
+
+  // The square root of the drop is nearly a straight line, so its crossing takes few tries to find.
+  var near = top.place
+  crossing = find_crossing(search, -z, limit, at => {
+    summit = surface.highest_with(coordinate, at, near)
+    beyond = (2.0 * max(top.height - summit.height, 0.0)).sqrt() - z
+    if beyond < 1.0 { near = summit.place }
+    beyond
+  })
+
+  // If the other parameter has run out of floats, that's what made the drop, and not the data.
+  if crossing is some(at)
+      and not surface.is_at_float_limit(surface.highest_with(coordinate, at, near).place) {
+    return surface.parameter(coordinate, at)
+  }
+
+  surface.parameter(coordinate, if limit == 0.0 { limit } else { direction * F64.infinity() })
+}
