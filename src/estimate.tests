@@ -93,3 +93,11 @@ test "an estimate that floats can't express is refused" {
     seen(:at_least(1e308), 9),
   ]) fails :beyond_precision
 }
+
+test "a range that ends far away doesn't blur its near end" {
+  values = [seen(:exact(1.0)), seen(:between(5.0, 1e20))]
+  expect is_close(
+    most_likely(:normal, values),
+    most_likely(:normal, [values[0], seen(:at_least(5.0))]),
+  )
+}

@@ -27,20 +27,19 @@ pub fn Sample.new(observations: [Observation], kind: Kind) -> Sample {
 pub fn Sample.has_common_point(self) -> Bool {
   var low = -F64.infinity(), high = F64.infinity()
   for span in @spans {
-    low = max(low, span.low - slack(span))
-    high = min(high, span.high + slack(span))
+    low = max(low, span.low - slack(span, span.low))
+    high = min(high, span.high + slack(span, span.high))
   }
 
   low <= high
 }
 
-// How far rounding may have moved a span's ends. 0.1 + 0.05 isn't quite 0.2 - 0.05, but the spans
-// of those two rounded values are meant to touch, with no gap or overlap.
-pub fn slack(span: Span) -> F64 {
-  magnitude = max(finite_magnitude(span.low), finite_magnitude(span.high))
-  min(8.0 * F64.epsilon() * magnitude, (span.high - span.low) / 4.0)
-}
-
-fn finite_magnitude(x: F64) -> F64 {
-  if x.is_finite() { x.abs() } else { 0.0 }
+// How far rounding may have moved one of a span's ends. 0.1 + 0.05 isn't quite 0.2 - 0.05, but the
+// spans of those two rounded values are meant to touch, with no gap or overlap.
+pub fn slack(span: Span, end: F64) -> F64 {
+  if end.is_finite() {
+    min(8.0 * F64.epsilon() * end.abs(), (span.high - span.low) / 8.0)
+  } else {
+    0.0
+  }
 }
