@@ -5,6 +5,7 @@ pub module
 
 import ./src/criterion
 import ./src/distribution
+import ./src/empirical { Empirical }
 import ./src/estimate { estimate }
 import ./src/family
 import ./src/input
@@ -13,6 +14,7 @@ import ./src/likelihood { log_likelihood }
 import ./src/observation { can_produce }
 import ./src/report
 import ./src/sample { Sample }
+import ./src/stretch
 import ./src/surface { Surface }
 
 pub type Observation = observation.Observation
@@ -31,6 +33,7 @@ pub type Problem = input.Problem
 pub type Report = report.Report
 pub type Fit = report.Fit
 pub type Parameter = intervals.Parameter
+pub type Stretch = stretch.Stretch
 pub type Exclusion = report.Exclusion
 pub type Reason = report.Reason
 
@@ -72,7 +75,8 @@ pub fn fit(
 ) -> Report fails Problem {
   kind = input.common_kind(candidates)
   count = input.checked_count(observations)
-  study = Study { observations, count, sample: Sample.new(observations, kind), options }
+  sample = Sample.new(observations, kind)
+  study = Study { observations, count, empirical: Empirical.new(sample), sample, options }
 
   var fits = List<Fit>(), excluded = List<Exclusion>()
   for at, candidate in candidates {
@@ -87,7 +91,13 @@ pub fn fit(
 }
 
 // What every candidate is judged on.
-data Study { observations: [Observation], count: Int, sample: Sample, options: Options }
+data Study {
+  observations: [Observation],
+  count: Int,
+  sample: Sample,
+  empirical: Empirical,
+  options: Options,
+}
 
 type Verdict = fitted(Fit) | excluded(Reason)
 
@@ -117,5 +127,6 @@ fn Study.judge(self, candidate: Family) -> Verdict {
     parameters: intervals.parameters_of(surface, found, @options.confidence),
     log_likelihood: ln_likelihood,
     score,
+    worst_stretch: stretch.worst_stretch(distribution.formula_of(found.distribution), @empirical),
   })
 }

@@ -77,3 +77,10 @@ test "a request that makes no sense is refused" {
   expect fit(exact([1.0, F64.nan()]), [:normal]) fails :bad_observation(1, :not_finite)
   expect fit(histogram([0.0, 1.0, 2.0], [Int.max_value(), 1]), [:normal]) fails :counts_overflow
 }
+
+test "a fit's worst stretch finds a second hump" {
+  var rng = random.new(2)
+  values = draw(:gamma(2.0, 3.0), 900, edit rng) + draw(:normal(15.0, 0.2), 100, edit rng)
+  worst = fit(exact(values), [:gamma]).ranking[0].worst_stretch
+  expect 14.0 < worst.low < 15.0 < worst.high < 16.0 and worst.observed > worst.expected + 70.0
+}

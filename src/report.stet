@@ -4,6 +4,7 @@ import ./distribution { Distribution, Finite, NonNegative }
 import ./family { Family }
 import ./intervals { Parameter }
 import ./observation { Value }
+import ./stretch { Stretch }
 
 // A family at its most likely parameters.
 pub data Fit {
@@ -13,6 +14,9 @@ pub data Fit {
   log_likelihood: F64,
   // This is -2 × the log-likelihood, plus the criterion's penalty. Lower is better.
   score: Finite,
+  // Where the observed count is furthest from the expected one. For a continuous family, an exact
+  // value on either end is inside it only if there are more values than expected.
+  worst_stretch: Stretch,
 }
 
 pub type Reason =
