@@ -12,6 +12,7 @@ import ./src/input
 import ./src/intervals
 import ./src/likelihood { log_likelihood }
 import ./src/observation { can_produce }
+import ./src/plots
 import ./src/report
 import ./src/sample { Sample }
 import ./src/stretch
@@ -34,6 +35,11 @@ pub type Report = report.Report
 pub type Fit = report.Fit
 pub type Parameter = intervals.Parameter
 pub type Stretch = stretch.Stretch
+pub type Plots = plots.Plots
+pub type CumulativePoint = plots.CumulativePoint
+pub type QuantilePoint = plots.QuantilePoint
+pub type PointCount = plots.PointCount
+pub type BarCount = plots.BarCount
 pub type Exclusion = report.Exclusion
 pub type Reason = report.Reason
 
@@ -43,6 +49,10 @@ pub data Options {
   margin: NonNegative = 2.0,
   // How often a parameter's interval should hold its true value.
   confidence: Share = 0.95,
+  // The most points that a cumulative or quantile plot has.
+  plot_points: PointCount = 200,
+  // How many bars a histogram aims for.
+  histogram_bars: BarCount = 20,
 }
 
 // Makes an observation of each value.
@@ -128,5 +138,8 @@ fn Study.judge(self, candidate: Family) -> Verdict {
     log_likelihood: ln_likelihood,
     score,
     worst_stretch: stretch.worst_stretch(distribution.formula_of(found.distribution), @empirical),
+    plots: plots.plots_of(
+      found.distribution, @empirical, @options.plot_points, @options.histogram_bars,
+    ),
   })
 }

@@ -84,3 +84,9 @@ test "a fit's worst stretch finds a second hump" {
   worst = fit(exact(values), [:gamma]).ranking[0].worst_stretch
   expect 14.0 < worst.low < 15.0 < worst.high < 16.0 and worst.observed > worst.expected + 70.0
 }
+
+test "the options set the sizes of the plots" {
+  values = exact(List.filled_by(50, i => F64(i)))
+  drawn = fit(values, [:normal], Options { plot_points: 7, histogram_bars: 3 }).ranking[0].plots
+  expect drawn.cumulative.size == 7 and drawn.quantiles.size == 7 and drawn.histogram.size == 3
+}

@@ -4,6 +4,7 @@ import ./distribution { Distribution, Finite, NonNegative }
 import ./family { Family }
 import ./intervals { Parameter }
 import ./observation { Value }
+import ./plots { Plots }
 import ./stretch { Stretch }
 
 // A family at its most likely parameters.
@@ -17,6 +18,7 @@ pub data Fit {
   // Where the observed count is furthest from the expected one. For a continuous family, an exact
   // value on either end is inside it only if there are more values than expected.
   worst_stretch: Stretch,
+  plots: Plots,
 }
 
 pub type Reason =

@@ -1,0 +1,109 @@
+// Points for drawing a fit against the data.
+import ./distribution { Distribution, Formula, Share, formula_of }
+import ./empirical { Empirical }
+import ./observation { Span }
+import ./stretch { Boundary, Stretch, stretch_between }
+
+pub type PointCount = Int where it >= 2
+pub type BarCount = Int where it >= 1
+
+// The shares of the data and of the fit that are at or below `value`, or for a bin's edge, below
+// it.
+pub data CumulativePoint { value: F64, observed: F64, fitted: F64 }
+
+// The values that have `share` of the data, and of the fit, below them.
+pub data QuantilePoint { share: F64, observed: F64, fitted: F64 }
+
+// Each list is in ascending order. Nothing is placed inside a range, since the data doesn't say
+// where its values are.
+pub data Plots {
+  // Draw both shares against the value, or for a P-P plot, against each other.
+  cumulative: List<CumulativePoint>,
+  // For a Q-Q plot, draw the two values against each other.
+  quantiles: List<QuantilePoint>,
+  // A bar is widened or narrowed so as not to cut a range, so divide its counts by its width.
+  histogram: List<Stretch>,
+}
+
+pub fn plots_of(
+  distribution: Distribution,
+  empirical: Empirical,
+  max_points: PointCount,
+  bars: BarCount,
+) -> Plots {
+  formula = formula_of(distribution)
+  shown = evenly_spaced(empirical.cells.size, max_points)
+  edges = bar_edges(empirical, bars)
+  Plots {
+    cumulative: shown.filter_map(at => cumulative_point(formula, empirical, at)),
+    quantiles: shown.filter_map(at => quantile_point(distribution, empirical, at)),
+    histogram: List.filled_by(
+      edges.size - 1,
+      at => stretch_between(edges[at], edges[at + 1], formula, empirical),
+    ),
+  }
+}
+
+// Picks up to `limit` of the indexes below `size`, including the first and the last.
+fn evenly_spaced(size: Size, limit: PointCount) -> List<Int> {
+  if size <= limit { return List.filled_by(size, at => at) }
+  List.filled_by(limit, at => Int(i128(at) * (size - 1) / (limit - 1)))
+}
+
+fn last_value(cell: Span, empirical: Empirical) -> F64? {
+  if not cell.high.is_finite() { return none }
+  if empirical.kind == :discrete { cell.high - 1.0 } else { cell.high }
+}
+
+fn cumulative_point(formula: Formula, empirical: Empirical, at: Int) -> CumulativePoint? {
+  cell = empirical.cells[at]
+  CumulativePoint {
+    value: try last_value(cell, empirical),
+    observed: empirical.before[at + 1] / empirical.size,
+    fitted: formula.tails(cell.high).ln_below.exp(),
+  }
+}
+
+// A single value stands at the middle of its share, as in Hazen's (i - 1/2) / n. A range's top has
+// all of its share below it.
+fn quantile_point(distribution: Distribution, empirical: Empirical, at: Int) -> QuantilePoint? {
+  cell = empirical.cells[at]
+  observed = try last_value(cell, empirical)
+  below = empirical.before[at] + if observed == cell.low { cell.count / 2.0 } else { cell.count }
+  share = try Share.of(below / empirical.size)
+  QuantilePoint { share, observed, fitted: distribution.quantile(share) }
+}
+
+// Divides the data's finite extent into equal bars. An open-ended range gets one more.
+fn bar_edges(empirical: Empirical, bars: BarCount) -> List<Boundary> {
+  (first, last) = (empirical.cells[0], empirical.cells[empirical.cells.size - 1])
+  low = if first.low.is_finite() { first.low } else { first.high }
+  high = if last.high.is_finite() { last.high } else { last.low }
+
+  var edges: List<Boundary> = [Boundary { position: first.low, observed_below: 0.0 }]
+  for bar in 0..=bars {
+    fraction = F64(bar) / F64(bars)
+    target = match empirical.kind {
+      :continuous => low * (1.0 - fraction) + high * fraction
+      :discrete => low + F64(bar) * ((high - low) / F64(bars)).ceil()
+    }
+
+    edge = nearest_boundary(empirical, min(target, high))
+    if edges[edges.size - 1].position < edge.position < last.high { edges.push(edge) }
+  }
+
+  edges.push(Boundary { position: last.high, observed_below: empirical.size })
+  edges
+}
+
+// A target that's inside a cell moves to the cell's nearer end.
+fn nearest_boundary(empirical: Empirical, target: F64) -> Boundary {
+  begun = empirical.cells.partition_point(cell => cell.low < target)
+  var position = target
+  if empirical.cells.get(begun - 1) is some(cell) and target < cell.high {
+    position = if target - cell.low < cell.high - target { cell.low } else { cell.high }
+  }
+
+  below = empirical.cells.partition_point(cell => cell.low < position)
+  Boundary { position, observed_below: empirical.before[below] }
+}

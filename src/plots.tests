@@ -1,0 +1,68 @@
+import random
+import ./helpers { agrees, draw, exactly, seen, typical }
+import ./observation { Observation }
+import ./sample { Sample }
+
+fn plot(
+  distribution: Distribution,
+  observations: [Observation],
+  max_points: PointCount = 100,
+  bars: BarCount = 10,
+) -> Plots {
+  sample = Sample.new(observations, distribution.family().kind())
+  plots_of(distribution, Empirical.new(sample), max_points, bars)
+}
+
+fn bars_of(plots: Plots) -> List<(F64, F64, F64)> {
+  plots.histogram.map(bar => (bar.low, bar.high, bar.observed))
+}
+
+test "exact values are plotted at their usual positions" {
+  plots = plot(:exponential(2.0), exactly([5.0, 1.0, 3.0, 3.0]), bars: 2)
+  expect plots.cumulative.map(point => (point.value, point.observed))
+    == [(1.0, 0.25), (3.0, 0.75), (5.0, 1.0)]
+  expect plots.quantiles.map(point => (point.observed, point.share))
+    == [(1.0, 0.125), (3.0, 0.5), (5.0, 0.875)]
+  expect bars_of(plots) == [(1.0, 3.0, 1.0), (3.0, 5.0, 3.0)]
+  expect agrees(plots.cumulative[0].fitted, 1.0 - F64(-0.5).exp(), 1e-14)
+  expect agrees(plots.quantiles[1].fitted, 2.0 * F64(2).ln(), 1e-14)
+  expect agrees(plots.histogram[0].expected, 4.0 * (F64(-0.5).exp() - F64(-1.5).exp()), 1e-14)
+}
+
+test "bins are plotted only at their edges" {
+  bins = [
+    seen(:at_most(1.0), 2),
+    seen(:bin(1.0, 4.0), 5),
+    seen(:bin(4.0, 5.0), 2),
+    seen(:at_least(5.0)),
+  ]
+  plots = plot(:normal(3.0, 2.0), bins)
+  expected = [(1.0, 0.2), (4.0, 0.7), (5.0, 0.9)]
+  expect plots.cumulative.map(point => (point.value, point.observed)) == expected
+  expect plots.quantiles.map(point => (point.observed, point.share)) == expected
+  expect bars_of(plots)
+    == [(-F64.infinity(), 1.0, 2.0), (1.0, 4.0, 5.0), (4.0, 5.0, 2.0), (5.0, F64.infinity(), 1.0)]
+}
+
+test "a few counts get a bar each, even one that wasn't seen" {
+  poisson = Distribution.poisson(2.0)
+  plots = plot(poisson, exactly([1.0, 1.0, 2.0, 4.0]))
+  expect bars_of(plots) == [(1.0, 1.0, 2.0), (2.0, 2.0, 1.0), (3.0, 3.0, 0.0), (4.0, 4.0, 1.0)]
+  expect agrees(plots.histogram[2].expected, 4.0 * poisson.density(3.0), 1e-13)
+  expect plots.cumulative[1]
+    == CumulativePoint { value: 2.0, observed: 0.75, fitted: poisson.cumulative(2.0) }
+}
+
+test "a large sample from the distribution itself plots close to it, in few points" {
+  distribution = each(typical)
+  var rng = random.new(5)
+  values = draw(distribution, 2000, edit rng)
+  plots = plot(distribution, exactly(values), max_points: 12)
+  expect plots.cumulative.size == 12 and plots.quantiles.size == 12
+  expect plots.cumulative[0].value == values.min() and plots.cumulative[11].value == values.max()
+  expect plots.cumulative.all(point => point.observed.is_near(point.fitted, 0.04))
+  expect plots.histogram.size <= 10 and plots.histogram.sum(bar => bar.observed) == 2000.0
+  expect plots.histogram.all(
+    bar => bar.observed.is_near(bar.expected, 4.0 * bar.expected.sqrt() + 2.0)
+  )
+}
