@@ -6,6 +6,7 @@ import ./intervals { Parameter }
 import ./observation { Value }
 import ./plots { Plots }
 import ./stretch { Stretch }
+import ./summary { summary_of }
 
 // A family at its most likely parameters.
 pub data Fit {
@@ -31,6 +32,17 @@ pub type Reason =
   // AICc needs at least two more observations than the family has parameters.
   | too_few_observations
 
+Reason is Shown {
+  fn text(self) -> Text {
+    match self {
+      :cannot_produce(index, value) => "it can't produce the observation at index {index}, {value}"
+      :no_maximum => "the data doesn't single out its most likely parameters"
+      :beyond_precision => "its most likely parameters are beyond what floats can express"
+      :too_few_observations => "there are too few observations for the criterion"
+    }
+  }
+}
+
 pub data Exclusion { family: Family, reason: Reason }
 
 pub type Report {
@@ -41,6 +53,10 @@ pub type Report {
   pub readonly observation_count: Int,
   pub readonly criterion: Criterion,
   pub readonly margin: NonNegative,
+}
+
+Report is Shown {
+  fn text(self) -> Text { summary_of(self) }
 }
 
 pub fn ranked(
