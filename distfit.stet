@@ -131,15 +131,16 @@ fn Study.judge(self, candidate: Family) -> Verdict {
   // The search only proposes parameters. The score comes from the caller's own list.
   ln_likelihood = log_likelihood(found.distribution, @observations)
   score = Finite.of(penalty - 2.0 * ln_likelihood) else return :excluded(:beyond_precision)
+  comparison = stretch.Comparison.new(distribution.formula_of(found.distribution), @sample)
   :fitted(Fit {
     family: candidate,
     distribution: found.distribution,
     parameters: intervals.parameters_of(surface, found, @options.confidence),
     log_likelihood: ln_likelihood,
     score,
-    worst_stretch: stretch.worst_stretch(distribution.formula_of(found.distribution), @empirical),
+    worst_stretch: comparison.worst_stretch(),
     plots: plots.plots_of(
-      found.distribution, @empirical, @options.plot_points, @options.histogram_bars,
+      found.distribution, @empirical, comparison, @options.plot_points, @options.histogram_bars,
     ),
   })
 }

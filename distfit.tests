@@ -101,7 +101,7 @@ test "a report prints its ranking, its exclusions and each family's worst stretc
        fits worst from 4 to 5: 5 observed, 1.3 expected
     2. exponential: 43.75, 0.32 behind, indistinguishable from the best (margin 0.5)
        mean 5 (2.69 to 10.94)
-       fits worst from 0 to 4: 0 observed, 4.4 expected
+       fits worst above 0 and below 4: 0 observed, 4.4 expected
     3. normal: 43.82, 0.39 behind, indistinguishable from the best (margin 0.5)
        mean 5 (2.71 to 7.29)
        sd 2.92 (1.91 to 5.23)

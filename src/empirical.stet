@@ -1,4 +1,4 @@
-// Where the observed values lie, with no family assumed. It's what each fit is compared with.
+// Where the observed values lie, with no family assumed. It's what the plots draw each fit against.
 //
 // This is Turnbull's estimate. For exact values or separate bins it's simply their counts, and with
 // lower limits as well, it's the Kaplan-Meier estimate.

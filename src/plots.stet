@@ -1,8 +1,9 @@
 // Points for drawing a fit against the data.
 import ./distribution { Distribution, Formula, Share, formula_of }
 import ./empirical { Empirical }
+import ./family { Family }
 import ./observation { Span }
-import ./stretch { Boundary, Stretch, stretch_between }
+import ./stretch { Comparison, Stretch }
 
 pub type PointCount = Int where it >= 2
 pub type BarCount = Int where it >= 1
@@ -14,33 +15,30 @@ pub data CumulativePoint { value: F64, observed: F64, fitted: F64 }
 // The values that have `share` of the data, and of the fit, below them.
 pub data QuantilePoint { share: F64, observed: F64, fitted: F64 }
 
-// Each list is in ascending order. Nothing is placed inside a range, since the data doesn't say
-// where its values are.
+// Each list is in ascending order. No point is inside a bin, since the data doesn't say where its
+// values are.
 pub data Plots {
   // Draw both shares against the value, or for a P-P plot, against each other.
   cumulative: List<CumulativePoint>,
   // For a Q-Q plot, draw the two values against each other.
   quantiles: List<QuantilePoint>,
-  // A bar is widened or narrowed so as not to cut a range, so divide its counts by its width.
+  // A bar is widened or narrowed so as not to cut a bin, so divide its counts by its width.
   histogram: List<Stretch>,
 }
 
 pub fn plots_of(
   distribution: Distribution,
   empirical: Empirical,
+  comparison: Comparison,
   max_points: PointCount,
   bars: BarCount,
 ) -> Plots {
   formula = formula_of(distribution)
   shown = evenly_spaced(empirical.cells.size, max_points)
-  edges = bar_edges(empirical, bars)
   Plots {
     cumulative: shown.filter_map(at => cumulative_point(formula, empirical, at)),
     quantiles: shown.filter_map(at => quantile_point(distribution, empirical, at)),
-    histogram: List.filled_by(
-      edges.size - 1,
-      at => stretch_between(edges[at], edges[at + 1], formula, empirical),
-    ),
+    histogram: histogram(distribution.family(), empirical, comparison, bars),
   }
 }
 
@@ -74,13 +72,22 @@ fn quantile_point(distribution: Distribution, empirical: Empirical, at: Int) -> 
   QuantilePoint { share, observed, fitted: distribution.quantile(share) }
 }
 
-// Divides the data's finite extent into equal bars. An open-ended range gets one more.
-fn bar_edges(empirical: Empirical, bars: BarCount) -> List<Boundary> {
+// Divides the cells' finite extent into equal bars. Ranges that reach beyond it get one more on
+// each side.
+fn histogram(
+  family: Family,
+  empirical: Empirical,
+  comparison: Comparison,
+  bars: BarCount,
+) -> List<Stretch> {
   (first, last) = (empirical.cells[0], empirical.cells[empirical.cells.size - 1])
   low = if first.low.is_finite() { first.low } else { first.high }
   high = if last.high.is_finite() { last.high } else { last.low }
+  spans = comparison.sample.spans
+  bottom = if family.support == :any_number { spans[0].low } else { max(spans[0].low, 0.0) }
+  top = spans.max_by(span => span.high)?.high else panic("a sample isn't empty")
 
-  var edges: List<Boundary> = [Boundary { position: first.low, observed_below: 0.0 }]
+  var stretches = List<Stretch>(), start = comparison.cut_below(bottom)
   for bar in 0..=bars {
     fraction = F64(bar) / F64(bars)
     target = match empirical.kind {
@@ -88,22 +95,22 @@ fn bar_edges(empirical: Empirical, bars: BarCount) -> List<Boundary> {
       :discrete => low + F64(bar) * ((high - low) / F64(bars)).ceil()
     }
 
-    edge = nearest_boundary(empirical, min(target, high))
-    if edges[edges.size - 1].position < edge.position < last.high { edges.push(edge) }
+    edge = outside_cells(empirical, min(target, high))
+    if not (start.position < edge < top) { continue }
+
+    end = comparison.cut_below(edge)
+    stretches.push(comparison.stretch(start, end))
+    start = end
   }
 
-  edges.push(Boundary { position: last.high, observed_below: empirical.size })
-  edges
+  stretches.push(comparison.stretch(start, comparison.cut_above(top)))
+  stretches
 }
 
 // A target that's inside a cell moves to the cell's nearer end.
-fn nearest_boundary(empirical: Empirical, target: F64) -> Boundary {
+fn outside_cells(empirical: Empirical, target: F64) -> F64 {
   begun = empirical.cells.partition_point(cell => cell.low < target)
-  var position = target
-  if empirical.cells.get(begun - 1) is some(cell) and target < cell.high {
-    position = if target - cell.low < cell.high - target { cell.low } else { cell.high }
-  }
-
-  below = empirical.cells.partition_point(cell => cell.low < position)
-  Boundary { position, observed_below: empirical.before[below] }
+  cell = empirical.cells.get(begun - 1) else return target
+  if target >= cell.high { return target }
+  if target - cell.low < cell.high - target { cell.low } else { cell.high }
 }

@@ -10,7 +10,8 @@ fn plot(
   bars: BarCount = 10,
 ) -> Plots {
   sample = Sample.new(observations, distribution.family().kind())
-  plots_of(distribution, Empirical.new(sample), max_points, bars)
+  comparison = Comparison.new(formula_of(distribution), sample)
+  plots_of(distribution, Empirical.new(sample), comparison, max_points, bars)
 }
 
 fn bars_of(plots: Plots) -> List<(F64, F64, F64)> {
@@ -65,4 +66,9 @@ test "a large sample from the distribution itself plots close to it, in few poin
   expect plots.histogram.all(
     bar => bar.observed.is_near(bar.expected, 4.0 * bar.expected.sqrt() + 2.0)
   )
+}
+
+test "a histogram starts where its family does" {
+  bins = [seen(:rounded(0.0, 1.0)), seen(:rounded(1.0, 1.0))]
+  expect bars_of(plot(:exponential(1.0), bins)) == [(0.0, 0.5, 1.0), (0.5, 1.5, 1.0)]
 }

@@ -3,8 +3,9 @@ import ./family { Kind }
 import ./observation { Observation, Span, span_of }
 
 // The spans are in order, and equal ones are merged, so rounded data costs only as much as it has
-// different values. `size` is the total of their counts.
-pub data Sample { kind: Kind, spans: List<Span>, size: F64 }
+// different values. `size` is the total of their counts, and `edges` has their ends in order,
+// between the two infinities.
+pub data Sample { kind: Kind, spans: List<Span>, size: F64, edges: List<F64> }
 
 pub fn Sample.new(observations: [Observation], kind: Kind) -> Sample {
   var seen =
@@ -20,7 +21,11 @@ pub fn Sample.new(observations: [Observation], kind: Kind) -> Sample {
     }
   }
 
-  Sample { kind, size: spans.sum(span => span.count), spans }
+  var edges: List<F64> = [-F64.infinity(), F64.infinity()]
+  for span in spans { edges.extend([span.low, span.high]) }
+  edges.sort()
+  edges.dedup()
+  Sample { kind, size: spans.sum(span => span.count), spans, edges }
 }
 
 // Says whether one number is inside every span, or on its edge.

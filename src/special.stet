@@ -25,6 +25,12 @@ pub fn ln_complement(ln_p: F64) -> F64 {
   if ln_p > -0.7 { (-ln_p.expm1()).ln() } else { (-ln_p.exp()).log1p() }
 }
 
+// Returns ln(a + b), given ln(a) and ln(b).
+pub fn ln_sum(ln_a: F64, ln_b: F64) -> F64 {
+  (lesser, greater) = (min(ln_a, ln_b), max(ln_a, ln_b))
+  if lesser == ln_zero { greater } else { greater + (lesser - greater).exp().log1p() }
+}
+
 // Returns ln(x / y), even if the quotient is too large or too small for a float.
 pub fn ln_ratio(x: F64, y: F64) -> F64 {
   ratio = x / y

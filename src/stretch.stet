@@ -1,78 +1,150 @@
 // Compares how many values a fit expects in a stretch with how many were seen there.
+//
+// A range that's partly in a stretch is split in the fit's own proportions. So a fit is only said
+// to miss where the data contradicts it, and never because of a guess at where a range's values
+// were.
 import ./distribution { Formula }
-import ./empirical { Empirical }
+import ./likelihood { ln_probability }
+import ./sample { Sample }
+import ./special { ln_sum, ln_zero }
 
 // For a discrete family, it's the counts from `low` to `high`, including both. Either end may be
-// infinite. Where observations' ranges overlap, `observed` is an estimate, and may not be whole.
+// infinite. `observed` isn't whole if a range had to be split.
 pub data Stretch { low: F64, high: F64, observed: F64, expected: F64 }
 
-// A place that isn't inside any cell, so it's known how many values were below it.
-pub data Boundary { position: F64, observed_below: F64 }
-
-fn expected_below(boundary: Boundary, formula: Formula, empirical: Empirical) -> F64 {
-  empirical.size * formula.tails(boundary.position).ln_below.exp()
+// One fit beside the data.
+pub type Comparison {
+  formula: Formula,
+  pub readonly sample: read Sample,
+  // How many values were below each of the sample's edges, and how many were exactly on it.
+  below: List<F64>,
+  on: List<F64>,
 }
 
-pub fn stretch_between(
-  start: Boundary,
-  end: Boundary,
-  formula: Formula,
-  empirical: Empirical,
-) -> Stretch {
-  (low, high) = match empirical.kind {
+pub fn Comparison.new(formula: Formula, sample: Sample) -> Comparison {
+  edges = sample.edges
+  var on = List.filled(edges.size, 0.0), unsplit = List.filled(edges.size - 1, 0.0)
+  var weights = RunSums.new(edges.size - 1), start = 0
+  for span in sample.spans {
+    start += edges[start..].find(span.low)
+      else panic("the spans are in order, and their ends are edges")
+    if span.is_point() {
+      on[start] += span.count
+    } else if span.high == edges[start + 1] {
+      unsplit[start] += span.count
+    } else {
+      // Each part of the range gets this weight times its own probability.
+      end = edges.partition_point(edge => edge < span.high)
+      weights.add(start, end, span.count.ln() - ln_probability(formula, span.low, span.high))
+    }
+  }
+
+  var below: List<F64> = [0.0]
+  for at, ln_weight in weights.totals() {
+    split = if ln_weight == ln_zero {
+      0.0
+    } else {
+      (ln_weight + ln_probability(formula, edges[at], edges[at + 1])).exp()
+    }
+
+    below.push(below[at] + on[at] + unsplit[at] + split)
+  }
+
+  Comparison { formula, sample, below, on }
+}
+
+// A place on the number line, with how many values were seen before it, and how many were expected.
+pub data Cut { position: F64, observed: F64, expected: F64 }
+
+fn Comparison.cut(self, position: F64, observed: F64) -> Cut {
+  Cut { position, observed, expected: @sample.size * @formula.tails(position).ln_below.exp() }
+}
+
+// Returns the cut that's just below this number.
+pub fn Comparison.cut_below(self, x: F64) -> Cut {
+  next = @sample.edges.partition_point(edge => edge < x)
+  if @sample.edges[next] == x { return @cut(x, @below[next]) }
+
+  previous = @sample.edges[next - 1]
+  passed = @below[next - 1] + @on[next - 1]
+  ln_part = ln_probability(@formula, previous, x)
+  if ln_part == ln_zero or passed == @below[next] { return @cut(x, passed) }
+
+  fraction = (ln_part - ln_probability(@formula, previous, @sample.edges[next])).exp()
+  @cut(x, passed + (@below[next] - passed) * fraction)
+}
+
+// Returns the cut that's just above this number.
+pub fn Comparison.cut_above(self, x: F64) -> Cut {
+  next = @sample.edges.partition_point(edge => edge < x)
+  if @sample.edges[next] == x { @cut(x, @below[next] + @on[next]) } else { @cut_below(x) }
+}
+
+pub fn Comparison.stretch(self, start: Cut, end: Cut) -> Stretch {
+  (low, high) = match @sample.kind {
     :continuous => (start.position, end.position)
     :discrete => (max(start.position, 0.0), end.position - 1.0)
   }
 
-  observed = end.observed_below - start.observed_below
-  expected = expected_below(end, formula, empirical) - expected_below(start, formula, empirical)
-  Stretch { low, high, observed, expected }
+  Stretch {
+    low,
+    high,
+    observed: end.observed - start.observed,
+    expected: end.expected - start.expected,
+  }
 }
 
-// Returns the stretch whose observed and expected counts differ the most, as in Kuiper's test.
-//
-// The surplus of observed over expected values below a place falls across each gap between cells.
-// So it's highest at the start of some gap and lowest at the end of one, and the stretch joins
-// those two.
-pub fn worst_stretch(formula: Formula, empirical: Empirical) -> Stretch {
-  var highest = 0, highest_surplus = -F64.infinity()
-  var lowest = 0, lowest_surplus = F64.infinity()
-  for gap, observed in empirical.before {
-    at_start = observed - expected_below(gap_start(empirical, gap), formula, empirical)
-    at_end = observed - expected_below(gap_end(empirical, gap), formula, empirical)
-    if at_start > highest_surplus { (highest, highest_surplus) = (gap, at_start) }
+fn Cut.surplus(self) -> F64 { @observed - @expected }
 
-    // Taking the last of a tie keeps a perfect fit's stretch from being empty.
-    if at_end <= lowest_surplus { (lowest, lowest_surplus) = (gap, at_end) }
+// Returns the stretch whose observed and expected counts differ the most, as in Kuiper's test. It
+// joins the cuts with the highest and the lowest surplus. Those are at edges, since between two
+// edges the surplus only moves one way.
+pub fn Comparison.worst_stretch(self) -> Stretch {
+  first = @cut(-F64.infinity(), 0.0)
+  last = @cut(F64.infinity(), @below[@below.size - 1])
+  var highest = first, lowest = first
+  for at in 1..@sample.edges.size - 1 {
+    under = @cut(@sample.edges[at], @below[at])
+    over = Cut { ..under, observed: under.observed + @on[at] }
+    if under.surplus() < lowest.surplus() { lowest = under }
+    if over.surplus() > highest.surplus() { highest = over }
   }
 
-  (top, bottom) = (gap_start(empirical, highest), gap_end(empirical, lowest))
-  (start, end) = match (highest == 0, lowest == empirical.cells.size) {
-    (true, false) => lesser_side(bottom, formula, empirical)
-    (false, true) => lesser_side(top, formula, empirical)
-    else => if lowest < highest { (bottom, top) } else { (top, bottom) }
-  }
-
-  stretch_between(start, end, formula, empirical)
-}
-
-// All that's below a place is off by just as much as all that's above it. "Too many zeros" says
-// more than "too few of everything else", so this picks the side that has fewer values.
-fn lesser_side(cut: Boundary, formula: Formula, empirical: Empirical) -> (Boundary, Boundary) {
-  if cut.observed_below + expected_below(cut, formula, empirical) <= empirical.size {
-    (gap_start(empirical, 0), cut)
+  // Of two cuts beside one exact value, the one below it comes first.
+  (start, end) = if lowest.position <= highest.position {
+    (lowest, highest)
   } else {
-    (cut, gap_end(empirical, empirical.cells.size))
+    (highest, lowest)
+  }
+
+  if start != first { return @stretch(start, end) }
+
+  // All that's below a place is off by just as much as all that's above it. "Too many zeros" says
+  // more than "too few of everything else", so this picks the side that has fewer values.
+  is_lesser_below = end != first and end.observed + end.expected <= @sample.size
+  if is_lesser_below { @stretch(first, end) } else { @stretch(end, last) }
+}
+
+// Adds numbers to runs of a list, in logarithms. A running total that's added to where a run
+// starts, and subtracted from where it ends, would lose the small numbers, so this is a segment
+// tree.
+type RunSums { nodes: List<F64> }
+
+fn RunSums.new(size: Size) -> RunSums { RunSums { nodes: List.filled(2 * size, ln_zero) } }
+
+fn RunSums.add(edit self, start: Int, end: Int, ln_amount: F64) {
+  var low = start + @nodes.size / 2, high = end + @nodes.size / 2
+  while low < high {
+    decreases high - low
+
+    if low % 2 == 1 { @nodes[low] = ln_sum(@nodes[low], ln_amount) }
+    if high % 2 == 1 { @nodes[high - 1] = ln_sum(@nodes[high - 1], ln_amount) }
+    (low, high) = ((low + 1) / 2, high / 2)
   }
 }
 
-// Gap i is the one before cell i, and there's one more after the last cell.
-fn gap_start(empirical: Empirical, gap: Int) -> Boundary {
-  position = if gap == 0 { -F64.infinity() } else { empirical.cells[gap - 1].high }
-  Boundary { position, observed_below: empirical.before[gap] }
-}
-
-fn gap_end(empirical: Empirical, gap: Int) -> Boundary {
-  position = if gap == empirical.cells.size { F64.infinity() } else { empirical.cells[gap].low }
-  Boundary { position, observed_below: empirical.before[gap] }
+fn RunSums.totals(self) -> List<F64> {
+  var nodes = copy @nodes
+  for at in 2..nodes.size { nodes[at] = ln_sum(nodes[at], nodes[at / 2]) }
+  nodes.split_off(nodes.size / 2)
 }

@@ -2,11 +2,10 @@ import random
 import ./distribution { Distribution, formula_of }
 import ./helpers { agrees, draw, exactly, seen, typical }
 import ./observation { Observation }
-import ./sample { Sample }
 
 fn worst(distribution: Distribution, observations: [Observation]) -> Stretch {
   sample = Sample.new(observations, distribution.family().kind())
-  worst_stretch(formula_of(distribution), Empirical.new(sample))
+  Comparison.new(formula_of(distribution), sample).worst_stretch()
 }
 
 test "a pile of values is the worst stretch, and so is a hole" {
@@ -57,4 +56,25 @@ test "no stretch is worse than the worst, by trying them all" (seed: u32, size: 
   })
 
   expect found.observed == F64(inside)
+}
+
+test "one exact value among many binned ones doesn't draw them all to itself" {
+  // These are about the counts that the distribution expects.
+  bins = [seen(:bin(0.0, 1.0), 632), seen(:bin(1.0, 2.0), 233), seen(:at_least(2.0), 135)]
+  found = worst(:exponential(1.0), bins[..] + exactly([0.4, 2.5]))
+  expect (found.observed - found.expected).abs() < 2.0
+}
+
+test "ranges are split as a plain sum over them would be" (ranges: List<(u8, u8)>, at: u8) {
+  // Most of these ranges are so far out that their probabilities underflow.
+  formula = formula_of(:normal(3.0, each(1.0, 50.0)))
+  spans = ranges.map(((low, width)) => (F64(low), F64(low) + F64(width) + 1.0))
+  sample = Sample.new(spans.map(((low, high)) => seen(:bin(low, high))), :continuous)
+  x = F64(at) + each(0.0, 0.01)
+  expected = spans.sum(((low, high)) => {
+    if x <= low { return 0.0 }
+    (ln_probability(formula, low, min(x, high)) - ln_probability(formula, low, high)).exp()
+  })
+
+  expect Comparison.new(formula, sample).cut_below(x).observed.is_near(expected, 1e-8)
 }

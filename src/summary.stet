@@ -1,4 +1,5 @@
 // Words a report for a person to read.
+import ./family { Kind }
 import ./intervals { Parameter }
 import ./report { Report }
 import ./stretch { Stretch }
@@ -10,7 +11,7 @@ pub fn summary_of(report: Report) -> Text {
   for at, fit in report.ranking {
     lines.push("{at + 1}. {fit.family}: {fit.score.to_fixed(2)}{standing(report, at)}")
     for parameter in fit.parameters { lines.push("   {parameter_text(parameter)}") }
-    lines.push("   fits worst {stretch_text(fit.worst_stretch)}")
+    lines.push("   fits worst {stretch_text(fit.worst_stretch, fit.family.kind())}")
   }
 
   for each in report.excluded { lines.push("{each.family} is excluded: {each.reason}") }
@@ -33,13 +34,15 @@ fn parameter_text(parameter: Parameter) -> Text {
   "{parameter.name} {shortened(parameter.estimate, min(under, over))} ({low} to {high})"
 }
 
-fn stretch_text(stretch: Stretch) -> Text {
+fn stretch_text(stretch: Stretch, kind: Kind) -> Text {
   width = stretch.high - stretch.low
   (low, high) = (end_text(stretch.low, width), end_text(stretch.high, width))
+  has_ends = kind == :discrete or stretch.observed > stretch.expected
   place = match (stretch.low.is_finite(), stretch.high.is_finite()) {
-    (true, true) => if width == 0.0 { "at {low}" } else { "from {low} to {high}" }
-    (true, false) => "from {low} up"
-    (false, true) => "up to {high}"
+    (true, true) if width == 0.0 => "at {low}"
+    (true, true) => if has_ends { "from {low} to {high}" } else { "above {low} and below {high}" }
+    (true, false) => if has_ends { "from {low} up" } else { "above {low}" }
+    (false, true) => if has_ends { "up to {high}" } else { "below {high}" }
     (false, false) => "nowhere in particular"
   }
 
