@@ -116,3 +116,8 @@ test "a problem prints as a sentence" {
   expect "{Problem.bad_observation(3, :bad_step)}"
     == "the observation at index 3 needs a finite step above 0"
 }
+
+test "a negative value excludes the discrete families" {
+  result = fit(exact([2.0, -7.0]), [:poisson])
+  expect result.excluded[0].reason == :cannot_produce(1, :exact(-7.0))
+}

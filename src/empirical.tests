@@ -81,3 +81,5 @@ test "no other place would make overlapping ranges more likely" (ranges: List<(u
     expect gain <= 1.0 + 1e-6
   }
 }
+
+expect cells_of([seen(:at_least(F64.max_value()))]) == [(F64.max_value(), F64.infinity(), 1.0)]

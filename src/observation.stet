@@ -90,10 +90,11 @@ pub fn span_of(observation: Observation, kind: Kind) -> Span {
   count = F64(observation.count)
   match kind {
     :continuous => Span { low: range.low, high: range.high, count }
-    :discrete => Span {
-      low: max(range.low.ceil(), 0.0),
-      high: range.last_whole_number() + 1.0,
-      count,
+    :discrete => {
+      // A value that holds no count has no width. It excludes every discrete family, so it's never
+      // scored.
+      first = max(range.low.ceil(), 0.0)
+      Span { low: first, high: max(range.last_whole_number() + 1.0, first), count }
     }
   }
 }

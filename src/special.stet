@@ -107,16 +107,16 @@ pub fn gamma_tails(shape: F64, x: F64, mean: F64) -> Tails {
 
   ln_kernel = gamma_ln_kernel(shape, x, mean)
   if y < shape + 1.0 {
-    return tails_from_below(ln_kernel + gamma_series(shape, y).ln())
+    return tails_from_below(ln_kernel + ln_ratio(gamma_series(shape, y), shape))
   }
 
   fraction = continued_fraction(y - shape + 1.0, n => (n * (shape - n), y - shape + 1.0 + 2.0 * n))
   tails_from_above(ln_kernel - fraction.ln())
 }
 
-// Sums y^n / (a (a + 1) … (a + n)). Where `gamma_tails` uses it, it takes under 1,000 terms.
+// Sums y^n / ((a + 1) … (a + n)). Where `gamma_tails` uses it, it takes under 1,000 terms.
 fn gamma_series(a: F64, y: F64) -> F64 {
-  var term = 1.0 / a, total = term
+  var term = 1.0, total = 1.0
   for n in 1..max_terms {
     term *= y / (a + F64(n))
     total += term
@@ -155,6 +155,15 @@ pub fn beta_ln_kernel(a: F64, b: F64, x: F64, y: F64) -> F64 {
 
 // Returns the tails at x of the beta distribution. y is 1 - x.
 pub fn beta_tails(a: F64, b: F64, x: F64, y: F64) -> Tails {
+  // In the middle of a distribution this narrow, the fraction is slow, and a shifted normal is as
+  // accurate.
+  if min(a, b) > 1e10 {
+    total = a + b
+    z = (2.0 * max(a * deviance(x, a / total) + b * deviance(y, b / total), 0.0)).sqrt()
+    shift = (b - a) / total / (3.0 * (a / total * b).sqrt())
+    if z < 3.0 { return normal_tails(z.copysign(b * x - a * y) + shift) }
+  }
+
   if (a + 1.0) * y > (b + 1.0) * x {
     tails_from_below(beta_ln_below(a, b, x, y))
   } else {

@@ -54,3 +54,11 @@ test "the gamma's tails are accurate on each side of each change of method" {
 
 expect agrees(ln_ratio(1e-300, 1e300), -600.0 * F64(10).ln(), 1e-15)
 expect normal_tails(F64.infinity()) == all_below
+
+test "the beta's shortcut for huge parameters agrees with its continued fraction" {
+  (a, b) = each((2e10, 5e11), (5e11, 2e10))
+  x = (a - each(1e3, 1e5, 3e5)) / (a + b)
+  expect beta_tails(a, b, x, 1.0 - x).ln_below.is_near(beta_ln_below(a, b, x, 1.0 - x), 1e-9)
+}
+
+expect gamma_tails(1e307, 0.9, mean: 1.0).ln_below.is_finite()

@@ -86,12 +86,14 @@ pub fn Comparison.stretch(self, start: Cut, end: Cut) -> Stretch {
     :discrete => (max(start.position, 0.0), end.position - 1.0)
   }
 
-  Stretch {
-    low,
-    high,
-    observed: end.observed - start.observed,
-    expected: end.expected - start.expected,
+  // Subtracting the cuts' expected counts would lose a small one in the upper tail.
+  share = if start.position == end.position {
+    0.0
+  } else {
+    ln_probability(@formula, start.position, end.position).exp()
   }
+
+  Stretch { low, high, observed: end.observed - start.observed, expected: @sample.size * share }
 }
 
 fn Cut.surplus(self) -> F64 { @observed - @expected }

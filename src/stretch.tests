@@ -78,3 +78,10 @@ test "ranges are split as a plain sum over them would be" (ranges: List<(u8, u8)
 
   expect Comparison.new(formula, sample).cut_below(x).observed.is_near(expected, 1e-8)
 }
+
+test "a stretch far up the tail keeps its tiny expected count" {
+  sample = Sample.new(exactly([1.0]), :continuous)
+  comparison = Comparison.new(formula_of(:exponential(1.0)), sample)
+  far = comparison.stretch(comparison.cut_below(100.0), comparison.cut_below(F64.infinity()))
+  expect agrees(far.expected, F64(-100).exp(), 1e-13)
+}

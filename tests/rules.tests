@@ -1,0 +1,154 @@
+// Tries the package's rules on generated data, both realistic and wild.
+import random
+import ../distfit { Distribution, Fit, Kind, Observation, Options, Report, Value }
+import ../src/helpers { draw, seen, typical }
+import ../src/likelihood { log_likelihood }
+
+const few_points = Options { plot_points: 5, histogram_bars: 4 }
+
+// Reports a true value in one of the ways that a record might. A limit is chosen without looking at
+// it.
+fn blurred(x: F64, limit: F64, step: F64, edit rng: random.Rng) -> Value {
+  match rng.below(5) {
+    0 => :rounded((x / step).round() * step, step)
+    1 => :between(x - step * rng.float(), x + step * rng.float())
+    2 => if x < limit { :exact(x) } else { :at_least(limit) }
+    3 => if x > limit { :exact(x) } else { :at_most(limit) }
+    else => :exact(x)
+  }
+}
+
+// Changes each parameter by a factor. A dispersion of 0 would stay there, so it's raised as well.
+fn nudged(distribution: Distribution, a: F64, b: F64) -> Distribution {
+  match distribution {
+    :normal(mean, sd) => :normal(mean + sd * (a - 1.0), sd * b)
+    :logistic(location, scale) => :logistic(location + scale * (a - 1.0), scale * b)
+    :gumbel(location, scale) => :gumbel(location + scale * (a - 1.0), scale * b)
+    :lognormal(mean, sd) => :lognormal(mean + sd * (a - 1.0), sd * b)
+    :loglogistic(shape, scale) => :loglogistic(shape * a, scale * b)
+    :weibull(shape, scale) => :weibull(shape * a, scale * b)
+    :gamma(shape, scale) => :gamma(shape * a, scale * b)
+    :exponential(mean) => :exponential(mean * a)
+    :poisson(mean) => :poisson(mean * a)
+    :geometric(chance) => :geometric(chance / (chance + (1.0 - chance) * a))
+    :negative_binomial(mean, dispersion) =>
+      :negative_binomial(mean * a, dispersion * b + max(b - 1.0, 0.0))
+  }
+}
+
+// The other distribution may be at the very same peak, so this allows for rounding.
+fn is_as_likely(fit: Fit, other: Distribution, observations: [Observation]) -> Bool {
+  log_likelihood(other, observations)
+    <= fit.log_likelihood + 1e-11 * (1.0 + fit.log_likelihood.abs())
+}
+
+fn expect_most_likely(fit: Fit, observations: [Observation]) {
+  factors = [0.5, 0.999, 1.0, 1.001, 2.0]
+  for a in factors {
+    for b in factors {
+      expect is_as_likely(fit, nudged(fit.distribution, a, b), observations)
+    }
+  }
+}
+
+// A range is split by subtracting logarithms of probabilities. Those can be as low as -1e15, for a
+// range that's absurdly far from a fit, and then their last digits show in its count.
+fn splitting_error(fit: Fit, observations: [Observation]) -> F64 {
+  observations.filter(each => each.count > 0).sum(each => {
+    ln_chance = log_likelihood(fit.distribution, [seen(each.value)])
+    F64(each.count) * (8.0 * F64.epsilon() * ln_chance.abs()).expm1()
+  })
+}
+
+// A NaN fails each of these comparisons.
+fn expect_sound(report: Report, observations: [Observation]) {
+  size = F64(report.observation_count)
+  for fit in report.ranking {
+    error = size * 1e-6 + splitting_error(fit, observations)
+    for parameter in fit.parameters { expect parameter.low <= parameter.estimate <= parameter.high }
+    for stretch in fit.plots.histogram + [fit.worst_stretch] {
+      expect stretch.low <= stretch.high
+      expect 0.0 <= stretch.observed <= size + error
+      expect 0.0 <= stretch.expected <= size * 1.000001
+    }
+
+    expect fit.plots.histogram.sum(bar => bar.observed).is_near(size, error)
+    expect fit.plots.cumulative.all(
+      point => 0.0 < point.observed <= 1.0 and 0.0 <= point.fitted <= 1.0
+    )
+    expect fit.plots.quantiles.all(point => not point.fitted.is_nan())
+  }
+
+  expect not "{report}".contains("NaN")
+}
+
+test "on realistic data, no nearby parameters are more likely, and nor are the true ones" (
+  seed: u32,
+) {
+  set_time_limit(120s)
+  var rng = random.new(seed)
+  truth = typical[rng.below(typical.size)]
+  step = (truth.quantile(0.9) - truth.quantile(0.1)) * [0.01, 0.2, 1.0][rng.below(3)]
+  observations = draw(truth, 2 + rng.below(30), edit rng).map(x => {
+    seen(blurred(x, truth.quantile(rng.float()), step, edit rng))
+  })
+
+  report = distfit.fit(observations, truth.family().kind().families(), few_points)
+  expect_sound(report, observations)
+  expect report.excluded.all(each => each.reason != :beyond_precision)
+  for fit in report.ranking {
+    expect_most_likely(fit, observations)
+    if fit.family == truth.family() { expect is_as_likely(fit, truth, observations) }
+  }
+}
+
+const wild_numbers = [
+  0.0,
+  -0.0,
+  1.0,
+  2.0,
+  3.0,
+  7.0,
+  0.1,
+  -1.0,
+  1000.0,
+  1001.0,
+  1.0000000000000002,
+  1e9,
+  1000000001.0,
+  4e15,
+  1e-9,
+  5e-324,
+  1e-300,
+  1e300,
+  -1e300,
+  F64.max_value(),
+  F64.min_value(),
+]
+
+const wild_counts = [0, 1, 1, 1, 1, 2, 5, 1000, 1_000_000_000, 1 << 60]
+
+fn wild_observation(edit rng: random.Rng) -> Observation {
+  (a, b) = (wild_numbers[rng.below(wild_numbers.size)], wild_numbers[rng.below(wild_numbers.size)])
+  value: Value = match rng.below(7) {
+    0 if b > 0.0 => :rounded(a, b)
+    1 => :between(min(a, b), max(a, b))
+    2 if a != b => :bin(min(a, b), max(a, b))
+    3 => :at_least(a)
+    4 => :at_most(a)
+    else => :exact(a)
+  }
+
+  seen(value, wild_counts[rng.below(wild_counts.size)])
+}
+
+test "on wild data, each family is excluded or gets a sound fit" (seed: u32, kind: Kind) {
+  set_time_limit(120s)
+  var rng = random.new(seed)
+  observations = List.filled_by(1 + rng.below(4), _ => wild_observation(edit rng))
+  if observations.all(each => each.count == 0) { return }
+
+  report = distfit.fit(observations, kind.families(), few_points)
+  expect report.ranking.size + report.excluded.size == kind.families().size
+  expect_sound(report, observations)
+}
