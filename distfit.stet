@@ -83,6 +83,38 @@ pub fn fit(
   candidates: [Family],
   options: Options = Options {},
 ) -> Report fails Problem {
+  claim succeeds == (input.is_one_kind(candidates) and input.is_usable(observations))
+
+  // Each candidate comes back once, and nothing else does.
+  claim if succeeds {
+    every asked: Family {
+      result.ranking.count(each => each.family == asked)
+          + result.excluded.count(each => each.family == asked)
+        == if candidates.has(asked) { 1 } else { 0 }
+    }
+  }
+
+  // Discrete and continuous families are never ranked together.
+  claim if succeeds {
+    every each in result.ranking { each.distribution.family().kind() == candidates[0].kind() }
+  }
+
+  claim if succeeds {
+    result.observation_count == observations.sum(each => each.count)
+      and result.criterion == options.criterion
+      and result.margin == options.margin
+  }
+
+  claim if succeeds {
+    every each in result.ranking {
+      is_scored_on(observations, each, options.criterion, result.observation_count)
+    }
+  }
+
+  claim if succeeds {
+    every each in result.excluded { is_fair_reason(observations, each.family, each.reason) }
+  }
+
   kind = input.common_kind(candidates)
   count = input.checked_count(observations)
   sample = Sample.new(observations, kind)
@@ -100,6 +132,35 @@ pub fn fit(
   report.ranked(fits, excluded, count, options.criterion, options.margin)
 }
 
+spec fn produces_all(candidate: Family, observations: [Observation]) -> Bool {
+  every each in observations { each.count <= 0 or can_produce(candidate, each.value) }
+}
+
+// The fit can produce each of these observations, and its score comes from them and nothing else.
+spec fn is_scored_on(
+  observations: [Observation],
+  fitted: Fit,
+  chosen: Criterion,
+  count: Int,
+) -> Bool {
+  fitted.distribution.family() == fitted.family
+    and produces_all(fitted.family, observations)
+    and identical(fitted.log_likelihood, log_likelihood(fitted.distribution, observations))
+    and criterion.penalty(chosen, fitted.family.parameter_count, count) is some(penalty)
+    and fitted.score == penalty - 2.0 * fitted.log_likelihood
+}
+
+// If the family can't produce some observation, the reason names the first, and otherwise it names
+// none.
+spec fn is_fair_reason(observations: [Observation], candidate: Family, reason: Reason) -> Bool {
+  :cannot_produce(index, value) = reason else return produces_all(candidate, observations)
+  0 <= index < observations.size
+    and identical(value, observations[index].value)
+    and observations[index].count > 0
+    and not can_produce(candidate, value)
+    and produces_all(candidate, observations[..index])
+}
+
 // What every candidate is judged on.
 data Study {
   observations: [Observation],
@@ -112,6 +173,12 @@ data Study {
 type Verdict = fitted(Fit) | excluded(Reason)
 
 fn Study.judge(self, candidate: Family) -> Verdict {
+  claim match result {
+    :fitted(fitted) =>
+      fitted.family == candidate and is_scored_on(@observations, fitted, @options.criterion, @count)
+    :excluded(reason) => is_fair_reason(@observations, candidate, reason)
+  }
+
   if @observations.find_where(each => each.count > 0 and not can_produce(candidate, each.value))
       is some(index) {
     return :excluded(:cannot_produce(index, @observations[index].value))

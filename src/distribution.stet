@@ -27,6 +27,8 @@ pub type Distribution =
   | negative_binomial(mean: Positive, dispersion: NonNegative)
 
 pub fn Distribution.family(self) -> Family {
+  claim result.name == @name
+
   match self {
     :normal(_, _) => :normal
     :logistic(_, _) => :logistic

@@ -10,6 +10,8 @@ pub data Estimate { distribution: Distribution, summit: Summit }
 
 // The family has to be able to produce each of the sample's spans.
 pub fn estimate(surface: Surface) -> Estimate fails NoEstimate {
+  claim if succeeds { result.distribution.family() == surface.family }
+
   if slides_away(surface) or shrinks_to_a_point(surface) { fail :no_maximum }
   if has_inexact_counts(surface) { fail :beyond_precision }
 

@@ -23,8 +23,19 @@ Problem is Shown {
   }
 }
 
+pub spec fn is_one_kind(candidates: [Family]) -> Bool {
+  candidates.size > 0 and every family in candidates { family.kind() == candidates[0].kind() }
+}
+
+pub spec fn is_usable(observations: [Observation]) -> Bool {
+  (every each in observations { flaw_of(each) is none })
+    and 0 < observations.sum(each => each.count) <= Int.max_value()
+}
+
 // A density and a probability are in different units, so comparing their scores would mean nothing.
 pub fn common_kind(candidates: [Family]) -> Kind fails Problem {
+  claim succeeds == is_one_kind(candidates)
+
   first = candidates.first() else fail :no_candidates
   if candidates.first_where(family => family.kind() != first.kind()) is some(other) {
     fail :mixed_kinds(first, other)
@@ -35,6 +46,9 @@ pub fn common_kind(candidates: [Family]) -> Kind fails Problem {
 
 // Returns the total of the counts, if each observation makes sense.
 pub fn checked_count(observations: [Observation]) -> Int fails Problem {
+  claim succeeds == is_usable(observations)
+  claim if succeeds { result == observations.sum(each => each.count) }
+
   var total = 0
   for index, observation in observations {
     if flaw_of(observation) is some(flaw) { fail :bad_observation(index, flaw) }

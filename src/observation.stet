@@ -71,6 +71,29 @@ fn Range.last_whole_number(self) -> F64 {
 
 // Says whether the family gives the value any probability, or for an exact one, any density.
 pub fn can_produce(family: Family, value: Value) -> Bool {
+  claim if value is :exact(x) and x.is_finite() {
+    result == match family {
+      :normal | :logistic | :gumbel => true
+      :lognormal | :loglogistic | :weibull | :gamma => x > 0.0
+      :exponential => x >= 0.0
+      // A whole number.
+      :poisson | :geometric | :negative_binomial => x.floor() >= 0.0 and x.ceil() <= x.floor()
+    }
+  }
+
+  // A continuous family can produce a range unless the range is wholly below its values.
+  claim if family.kind() == :continuous {
+    spec may_be_negative = family is :normal | :logistic | :gumbel
+
+    match value {
+      :between(low, high) | :bin(low, high) if low < high =>
+        result == (may_be_negative or high > 0.0)
+      :at_most(high) => result == (may_be_negative or high > 0.0)
+      :at_least(_) => result
+      else => true
+    }
+  }
+
   range = range_of(value)
   match family.support {
     :any_number => true

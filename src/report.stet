@@ -54,6 +54,9 @@ pub type Report {
   pub readonly criterion: Criterion,
   pub readonly margin: NonNegative,
 }
+  claim every i in 0..@ranking.size {
+    every j in i..@ranking.size { @ranking[i].score <= @ranking[j].score }
+  }
 
 Report is Shown {
   fn text(self) -> Text { summary_of(self) }
@@ -71,11 +74,26 @@ pub fn ranked(
 }
 
 // Returns none if every candidate was excluded.
-pub fn Report.best(self) -> read Fit? { @ranking.first() }
+pub fn Report.best(self) -> read Fit? {
+  claim (result is none) == @ranking.is_empty()
+  claim if result is some(best) {
+    every fit in @ranking { best.score <= fit.score }
+  }
+
+  @ranking.first()
+}
 
 // Returns the families whose scores are within the margin of the best, beginning with the best
 // itself.
 pub fn Report.indistinguishable(self) -> List<Family> {
+  claim every family: Family {
+    result.has(family)
+      == @ranking.any(fit => fit.family == family and fit.score - @ranking[0].score <= @margin)
+  }
+
+  // Whatever the margin, the best is never left out.
+  claim if @ranking.size > 0 { result.has(@ranking[0].family) }
+
   best = @best() else return []
   @ranking.filter_map(fit => if fit.score - best.score <= @margin { fit.family } else { none })
 }
