@@ -20,3 +20,25 @@
 5. Each family that I asked for comes back once, either ranked or excluded with a reason.
 6. The parameters that I get are the most likely ones, and each lies inside its interval.
 7. The stretch that's called a family's worst is the one where its count is furthest from mine.
+
+## Other rules
+- An observation with a count of 0, such as an empty bin, excludes no family and changes no fit.
+- An index in a reason or a problem is a position in the caller's list, from 0.
+- A candidate that's named twice is fitted once. Equal scores stay in the caller's order.
+- A score that's exactly the margin behind the best is within the margin.
+- A `:between` or a `:bin` may have infinite ends. A `:between` whose ends are equal is an exact
+  value, and so is a `:rounded` whose step is too fine for a float of its size.
+- AICc excludes a family unless there are two more observations than it has parameters.
+- A family is excluded as `:beyond_precision` if floats can't locate its peak, as with a lognormal for
+  values that differ only in their last digit, or a discrete family for counts of 2^53 or more.
+- Counts that vary no more than a Poisson's give a negative binomial with a dispersion of 0, which is
+  ranked, and still pays for two parameters.
+- If the data doesn't bound an interval on one side, that end is the parameter's own limit, such as 0
+  or infinity.
+- In a worst stretch or a histogram's bar, a range that's only partly inside is split in the fit's own
+  proportions. So a miss is never invented, but heavy censoring makes a real one look smaller.
+- The cumulative and quantile plots assume no family. They use Turnbull's estimate, which puts a
+  range's count on any exact values inside it. It's found by iteration, and is taken as it stands
+  after 1,000 rounds.
+- If all that's below a point and all that's above it miss equally, the worst stretch is the side
+  with fewer values.

@@ -1,3 +1,100 @@
 # distfit
+Finds which probability distribution fits your observations, whether they're exact, rounded, binned or only known to be past a limit. It fits each family that you name by maximum likelihood, ranks them with a penalty for complexity, and shows where each one misses.
 
-Fits probability distributions to exact, rounded or binned observations, and ranks them.
+Add it to a Stet project with `stet add PATH/TO/THIS/FOLDER stats/distfit`.
+
+```stet
+import stats/distfit { Observation }
+
+fn main() {
+  timed = distfit.exact([0.8, 1.3, 1.7, 2.2, 2.4, 2.9, 3.3, 3.8, 4.6, 5.9, 7.4, 11.2])
+  binned = distfit.histogram([0.0, 2.0, 4.0, 8.0, 16.0], [11, 19, 15, 6])
+  unfinished = Observation { value: :at_least(12.0), count: 2 }
+
+  report = distfit.fit(timed + binned + [unfinished], [:normal, :lognormal, :gamma])
+  Console.print("{report}")
+
+  best = report.best() else return
+  Console.print("19 in 20 take under {best.distribution.quantile(0.95).to_fixed(1)}")
+}
+```
+```text
+65 observations, ranked by AIC
+1. lognormal: 205.48
+   log_mean 1.256 (1.06 to 1.446)
+   log_sd 0.742 (0.61 to 0.925)
+   fits worst above 3.8 and below 11.2: 23.5 observed, 25.9 expected
+2. gamma: 207.29, 1.81 behind, indistinguishable from the best (margin 2)
+   shape 1.9 (1.263 to 2.762)
+   scale 2.377 (1.572 to 3.81)
+   fits worst above 3.8 and below 11.2: 23.9 observed, 29.2 expected
+3. normal: 232.98, 27.50 behind
+   mean 4.43 (3.642 to 5.24)
+   sd 3.115 (2.593 to 3.823)
+   fits worst from 0 to 4: 38 observed, 23.9 expected
+19 in 20 take under 11.9
+```
+demo/main.stet is a longer example.
+
+## What you pass
+An `Observation` is a `value` and a `count`, which is 1 by default. `exact(values)`, `rounded(values, step)` and `histogram(edges, counts)` make lists of them, which you can join.
+
+| Value | Means |
+|-|-|
+| `:exact(x)` | x itself |
+| `:rounded(x, step)` | from x - step/2 up to, but not including, x + step/2 |
+| `:between(low, high)` | from low to high, including both |
+| `:bin(low, high)` | from low up to, but not including, high |
+| `:at_least(x)`, `:at_most(x)` | x or beyond |
+
+The candidates have to be all continuous or all discrete. `Kind.continuous.families()` and `Kind.discrete.families()` list the catalog.
+
+| Family | Parameters | Produces |
+|-|-|-|
+| `:normal` | mean, sd | any number |
+| `:logistic`, `:gumbel` (of maxima) | location, scale | any number |
+| `:lognormal` | log_mean, log_sd | numbers above 0 |
+| `:gamma`, `:weibull`, `:loglogistic` | shape, scale | numbers above 0 |
+| `:exponential` | mean | 0 and above |
+| `:poisson` | mean | 0, 1, 2 … |
+| `:geometric` (failures before a success) | probability | 0, 1, 2 … |
+| `:negative_binomial` | mean, dispersion, where the variance is mean + dispersion × mean² | 0, 1, 2 … |
+
+`fit` takes `Options` as a third argument, as in `Options { criterion: :bic, margin: 6.0 }`.
+
+| Option | Default | Sets |
+|-|-|-|
+| `criterion` | `:aic` | the penalty: `:aic`, `:aicc` or `:bic` |
+| `margin` | 2 | how far behind the best score a family is still indistinguishable from it |
+| `confidence` | 0.95 | the level of the parameters' intervals |
+| `plot_points` | 200 | the most points in a plot |
+| `histogram_bars` | 20 | how many bars a histogram aims for |
+
+`fit` fails with a `Problem` if there are no candidates or observations, the candidates are of both kinds, the counts overflow, or an observation makes no sense, such as a NaN or a backward range.
+
+## What you get
+A `Report` has a `ranking` of fits, best first, and the families that were `excluded`, each with a reason. `best()` is none if all were excluded. `indistinguishable()` lists the best family and those within the margin of it. Each fit has:
+- `family`, `log_likelihood` and `score`, where a lower score is better.
+- `distribution`, such as `:gamma(shape, scale)`, with `density`, `cumulative` and `quantile`. To draw from it in a simulation, take the quantile of a uniform number that's above 0 and below 1.
+- `parameters`, each with its `estimate` and a profile-likelihood interval from `low` to `high`.
+- `worst_stretch`, the range of values where the `observed` and `expected` counts differ the most. It describes the miss, and isn't a test of significance.
+- `plots`, with points for `cumulative` (or P-P), `quantiles` (Q-Q) and `histogram` plots.
+
+A ranking only compares the candidates, so look at the best one's plots before you rely on it.
+
+Time grows with the number of different observations. All eight continuous families take about 2 seconds for a million rounded values, 7 for 100,000 different exact ones and 90 for a million. Ranges that all differ take about six times as long as exact values.
+
+## What's proved
+For every call of `fit` that returns:
+- Each candidate comes back exactly once, ranked or excluded.
+- A family that can't produce some observation is excluded, naming the first such observation, and no other family is given that reason. Which values a family can produce is proved for exact values, and for a continuous family's ranges and limits. For rounded values, and for a discrete family's ranges and limits, it's only tested.
+- Each ranked family's score is its penalty less twice its log-likelihood on your whole list. The arithmetic of those two is only tested.
+- Discrete and continuous families are never ranked together.
+- The ranking is in order of score, and `indistinguishable()` has exactly the families within your margin of the best.
+
+## What's only tested
+- Probabilities, estimates and intervals are compared with values worked out separately at high precision. On generated data, no nearby parameters are more likely than the estimate, and intervals hold the true value about as often as they should.
+- The worst stretch is compared with a search of every stretch. The plots are checked on examples, and against the Kaplan-Meier estimate.
+- Extreme numbers and counts give a sound fit or an exclusion, and no panic.
+
+An option that's out of range, a `histogram` without one more edge than counts, or a bad argument to a distribution is checked at run time, and panics.

@@ -1,0 +1,29 @@
+// Fits large samples, and checks that the family and parameters that made each one come back.
+import distfit { Distribution, Observation, Options }
+import random
+
+fn draw(truth: Distribution, size: Size) -> List<F64> {
+  var rng = random.new(1)
+  List.filled_by(size, _ => truth.quantile(rng.float()))
+}
+
+fn recovers(truth: Distribution, observations: [Observation]) -> Bool {
+  options = Options { criterion: :bic, confidence: 0.999 }
+  report = distfit.fit(observations, truth.family().kind().families(), options)
+  Console.print("{report}\n")
+
+  best = report.best() else return false
+  report.indistinguishable() == [truth.family()] and every at, (_, value) in truth.parameters() {
+    best.parameters[at].low <= value <= best.parameters[at].high
+  }
+}
+
+fn main() -> u8 {
+  weibull = Distribution.weibull(1.5, 20.0)
+  counts = Distribution.negative_binomial(12.0, 0.3)
+  passed = recovers(weibull, distfit.rounded(draw(weibull, 1_000_000).map(x => x.round_to(1)), 0.1))
+    and recovers(weibull, distfit.exact(draw(weibull, 30_000)))
+    and recovers(counts, distfit.exact(draw(counts, 30_000)))
+
+  if passed { 0 } else { 1 }
+}
