@@ -50,10 +50,10 @@ test "the margin includes a family that's exactly that far behind" {
   (values, candidates) = (mixed_sample(:continuous), Kind.continuous.families())
   all = fit(values, candidates)
   gap = all.ranking[2].score - all.ranking[0].score
+  just_short = all.ranking[2].score.nextafter(0.0) - all.ranking[0].score
   expect fit(values, candidates, Options { margin: gap }).indistinguishable()
     == ranked_families(all)[..3]
-  expect fit(values, candidates, Options { margin: gap.nextafter(0.0) }).indistinguishable().size
-    == 2
+  expect fit(values, candidates, Options { margin: just_short }).indistinguishable().size == 2
   expect fit(values, candidates, Options { margin: 0.0 }).indistinguishable().size == 1
 }
 
@@ -120,4 +120,11 @@ test "a problem prints as a sentence" {
 test "a negative value excludes the discrete families" {
   result = fit(exact([2.0, -7.0]), [:poisson])
   expect result.excluded[0].reason == :cannot_produce(1, :exact(-7.0))
+}
+
+test "a negative binomial with no dispersion is always just within the usual margin of the Poisson" {
+  counts = [seen(:exact(3.0)), seen(:exact(4.0), each(1..40)), seen(:exact(6.0), 2)]
+  result = fit(counts, [:negative_binomial, :poisson])
+  expect result.ranking[0].log_likelihood == result.ranking[1].log_likelihood
+  expect result.indistinguishable() == [:poisson, :negative_binomial]
 }

@@ -35,6 +35,13 @@ fn climb(surface: Surface) -> Summit {
   })
 
   summit = surface.highest_with(outer, peak.at, near: best.place)
+  if surface.family == :negative_binomial {
+    // Unless some dispersion really helps, this repeats the Poisson's own search. The two then tie
+    // exactly, and rounding can't decide whether they're within the margin.
+    poisson = surface.highest_with(:spread, 0.0, near: surface.start())
+    if poisson.height >= summit.height - 10.0 * surface.noise() { return poisson }
+  }
+
   Summit { ..summit, is_settled: summit.is_settled and peak.is_settled }
 }
 

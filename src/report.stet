@@ -88,12 +88,12 @@ pub fn Report.best(self) -> read Fit? {
 pub fn Report.indistinguishable(self) -> List<Family> {
   claim every family: Family {
     result.has(family)
-      == @ranking.any(fit => fit.family == family and fit.score - @ranking[0].score <= @margin)
+      == @ranking.any(fit => fit.family == family and fit.score <= @ranking[0].score + @margin)
   }
 
   // Whatever the margin, the best is never left out.
   claim if @ranking.size > 0 { result.has(@ranking[0].family) }
 
   best = @best() else return []
-  @ranking.filter_map(fit => if fit.score - best.score <= @margin { fit.family } else { none })
+  @ranking.filter_map(fit => if fit.score <= best.score + @margin { fit.family } else { none })
 }
