@@ -2,7 +2,7 @@
 import math { ExactSum }
 import ./distribution { Distribution, Formula, formula_of }
 import ./observation { Observation, Span, can_produce, span_of }
-import ./special { ln_complement, ln_zero }
+import ./special { ln_complement, ln_sum, ln_zero }
 
 // Adds up the logarithms of each exact value's density and each range's probability. The sum is
 // exact, so the observations' order can't change it.
@@ -42,13 +42,18 @@ pub fn ln_probability(formula: Formula, low: F64, high: F64) -> F64 {
   }
 
   if outer == ln_zero { return ln_zero }
-  if outer - inner < 1e-4 { return ln_narrow_probability(formula, low, high) }
+  if outer - inner < 1e-4 {
+    // The tails share most of their digits, so the density does better, unless it's far from flat.
+    (ln_integral, tilt) = integrate(formula, low, high)
+    if tilt < 0.01 or outer - inner < 1e-12 { return ln_integral }
+  }
+
   outer + ln_complement(inner - outer)
 }
 
-// The two tails would cancel, so this integrates the density, which is nearly flat, by Gauss's
-// two-point rule.
-fn ln_narrow_probability(formula: Formula, low: F64, high: F64) -> F64 {
+// Integrates the density by Gauss's two-point rule. Returns the result's logarithm, and how much
+// the density's logarithm differs between the two points.
+fn integrate(formula: Formula, low: F64, high: F64) -> (F64, F64) {
   width = high - low
   (middle, offset) = if formula is :counting(_) {
     (low + (width - 1.0) / 2.0, ((width * width - 1.0) / 12.0).sqrt())
@@ -57,5 +62,5 @@ fn ln_narrow_probability(formula: Formula, low: F64, high: F64) -> F64 {
   }
 
   (left, right) = (formula.ln_density(middle - offset), formula.ln_density(middle + offset))
-  width.ln() + left + ((right - left).expm1() / 2.0).log1p()
+  (width.ln() + ln_sum(left, right) - F64(2).ln(), (right - left).abs())
 }

@@ -65,3 +65,9 @@ test "a count repeats an observation, and an empty bin says nothing" {
   counted = [seen(:exact(4.0), 2), seen(:bin(-2.0, -1.0), 0)]
   expect log_likelihood(gamma, counted) == 2.0 * ln_chance(gamma, :exact(4.0))
 }
+
+test "a wide range may hold very little of a far wider distribution" {
+  lognormal = Distribution.lognormal(0.0, 1e6)
+  expected = lognormal.cumulative(1e9) - lognormal.cumulative(1000.0)
+  expect agrees(ln_chance(lognormal, :between(1000.0, 1e9)).exp(), expected, 1e-9)
+}
