@@ -53,6 +53,10 @@ fn surround(search: Search, f: fn(F64) -> F64) -> Bracket {
     }
   }
 
+  // An end that's as high as the best point is a limit. It takes that point's place, since the two
+  // may be so close that the slope between them is only noise.
+  if left.value >= best.value - search.noise { best = left }
+  if right.value >= best.value - search.noise { best = right }
   Bracket { left, best, right }
 }
 

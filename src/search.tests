@@ -44,3 +44,9 @@ test "a crossing is found in either direction, even beside an overflow" {
 }
 
 expect find_crossing(from(0.0, 1.0), -2.0, F64.max_value(), x => x.tanh() - 2.0) is none
+
+test "a stride that lands a hair from a limit doesn't hide a peak just inside it" {
+  // 1 - 1/3 - 2/3 rounds to about 1e-16, where the function is the same as at the limit.
+  search = Search { ..from(1.0, 1.0 / 3.0), low: 0.0 }
+  expect maximize(search, x => lopsided(x - 0.1)).at.is_near(0.1, 1e-6)
+}
