@@ -57,11 +57,19 @@ pub data Options {
 
 // Makes an observation of each value.
 pub fn exact(values: [F64]) -> List<Observation> {
+  claim result.size == values.size and every at, each in result {
+    each.count == 1 and identical(each.value, :exact(values[at]))
+  }
+
   values.map(x => Observation { value: :exact(x) })
 }
 
 // Makes an observation of each value, where all were rounded to the nearest multiple of `step`.
 pub fn rounded(values: [F64], step: F64) -> List<Observation> {
+  claim result.size == values.size and every at, each in result {
+    each.count == 1 and identical(each.value, :rounded(values[at], step))
+  }
+
   values.map(x => Observation { value: :rounded(x, step) })
 }
 
@@ -69,6 +77,10 @@ pub fn rounded(values: [F64], step: F64) -> List<Observation> {
 // edges may be infinite.
 pub fn histogram(edges: [F64], counts: [Int]) -> List<Observation> {
   require edges.size == counts.size + 1, "There has to be one more edge than there are counts."
+
+  claim result.size == counts.size and every at, each in result {
+    each.count == counts[at] and identical(each.value, :bin(edges[at], edges[at + 1]))
+  }
 
   List.filled_by(counts.size, i => Observation {
     value: :bin(edges[i], edges[i + 1]),

@@ -64,6 +64,16 @@ test "a histogram fits as its values would, in any order" {
   expect binned.ranking.size == 8 and binned.ranking == listed.ranking
 }
 
+test "a count on a histogram's edge is in the bin above it, and no other" {
+  candidates = Kind.discrete.families()
+  binned = fit(histogram([0.0, 1.0, 2.0, 3.0, 4.0], [3, 1, 0, 2]), candidates)
+  listed = fit(exact([0.0, 0.0, 0.0, 1.0, 3.0, 3.0]), candidates)
+  expect binned.ranking.size == 3 and binned.ranking == listed.ranking
+
+  expect fit(histogram([-1.0, 0.0, 1.0], [1, 1]), [:poisson]).excluded[0].reason
+    == :cannot_produce(0, :bin(-1.0, 0.0))
+}
+
 test "a candidate that's named twice is ranked once" {
   expect ranked_families(fit(exact([1.0, 2.0]), [:gamma, :gamma])) == [:gamma]
 }
