@@ -106,6 +106,16 @@ pub fn fit(
     }
   }
 
+  // Equal scores stay in the order that the caller first named their families.
+  claim if succeeds {
+    every j in 0..result.ranking.size {
+      every i in 0..j {
+        result.ranking[i].score < result.ranking[j].score
+          or turn(candidates, result.ranking[i].family) < turn(candidates, result.ranking[j].family)
+      }
+    }
+  }
+
   // Discrete and continuous families are never ranked together.
   claim if succeeds {
     every each in result.ranking { each.distribution.family().kind() == candidates[0].kind() }
@@ -134,6 +144,23 @@ pub fn fit(
 
   var fits = List<Fit>(), excluded = List<Exclusion>()
   for at, candidate in candidates {
+    invariant every asked: Family {
+      fits.count(each => each.family == asked) + excluded.count(each => each.family == asked)
+        == if candidates[..at].has(asked) { 1 } else { 0 }
+    }
+
+    invariant every each in fits {
+      each.family.kind() == kind and is_scored_on(observations, each, options.criterion, count)
+    }
+
+    invariant every each in excluded { is_fair_reason(observations, each.family, each.reason) }
+    invariant every each in fits { turn(candidates, each.family) < at }
+    invariant every j in 0..fits.size {
+      every i in 0..j {
+        turn(candidates, fits[i].family) < turn(candidates, fits[j].family)
+      }
+    }
+
     if candidates[..at].has(candidate) { continue }
     match study.judge(candidate) {
       :fitted(fitted) => fits.push(fitted)
@@ -142,6 +169,11 @@ pub fn fit(
   }
 
   report.ranked(fits, excluded, count, options.criterion, options.margin)
+}
+
+// Where the caller first named this family.
+spec fn turn(candidates: [Family], named: Family) -> Int {
+  candidates.find(named) else candidates.size
 }
 
 spec fn produces_all(candidate: Family, observations: [Observation]) -> Bool {

@@ -78,6 +78,16 @@ test "a candidate that's named twice is ranked once" {
   expect ranked_families(fit(exact([1.0, 2.0]), [:gamma, :gamma])) == [:gamma]
 }
 
+test "equal scores stay in the caller's order" {
+  // Each of these can match a histogram of two bins exactly.
+  halves = histogram([0.0, 2.0, F64.infinity()], [5, 5])
+  (first, second) = each((Family.poisson, Family.geometric), (Family.geometric, Family.poisson))
+  result = fit(halves, [first, second, first])
+  expect result.ranking[0].score == result.ranking[1].score
+  expect ranked_families(result) == [first, second]
+  expect result.best()?.family == first and result.indistinguishable() == [first, second]
+}
+
 test "a request that makes no sense is refused" {
   values = exact([1.0, 2.0])
   expect fit(values, []) fails :no_candidates
