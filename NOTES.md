@@ -28,6 +28,7 @@
 - A score that's exactly the margin behind the best is within the margin.
 - A `:between` or a `:bin` may have infinite ends. A `:between` whose ends are equal is an exact
   value, and so is a `:rounded` whose step is too fine for a float of its size.
+- The ends of a `:rounded` are worked out in floats, but it always includes its own number.
 - AICc excludes a family unless there are two more observations than it has parameters.
 - A family is excluded as `:beyond_precision` if floats can't locate its peak, as with a lognormal for
   values that differ only in their last digit, or a discrete family for counts of 2^53 or more.

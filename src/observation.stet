@@ -54,9 +54,10 @@ fn range_of(value: Value) -> Range {
   match value {
     :exact(x) => Range { low: x, high: x }
     :rounded(x, step) => {
-      // If the step is too fine for a float of this size, the value is as good as exact.
-      (low, high) = (x - step / 2.0, x + step / 2.0)
-      Range { low, high, includes_high: low == high }
+      // If the step is too fine for a float of this size, either end may round to x itself, which
+      // has to stay inside.
+      high = x + step / 2.0
+      Range { low: x - step / 2.0, high, includes_high: high == x }
     }
     :between(low, high) => Range { low, high }
     :bin(low, high) => Range { low, high, includes_high: false }
@@ -65,21 +66,40 @@ fn range_of(value: Value) -> Range {
   }
 }
 
+// Returns the lowest count that isn't below the range. It may be above it.
+fn Range.first_count(self) -> F64 {
+  if @low > 0.0 { @low.ceil() } else { 0.0 }
+}
+
 fn Range.last_whole_number(self) -> F64 {
   if @includes_high { @high.floor() } else { @high.ceil() - 1.0 }
 }
 
+// Says whether this is one of the family's numbers.
+spec fn is_possible(family: Family, x: F64) -> Bool {
+  x.is_finite() and match family {
+    :normal | :logistic | :gumbel => true
+    :lognormal | :loglogistic | :weibull | :gamma => x > 0.0
+    :exponential => x >= 0.0
+    :poisson | :geometric | :negative_binomial => x >= 0.0 and x.ceil() == x
+  }
+}
+
+// Says whether x could be the true number behind what was recorded.
+spec fn stands_for(value: Value, x: F64) -> Bool {
+  match value {
+    :exact(seen) => x == seen
+    :rounded(seen, step) => x == seen or seen - step / 2.0 <= x < seen + step / 2.0
+    :between(low, high) => low <= x <= high
+    :bin(low, high) => low <= x < high
+    :at_least(low) => low <= x
+    :at_most(high) => x <= high
+  }
+}
+
 // Says whether the family gives the value any probability, or for an exact one, any density.
 pub fn can_produce(family: Family, value: Value) -> Bool {
-  claim if value is :exact(x) and x.is_finite() {
-    result == match family {
-      :normal | :logistic | :gumbel => true
-      :lognormal | :loglogistic | :weibull | :gamma => x > 0.0
-      :exponential => x >= 0.0
-      // A whole number.
-      :poisson | :geometric | :negative_binomial => x.floor() >= 0.0 and x.ceil() <= x.floor()
-    }
-  }
+  claim if value is :exact(x) and x.is_finite() { result == is_possible(family, x) }
 
   // A continuous family can produce a range unless the range is wholly below its values.
   claim if family.kind() == :continuous {
@@ -90,16 +110,45 @@ pub fn can_produce(family: Family, value: Value) -> Bool {
         result == (may_be_negative or high > 0.0)
       :at_most(high) => result == (may_be_negative or high > 0.0)
       :at_least(_) => result
+      :between(x, high) if x == high and x.is_finite() => result == is_possible(family, x)
+      :rounded(x, step) if x.is_finite() and step > 0.0 =>
+        result == (is_possible(family, x) or x + step / 2.0 > 0.0)
       else => true
     }
   }
 
+  // A discrete family can produce a value just when it stands for some count.
+  claim if family.kind() == :discrete and flaw_of(Observation { value }) is none {
+    result == any x: F64 { is_possible(family, x) and stands_for(value, x) }
+  }
+
+  // Nobody loses a family because a number that it can produce was recorded less exactly.
+  claim if flaw_of(Observation { value }) is none and value is :rounded(x, _) {
+    if is_possible(family, x) { result }
+  }
+
   range = range_of(value)
+
+  // If any count is in the range, the lowest one that isn't below it is.
+  spec lowest = range.first_count()
+  prove if flaw_of(Observation { value }) is none {
+    is_possible(:poisson, lowest)
+      and stands_for(value, lowest)
+        == (lowest < range.high or (lowest == range.high and range.includes_high))
+  }
+
+  prove every x: F64 {
+    if is_possible(:poisson, x) and range.low <= x { lowest <= x }
+  }
+
   match family.support {
     :any_number => true
     :above_zero => range.high > 0.0
     :zero_or_above => range.high > 0.0 or range.low == 0.0
-    :counts => max(range.low.ceil(), 0.0) <= range.last_whole_number()
+    :counts => {
+      first = range.first_count()
+      first < range.high or (first == range.high and range.includes_high)
+    }
   }
 }
 
@@ -116,7 +165,7 @@ pub fn span_of(observation: Observation, kind: Kind) -> Span {
     :discrete => {
       // A value that holds no count has no width. It excludes every discrete family, so it's never
       // scored.
-      first = max(range.low.ceil(), 0.0)
+      first = range.first_count()
       Span { low: first, high: max(range.last_whole_number() + 1.0, first), count }
     }
   }

@@ -18,6 +18,37 @@ test can_produce {
   :geometric, :at_most(-0.5)    => false
 }
 
+test "a rounded value keeps its own number when only the top of its range rounds to it" {
+  // Floats are twice as close together below a power of two as above it.
+  (x, step) = each((1.0, 1.5e-16), (F64(1 << 52), 1.0))
+  expect can_produce(:poisson, :rounded(x, step))
+  expect span_of(Observation { value: :rounded(x, step) }, :discrete)
+    == Span { low: x, high: x + 1.0, count: 1.0 }
+}
+
+// The ends are whole numbers of quarters, so that the answer can be found without floats.
+test "a value's span has just the counts that it stands for" {
+  for a in -9..=9 {
+    for width in 1..=9 {
+      (low, high) = (F64(a) / 4.0, F64(a + width) / 4.0)
+      expect_counts(:exact(low), n => 4 * n == a)
+      expect_counts(:rounded(low, high - low), n => 2 * a - width <= 8 * n < 2 * a + width)
+      expect_counts(:between(low, high), n => a <= 4 * n <= a + width)
+      expect_counts(:bin(low, high), n => a <= 4 * n < a + width)
+      expect_counts(:at_least(low), n => a <= 4 * n)
+      expect_counts(:at_most(low), n => 4 * n <= a)
+    }
+  }
+}
+
+fn expect_counts(value: Value, is_inside: fn(Int) -> Bool) {
+  span = span_of(Observation { value }, :discrete)
+  for n in 0..9 { expect (span.low <= F64(n) < span.high) == is_inside(n) }
+  for family in Kind.discrete.families() {
+    expect can_produce(family, value) == any n in 0..9 { is_inside(n) }
+  }
+}
+
 const infinity = F64.infinity()
 
 test flaw_of {
