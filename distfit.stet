@@ -137,6 +137,15 @@ pub fn fit(
     every each in result.excluded { is_fair_reason(observations, each.family, each.reason) }
   }
 
+  // Too few observations are only blamed when AICc really has no value.
+  claim if succeeds {
+    every each in result.excluded {
+      if each.reason is :too_few_observations {
+        options.criterion == :aicc and result.observation_count < each.family.parameter_count + 2
+      }
+    }
+  }
+
   kind = input.common_kind(candidates)
   count = input.checked_count(observations)
   sample = Sample.new(observations, kind)
@@ -221,6 +230,10 @@ fn Study.judge(self, candidate: Family) -> Verdict {
     :fitted(fitted) =>
       fitted.family == candidate and is_scored_on(@observations, fitted, @options.criterion, @count)
     :excluded(reason) => is_fair_reason(@observations, candidate, reason)
+  }
+
+  claim if result is :excluded(:too_few_observations) {
+    @options.criterion == :aicc and @count < candidate.parameter_count + 2
   }
 
   if @observations.find_where(each => each.count > 0 and not can_produce(candidate, each.value))

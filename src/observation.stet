@@ -37,6 +37,15 @@ pub table Flaw   | description: Str {
 }
 
 pub fn flaw_of(observation: Observation) -> Flaw? {
+  // Nothing that makes sense is refused, and nothing else gets in.
+  claim (result is none)
+    == (observation.count >= 0 and match observation.value {
+      :exact(x) | :at_least(x) | :at_most(x) => x.is_finite()
+      :rounded(x, step) => x.is_finite() and 0.0 < step < F64.infinity()
+      :between(low, high) => low <= high and low < F64.infinity() and high > -F64.infinity()
+      :bin(low, high) => low < high
+    })
+
   if observation.count < 0 { return :negative_count }
   match observation.value {
     :exact(x) | :at_least(x) | :at_most(x) | :rounded(x, _) if not x.is_finite() => :not_finite
