@@ -1,22 +1,10 @@
 // Tries the package's rules on generated data, both realistic and wild.
 import random
-import ../distfit { Distribution, Fit, Kind, Observation, Options, Report, Value }
-import ../src/helpers { draw, seen, typical }
+import ../distfit { Distribution, Fit, Kind, Observation, Report, Value }
+import ../src/helpers { seen }
 import ../src/likelihood { log_likelihood }
-
-const few_points = Options { plot_points: 5, histogram_bars: 4 }
-
-// Reports a true value in one of the ways that a record might. A limit is chosen without looking at
-// it.
-fn blurred(x: F64, limit: F64, step: F64, edit rng: random.Rng) -> Value {
-  match rng.below(5) {
-    0 => :rounded((x / step).round() * step, step)
-    1 => :between(x - step * rng.float(), x + step * rng.float())
-    2 => if x < limit { :exact(x) } else { :at_least(limit) }
-    3 => if x > limit { :exact(x) } else { :at_most(limit) }
-    else => :exact(x)
-  }
-}
+import ./samples { Drawn, Form, few_points }
+import ./textbook { Model, model_of }
 
 // Changes each parameter by a factor. A dispersion of 0 would stay there, so it's raised as well.
 fn nudged(distribution: Distribution, a: F64, b: F64) -> Distribution {
@@ -84,21 +72,39 @@ fn expect_sound(report: Report, observations: [Observation]) {
 
 test "on realistic data, no nearby parameters are more likely, and nor are the true ones" (
   seed: u32,
+  form: Form,
 ) {
   set_time_limit(120s)
-  var rng = random.new(seed)
-  truth = typical[rng.below(typical.size)]
-  step = (truth.quantile(0.9) - truth.quantile(0.1)) * [0.01, 0.2, 1.0][rng.below(3)]
-  observations = draw(truth, 2 + rng.below(30), edit rng).map(x => {
-    seen(blurred(x, truth.quantile(rng.float()), step, edit rng))
-  })
-
+  Drawn { truth, observations } = samples.generate(form, seed)
   report = distfit.fit(observations, truth.family().kind().families(), few_points)
   expect_sound(report, observations)
   expect report.excluded.all(each => each.reason != :beyond_precision)
   for fit in report.ranking {
     expect_most_likely(fit, observations)
     if fit.family == truth.family() { expect is_as_likely(fit, truth, observations) }
+  }
+}
+
+test "a family is scored as the textbook would, or excluded by a value that it gives no chance" (
+  seed: u32,
+  form: Form,
+  kind: Kind,
+) {
+  set_time_limit(120s)
+  observations = samples.generate(form, seed).observations
+  report = distfit.fit(observations, kind.families(), few_points)
+  for fit in report.ranking {
+    expected = model_of(fit.distribution).log_likelihood(observations)
+    expect fit.log_likelihood.is_near(expected, 1e-8)
+    expect fit.score.is_near(2.0 * F64(fit.parameters.size) - 2.0 * expected, 1e-7)
+  }
+
+  for family in kind.families() {
+    // This member of the family is wide enough that no sample's chances underflow.
+    wide = Model { family, numbers: [1.0, 3.0] }
+    impossible = observations.find_where(each => each.count > 0 and wide.chance(each.value) == 0.0)
+    reason = report.excluded.first_where(each => each.family == family)?.reason
+    expect impossible == if reason is some(:cannot_produce(index, _)) { index } else { none }
   }
 }
 

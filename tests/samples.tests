@@ -1,0 +1,56 @@
+// Generates the kinds of data that callers really have.
+import random
+import ../distfit { Distribution, Observation, Options, Value }
+import ../src/helpers { draw, seen, typical }
+
+pub const few_points = Options { plot_points: 5, histogram_bars: 4 }
+
+// Observations, and the distribution that they were drawn from.
+pub data Drawn { truth: Distribution, observations: List<Observation> }
+
+pub type Form = records | coarse_histogram
+
+pub fn generate(form: Form, seed: u32) -> Drawn {
+  var rng = random.new(seed)
+  truth = typical[rng.below(typical.size)]
+  observations = match form {
+    :records => records(truth, edit rng)
+    :coarse_histogram => coarse_histogram(truth, edit rng)
+  }
+
+  Drawn { truth, observations }
+}
+
+fn records(truth: Distribution, edit rng: random.Rng) -> List<Observation> {
+  step = (truth.quantile(0.9) - truth.quantile(0.1)) * [0.01, 0.2, 1.0][rng.below(3)]
+  draw(truth, 2 + rng.below(30), edit rng).map(x => {
+    seen(blurred(x, truth.quantile(rng.float()), step, edit rng))
+  })
+}
+
+// Reports a true value in one of the ways that a record might. A limit is chosen without looking at
+// it.
+fn blurred(x: F64, limit: F64, step: F64, edit rng: random.Rng) -> Value {
+  match rng.below(5) {
+    0 => :rounded((x / step).round() * step, step)
+    1 => :between(x - step * rng.float(), x + step * rng.float())
+    2 => if x < limit { :exact(x) } else { :at_least(limit) }
+    3 => if x > limit { :exact(x) } else { :at_most(limit) }
+    else => :exact(x)
+  }
+}
+
+// Makes up to five bins with whole edges. Some may be empty, and the outer ones may be endless.
+fn coarse_histogram(truth: Distribution, edit rng: random.Rng) -> List<Observation> {
+  values = draw(truth, 2 + rng.below([8, 40, 400][rng.below(3)]), edit rng).sorted()
+  var edges = draw(truth, 2 + rng.below(3), edit rng).map(x => x.ceil()).sorted()
+  edges.insert(0, [min(values[0].floor(), edges[0]), -F64.infinity()][rng.below(2)])
+  top = max(values[values.size - 1].floor() + 1.0, edges[edges.size - 1])
+  edges.push([top, F64.infinity()][rng.below(2)])
+  edges.dedup()
+
+  distfit.histogram(
+    edges,
+    List.filled_by(edges.size - 1, at => values.count(x => edges[at] <= x < edges[at + 1])),
+  )
+}

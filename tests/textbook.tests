@@ -1,0 +1,155 @@
+// Each family's textbook formulas, to judge the package by. It shares no arithmetic with the
+// package, and has to stay that way. It's slow, and only accurate for everyday numbers.
+import math { tau }
+import ../distfit { Distribution, Family, Observation, Value }
+
+// A family and its parameters, in the README's order. One that can't be negative is kept as its
+// logarithm, and a probability as the logarithm of its odds, so that any numbers will do.
+pub data Model { family: Family, numbers: [F64; 2] }
+
+pub fn model_of(distribution: Distribution) -> Model {
+  family = distribution.family()
+  var numbers = [0.0, 0.0]
+  for at, (_, value) in distribution.parameters() { numbers[at] = number_for(family, at, value) }
+  Model { family, numbers }
+}
+
+pub fn number_for(family: Family, at: Int, parameter: F64) -> F64 {
+  match family {
+    :normal | :logistic | :gumbel | :lognormal if at == 0 => parameter
+    :geometric => (parameter / (1.0 - parameter)).ln()
+    else => parameter.ln()
+  }
+}
+
+pub fn Model.log_likelihood(self, observations: [Observation]) -> F64 {
+  observations.sum(each => if each.count == 0 {
+    0.0
+  } else {
+    F64(each.count) * @chance(each.value).ln()
+  })
+}
+
+// Returns a value's probability, or for an exact one of a continuous family, its density.
+pub fn Model.chance(self, value: Value) -> F64 {
+  is_discrete = @family.kind() == :discrete
+  match value {
+    :exact(x) => if is_discrete { @chance(:between(x, x)) } else { @density(x) }
+    :between(low, high) if is_discrete => @share(low, high.floor() + 1.0)
+    :between(low, high) => if low == high { @density(low) } else { @share(low, high) }
+    :bin(low, high) => @share(low, high)
+    :rounded(x, step) => @share(x - step / 2.0, x + step / 2.0)
+    :at_least(x) => @share(x, F64.infinity())
+    :at_most(x) => @chance(:between(-F64.infinity(), x))
+  }
+}
+
+// Returns the probability of a value that's at least `low` and below `high`.
+pub fn Model.share(self, low: F64, high: F64) -> F64 {
+  if @family.kind() == :discrete { return @share_of_counts(low, high) }
+
+  (start, end) = (@sides(low), @sides(high))
+  if end.0 < 0.5 { end.0 - start.0 } else { start.1 - end.1 }
+}
+
+fn Model.density(self, x: F64) -> F64 {
+  [a, b] = @numbers
+  match @family {
+    :normal => (-0.5 * ((x - a) / b.exp()).powi(2) - b).exp() / F64(tau).sqrt()
+    :logistic => 0.25 / b.exp() / (0.5 * (x - a) / b.exp()).cosh().powi(2)
+    :gumbel => (-(x - a) / b.exp() - (-(x - a) / b.exp()).exp() - b).exp()
+    :exponential => if x < 0.0 { 0.0 } else { (-x / a.exp() - a).exp() }
+    _ if x <= 0.0 => 0.0
+    :lognormal => (-0.5 * ((x.ln() - a) / b.exp()).powi(2) - b).exp() / F64(tau).sqrt() / x
+    :loglogistic => 0.25 * a.exp() / x / (0.5 * a.exp() * (x.ln() - b)).cosh().powi(2)
+    :weibull => (a + a.exp() * (x.ln() - b) - (a.exp() * (x.ln() - b)).exp()).exp() / x
+    :gamma => (a.exp() * (x.ln() - b) - (x.ln() - b).exp() - a.exp().ln_gamma()).exp() / x
+    else => panic("a discrete family has no density")
+  }
+}
+
+// Returns the probabilities below x and above it.
+fn Model.sides(self, x: F64) -> (F64, F64) {
+  if x.abs() == F64.infinity() {
+    return if x < 0.0 { (0.0, 1.0) } else { (1.0, 0.0) }
+  }
+
+  [a, b] = @numbers
+  match @family {
+    :normal => normal_sides((x - a) / b.exp())
+    :logistic => logistic_sides((x - a) / b.exp())
+    :gumbel => {
+      (above, below) = exponential_sides((-(x - a) / b.exp()).exp())
+      (below, above)
+    }
+    _ if x <= 0.0 => (0.0, 1.0)
+    :lognormal => normal_sides((x.ln() - a) / b.exp())
+    :loglogistic => logistic_sides(a.exp() * (x.ln() - b))
+    :weibull => exponential_sides((a.exp() * (x.ln() - b)).exp())
+    :gamma => gamma_sides(a.exp(), x.ln() - b)
+    :exponential => exponential_sides(x / a.exp())
+    else => panic("a discrete family's probabilities are added up")
+  }
+}
+
+fn normal_sides(z: F64) -> (F64, F64) {
+  (0.5 * (-z / F64(2).sqrt()).erfc(), 0.5 * (z / F64(2).sqrt()).erfc())
+}
+
+fn logistic_sides(z: F64) -> (F64, F64) { (1.0 / (1.0 + (-z).exp()), 1.0 / (1.0 + z.exp())) }
+
+fn exponential_sides(y: F64) -> (F64, F64) { (-(-y).expm1(), (-y).exp()) }
+
+// Abramowitz and Stegun's series 6.5.29, or for the upper tail, their continued fraction 6.5.31.
+fn gamma_sides(shape: F64, ln_y: F64) -> (F64, F64) {
+  y = ln_y.exp()
+  if y == F64.infinity() { return (1.0, 0.0) }
+
+  front = (shape * ln_y - y - shape.ln_gamma()).exp()
+  if y > shape + 3.0 + 3.0 * shape.sqrt() {
+    var fraction = y
+    for n in reverse 1..60 { fraction = y + (F64(n) - shape) / (1.0 + F64(n) / fraction) }
+    return (1.0 - front / fraction, front / fraction)
+  }
+
+  var term = front / shape, below = 0.0, n = 0.0
+  while term > below * 1e-17 {
+    below += term
+    n += 1.0
+    term *= y / (shape + n)
+  }
+
+  (below, 1.0 - below)
+}
+
+// Adds up the probabilities one count at a time. An endless range has what the lower counts leave,
+// unless that's too little to subtract accurately.
+fn Model.share_of_counts(self, low: F64, high: F64) -> F64 {
+  var mass = @mass_of_zero(), count = 0.0, below = 0.0, inside = 0.0
+  while count < min(high, low + 1000.0) or count < high < F64.infinity() {
+    if count >= low and high == F64.infinity() and below < 0.99999 { break }
+    if count < low { below += mass } else { inside += mass }
+    mass *= @ratio_to_next(count)
+    count += 1.0
+  }
+
+  if high == F64.infinity() and below < 0.99999 { 1.0 - below } else { inside }
+}
+
+fn Model.mass_of_zero(self) -> F64 {
+  (a, b) = (@numbers[0].exp(), @numbers[1].exp())
+  match @family {
+    :geometric => a / (1.0 + a)
+    :negative_binomial if b > 0.0 => (-(a * b).log1p() / b).exp()
+    else => (-a).exp()
+  }
+}
+
+fn Model.ratio_to_next(self, count: F64) -> F64 {
+  (a, b) = (@numbers[0].exp(), @numbers[1].exp())
+  match @family {
+    :geometric => 1.0 / (1.0 + a)
+    :negative_binomial => a / (1.0 + a * b) * (1.0 + count * b) / (count + 1.0)
+    else => a / (count + 1.0)
+  }
+}
