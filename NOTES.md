@@ -35,7 +35,7 @@
 - Counts that vary no more than a Poisson's give a negative binomial with a dispersion of 0, which is
   ranked, and still pays for two parameters.
 - If the data doesn't bound an interval on one side, that end is the parameter's own limit, such as 0
-  or infinity.
+  or infinity. So is an end at which the other parameter would be too large or small for a float.
 - In a worst stretch or a histogram's bar, a range that's only partly inside is split in the fit's own
   proportions. So a miss is never invented, but heavy censoring makes a real one look smaller.
 - The cumulative and quantile plots assume no family. They use Turnbull's estimate, which puts a

@@ -18,10 +18,14 @@ fn intervals(
 test "the intervals match ones that were worked out independently" {
   for (family, expected) in [
     (Family.normal, [2.6181304, 6.0283963, 1.7798244, 4.6639302][..]),
+    (Family.logistic, [2.4554934, 5.7440659, 0.94702745, 2.7994945][..]),
+    (Family.gumbel, [1.8045363, 4.5797443, 1.2812613, 3.6851042][..]),
     (Family.lognormal, [0.86403051, 1.7445886, 0.44843011, 1.1920994][..]),
+    (Family.loglogistic, [1.386098, 4.1842449, 2.3747144, 5.5817516][..]),
     (Family.weibull, [0.90242462, 2.5905965, 3.2722365, 7.6799835][..]),
     (Family.gamma, [0.93652741, 5.5328374, 0.75982875, 5.9508186][..]),
     (Family.exponential, [2.7700258, 9.2359189][..]),
+    (Family.poisson, [2.6244616, 4.8223393][..]),
     (Family.geometric, [0.10677393, 0.3145441][..]),
     (Family.negative_binomial, [2.0135557, 14.709311, 0.47067199, 4.9122269][..]),
   ] {

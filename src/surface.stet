@@ -133,12 +133,13 @@ pub fn Surface.search(self, coordinate: Coordinate, start: F64) -> Search {
   Search { start, step, low, high, noise: @noise() }
 }
 
-// The negative binomial's spread of 0 is the one limit that's a real member of its family.
+// Noise can stop a search just short of a limit, so a place that's very near one counts too. The
+// negative binomial's spread of 0 is the one limit that's a real member of its family.
 pub fn Surface.is_at_float_limit(self, place: Place) -> Bool {
   @coordinates().any(coordinate => {
     at = place.get(coordinate)
     search = @search(coordinate, at)
-    at != 0.0 and (at == search.low or at == search.high)
+    [search.low, search.high].any(limit => limit != 0.0 and at.is_near(limit, 0.1))
   })
 }
 
@@ -157,9 +158,35 @@ pub fn Surface.highest_with(self, fixed: Coordinate, value: F64, near: Place) ->
     return Summit { place, height: @height(place), is_settled: true }
   }
 
-  // The gamma has a narrow ridge where its mean stays the same, so its search starts on that.
   free: Coordinate = if fixed == :position { :spread } else { :position }
-  start = near.get(free) + if @family == :gamma { value - near.get(fixed) } else { 0.0 }
-  peak = maximize(@search(free, start), at => @height(place.moved(free, at)))
-  Summit { place: place.moved(free, peak.at), height: peak.value, is_settled: peak.is_settled }
+  ridge = near.get(free) + (value - near.get(fixed))
+  match (@family, free) {
+    // The gamma has a narrow ridge where its mean stays the same, so its search starts on that.
+    (:gamma, :position) => @highest_along(free, place.moved(free, ridge))
+    // The ridge fades below a shape of 1, and would lead to shapes so tiny that a height is noise.
+    (:gamma, :spread) => @highest_along(free, place.moved(free, min(ridge, max(near.spread, 0.0))))
+    (:negative_binomial, :spread) => @highest_of_dispersions(place)
+    else => @highest_along(free, place)
+  }
+}
+
+fn Surface.highest_along(self, free: Coordinate, start: Place) -> Summit {
+  peak = maximize(@search(free, start.get(free)), at => @height(start.moved(free, at)))
+  Summit { place: start.moved(free, peak.at), height: peak.value, is_settled: peak.is_settled }
+}
+
+// Wide bins can give the dispersion two peaks, so this steps from 0 to about 50, and searches from
+// each step that's higher than those beside it.
+fn Surface.highest_of_dispersions(self, near: Place) -> Summit {
+  steps = (2.0 * (@center + 4.0)).to_int_clamped(8, 100)
+  places = List.filled_by(steps, at => near.moved(:spread, F64(at) / 2.0))
+  heights = places.map(place => @height(place))
+  var summits = List<Summit>()
+  for at, height in heights {
+    if at > 0 and heights[at - 1] >= height { continue }
+    if at + 1 < steps and heights[at + 1] > height { continue }
+    summits.push(@highest_along(:spread, places[at]))
+  }
+
+  summits.max_by(summit => summit.height) else panic("some step is the highest")
 }

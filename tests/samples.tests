@@ -5,10 +5,10 @@ import ../src/helpers { draw, seen, typical }
 
 pub const few_points = Options { plot_points: 5, histogram_bars: 4 }
 
-// Observations, and the distribution that they were drawn from.
+// Observations, and the distribution that they were drawn from. A lumpy histogram ignores it.
 pub data Drawn { truth: Distribution, observations: List<Observation> }
 
-pub type Form = records | coarse_histogram
+pub type Form = records | coarse_histogram | lumpy_histogram
 
 pub fn generate(form: Form, seed: u32) -> Drawn {
   var rng = random.new(seed)
@@ -16,6 +16,7 @@ pub fn generate(form: Form, seed: u32) -> Drawn {
   observations = match form {
     :records => records(truth, edit rng)
     :coarse_histogram => coarse_histogram(truth, edit rng)
+    :lumpy_histogram => lumpy_histogram(edit rng)
   }
 
   Drawn { truth, observations }
@@ -53,4 +54,16 @@ fn coarse_histogram(truth: Distribution, edit rng: random.Rng) -> List<Observati
     edges,
     List.filled_by(edges.size - 1, at => values.count(x => edges[at] <= x < edges[at + 1])),
   )
+}
+
+// Makes a few bins of any widths, with counts that follow no family.
+fn lumpy_histogram(edit rng: random.Rng) -> List<Observation> {
+  counts = List.filled_by(2 + rng.below(4), _ => 1 + rng.below([3, 100][rng.below(2)]))
+  var edges: List<F64> = [0.0]
+  for at in 0..counts.size {
+    edges.push(edges[at] + F64(1 + rng.below([3, 25][rng.below(2)])))
+  }
+
+  if rng.below(3) == 0 { edges[counts.size] = F64.infinity() }
+  distfit.histogram(edges, counts)
 }

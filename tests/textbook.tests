@@ -22,6 +22,12 @@ pub fn number_for(family: Family, at: Int, parameter: F64) -> F64 {
   }
 }
 
+pub fn Model.changed(self, at: Int, number: F64) -> Model {
+  var numbers = @numbers
+  numbers[at] = number
+  Model { ..self, numbers }
+}
+
 pub fn Model.log_likelihood(self, observations: [Observation]) -> F64 {
   observations.sum(each => if each.count == 0 {
     0.0
@@ -63,7 +69,7 @@ fn Model.density(self, x: F64) -> F64 {
     :lognormal => (-0.5 * ((x.ln() - a) / b.exp()).powi(2) - b).exp() / F64(tau).sqrt() / x
     :loglogistic => 0.25 * a.exp() / x / (0.5 * a.exp() * (x.ln() - b)).cosh().powi(2)
     :weibull => (a + a.exp() * (x.ln() - b) - (a.exp() * (x.ln() - b)).exp()).exp() / x
-    :gamma => (a.exp() * (x.ln() - b) - (x.ln() - b).exp() - a.exp().ln_gamma()).exp() / x
+    :gamma => gamma_front(a.exp(), x.ln() - b) / x
     else => panic("a discrete family has no density")
   }
 }
@@ -100,12 +106,19 @@ fn logistic_sides(z: F64) -> (F64, F64) { (1.0 / (1.0 + (-z).exp()), 1.0 / (1.0 
 
 fn exponential_sides(y: F64) -> (F64, F64) { (-(-y).expm1(), (-y).exp()) }
 
+// Returns y^shape e^-y / gamma(shape). A large shape needs Stirling's formula to keep its digits.
+fn gamma_front(shape: F64, ln_y: F64) -> F64 {
+  if shape < 1e4 { return (shape * ln_y - ln_y.exp() - shape.ln_gamma()).exp() }
+  t = ln_y - shape.ln()
+  (shape / tau).sqrt() * (shape * (t - t.expm1()) - 1.0 / (12.0 * shape)).exp()
+}
+
 // Abramowitz and Stegun's series 6.5.29, or for the upper tail, their continued fraction 6.5.31.
 fn gamma_sides(shape: F64, ln_y: F64) -> (F64, F64) {
   y = ln_y.exp()
   if y == F64.infinity() { return (1.0, 0.0) }
 
-  front = (shape * ln_y - y - shape.ln_gamma()).exp()
+  front = gamma_front(shape, ln_y)
   if y > shape + 3.0 + 3.0 * shape.sqrt() {
     var fraction = y
     for n in reverse 1..60 { fraction = y + (F64(n) - shape) / (1.0 + F64(n) / fraction) }
@@ -140,16 +153,18 @@ fn Model.mass_of_zero(self) -> F64 {
   (a, b) = (@numbers[0].exp(), @numbers[1].exp())
   match @family {
     :geometric => a / (1.0 + a)
-    :negative_binomial if b > 0.0 => (-(a * b).log1p() / b).exp()
+    :negative_binomial if b > 1e-100 => (-ln_one_plus_exp(@numbers[0] + @numbers[1]) / b).exp()
     else => (-a).exp()
   }
 }
+
+fn ln_one_plus_exp(x: F64) -> F64 { max(x, 0.0) + (-x.abs()).exp().log1p() }
 
 fn Model.ratio_to_next(self, count: F64) -> F64 {
   (a, b) = (@numbers[0].exp(), @numbers[1].exp())
   match @family {
     :geometric => 1.0 / (1.0 + a)
-    :negative_binomial => a / (1.0 + a * b) * (1.0 + count * b) / (count + 1.0)
+    :negative_binomial => (1.0 + count * b) / (1.0 / a + b) / (count + 1.0)
     else => a / (count + 1.0)
   }
 }

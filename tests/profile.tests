@@ -1,0 +1,157 @@
+// Checks estimates and intervals by a plain search of the textbook's likelihood.
+import ../distfit { Family, Fit, Observation, Options }
+import ./samples { Form, few_points }
+import ./textbook { model_of, number_for }
+
+data Point { at: F64, value: F64 }
+
+// Finds a peak. It walks out from `start` until it's well past one on each side, and then tries
+// ever shorter steps from the best point.
+fn climb(start: F64, f: fn(F64) -> F64) -> Point {
+  var best = Point { at: start, value: -F64.infinity() }
+  var is_open = [true, true]
+  for distance in List.filled_by(50, n => 0.02 * (F64(1.5).powi(n) - 1.0)) {
+    for side, at in [start - distance, start + distance] {
+      if not is_open[side] { continue }
+      value = f(at)
+      if value > best.value { best = Point { at, value } }
+      is_open[side] = best.value == -F64.infinity() or value > best.value - 5.0
+    }
+  }
+
+  var reach = 0.02 + (best.at - start).abs()
+  while reach > 1e-8 {
+    reach /= 2.0
+    for at in [best.at - reach, best.at + reach] {
+      value = f(at)
+      if value > best.value { best = Point { at, value } }
+    }
+  }
+
+  best
+}
+
+// Holds one parameter at this number, and finds the best number for the other.
+fn best_other(fit: Fit, observations: [Observation], at: Int, number: F64) -> Point {
+  fitted = model_of(fit.distribution)
+  held = fitted.changed(at, number)
+  if fit.parameters.size == 1 {
+    return Point { at: 0.0, value: held.log_likelihood(observations) }
+  }
+
+  other = fitted.numbers[1 - at]
+  starts: List<F64> = match fit.family {
+    // The dispersion may have more than one peak.
+    :negative_binomial if at == 0 => [-6.0, -2.0, 2.0]
+    // A narrow gamma has to keep its mean, or its chances underflow.
+    :gamma => [other, other + fitted.numbers[at] - number]
+    else => [other]
+  }
+
+  peaks =
+    starts.map(start => climb(start, x => held.changed(1 - at, x).log_likelihood(observations)))
+  peaks.max_by(peak => peak.value) else panic("there's a start")
+}
+
+// Returns how far the best log-likelihood with this number falls short of the fit's.
+fn drop(fit: Fit, observations: [Observation], at: Int, number: F64) -> F64 {
+  fit.log_likelihood - best_other(fit, observations, at, number).value
+}
+
+// Levels of confidence, each with half of the chi-squared quantile for one degree of freedom.
+const levels = [
+  (0.5, 0.2274682115597864),
+  (0.8, 0.8211872075749082),
+  (0.95, 1.920729410347062),
+  (0.999, 5.413783085331366),
+]
+
+fn expect_profile(fit: Fit, observations: [Observation], cutoff: F64) {
+  for at, parameter in fit.parameters {
+    expect (parameter.name, parameter.estimate) == fit.distribution.parameters()[at]
+    estimate = number_for(fit.family, at, parameter.estimate)
+    expect drop(fit, observations, at, estimate).is_near(0.0, 1e-6)
+
+    for (direction, value) in [(-1.0, parameter.low), (1.0, parameter.high)] {
+      end = number_for(fit.family, at, value)
+      if end.is_finite() {
+        expect drop(fit, observations, at, end).is_near(cutoff, 1e-4)
+      }
+
+      // Nothing on the way there is more likely than the estimate, and no end was passed by.
+      for number in on_the_way(estimate, end, direction) {
+        lost = drop(fit, observations, at, number)
+        expect lost > -1e-6
+        expect lost < cutoff
+          or (not end.is_finite() and ends_beyond_floats(fit, observations, at, number, cutoff))
+      }
+    }
+  }
+}
+
+// Finds the end that's between the estimate and this number, and says whether the other parameter
+// is at the edge of what a float can hold there, or past it.
+fn ends_beyond_floats(
+  fit: Fit,
+  observations: [Observation],
+  at: Int,
+  number: F64,
+  cutoff: F64,
+) -> Bool {
+  var inside = max(model_of(fit.distribution).numbers[at], -30.0), outside = number
+  for _ in 0..25 {
+    middle = (inside + outside) / 2.0
+    if drop(fit, observations, at, middle) < cutoff { inside = middle } else { outside = middle }
+  }
+
+  best_other(fit, observations, at, inside).at.abs() > 690.0
+}
+
+fn on_the_way(estimate: F64, end: F64, direction: F64) -> List<F64> {
+  match (estimate.is_finite(), end.is_finite()) {
+    (true, true) => [0.02, 0.6].map(part => estimate + part * (end - estimate))
+    (true, false) => [0.1, 3.0, 10.0].map(distance => estimate + direction * distance)
+    (false, true) => [0.5, 4.0].map(distance => end - direction * distance)
+    (false, false) => if direction > 0.0 { [-3.0, 0.0, 10.0] } else { [] }
+  }
+}
+
+test "an estimate is the peak, and its interval ends where the likelihood has dropped enough" (
+  seed: u32,
+  form: Form,
+) {
+  set_time_limit(120s)
+  drawn = samples.generate(form, seed)
+  (confidence, cutoff) = levels[Int(seed) % levels.size]
+  options = Options { ..few_points, confidence }
+  for fit in distfit.fit(
+    drawn.observations,
+    drawn.truth.family().kind().families(),
+    options,
+  ).ranking {
+    expect_profile(fit, drawn.observations, cutoff)
+  }
+}
+
+fn expect_profile_of(family: Family, edges: [F64], counts: [Int], level: Int) {
+  bins = distfit.histogram(edges, counts)
+  (confidence, cutoff) = levels[level]
+  expect_profile(distfit.fit(bins, [family], Options { confidence }).ranking[0], bins, cutoff)
+}
+
+const infinity = F64.infinity()
+
+test "a mean's interval follows whichever peak of the dispersion is higher" {
+  // The higher one is the Poisson in the first of these, and a wide curve in the second.
+  expect_profile_of(:negative_binomial, [0.0, 18.0, 28.0], [30, 1], level: 2)
+  expect_profile_of(:negative_binomial, [0.0, 6.0, 29.0], [121, 48], level: 2)
+}
+
+test "a gamma's scale isn't cut short by shapes too tiny to work with" {
+  expect_profile_of(:gamma, [-infinity, 2.0, 8.0, infinity], [1, 1, 1], level: 3)
+}
+
+test "an interval doesn't end just because the other parameter has nearly run out of floats" {
+  expect_profile_of(:weibull, [0.0, 1.0, 3.0, infinity], [2, 1, 6], level: 3)
+  expect_profile_of(:negative_binomial, [0.0, 2.0, 5.0, infinity], [3, 1, 4], level: 3)
+}
