@@ -98,19 +98,40 @@ pub fn Comparison.stretch(self, start: Cut, end: Cut) -> Stretch {
 
 fn Cut.surplus(self) -> F64 { @observed - @expected }
 
-// Returns the stretch whose observed and expected counts differ the most, as in Kuiper's test. It
-// joins the cuts with the highest and the lowest surplus. Those are at edges, since between two
+// Returns the cuts with the lowest and the highest surplus. Those are at edges, since between two
 // edges the surplus only moves one way.
-pub fn Comparison.worst_stretch(self) -> Stretch {
-  first = @cut(-F64.infinity(), 0.0)
-  last = @cut(F64.infinity(), @below[@below.size - 1])
+fn Comparison.extremes(self, first: Cut) -> (Cut, Cut) {
+  // No edge is overlooked, however many there are. The outer two are infinite.
+  claim every at in 1..@sample.edges.size - 1 { @is_within(at, result.0, result.1) }
+
   var highest = first, lowest = first
   for at in 1..@sample.edges.size - 1 {
+    invariant every done in 1..at { @is_within(done, lowest, highest) }
+
     under = @cut(@sample.edges[at], @below[at])
     over = Cut { ..under, observed: under.observed + @on[at] }
     if under.surplus() < lowest.surplus() { lowest = under }
     if over.surplus() > highest.surplus() { highest = over }
   }
+
+  (lowest, highest)
+}
+
+// The surplus isn't lower just below this edge, and isn't higher just above it.
+spec fn Comparison.is_within(self, at: Int, lowest: Cut, highest: Cut) -> Bool {
+  if not (0 <= at < min(@sample.edges.size, min(@below.size, @on.size))) { return false }
+
+  expected = @cut(@sample.edges[at], @below[at]).expected
+  not (@below[at] - expected < lowest.observed - lowest.expected)
+    and not (@below[at] + @on[at] - expected > highest.observed - highest.expected)
+}
+
+// Returns the stretch whose observed and expected counts differ the most, as in Kuiper's test. It
+// joins the cuts with the highest and the lowest surplus.
+pub fn Comparison.worst_stretch(self) -> Stretch {
+  first = @cut(-F64.infinity(), 0.0)
+  last = @cut(F64.infinity(), @below[@below.size - 1])
+  (lowest, highest) = @extremes(first)
 
   // Of two cuts beside one exact value, the one below it comes first.
   (start, end) = if lowest.position <= highest.position {
