@@ -4,7 +4,7 @@ import ../distfit { Distribution, Fit, Kind, Observation, Report, Value }
 import ../src/helpers { seen }
 import ../src/likelihood { log_likelihood }
 import ./samples { Drawn, Form, few_points }
-import ./textbook { Model, model_of }
+import ./textbook { Model, ends_of, model_of }
 
 // Changes each parameter by a factor. A dispersion of 0 would stay there, so it's raised as well.
 fn nudged(distribution: Distribution, a: F64, b: F64) -> Distribution {
@@ -106,6 +106,25 @@ test "a family is scored as the textbook would, or excluded by a value that it g
     reason = report.excluded.first_where(each => each.family == family)?.reason
     expect impossible == if reason is some(:cannot_produce(index, _)) { index } else { none }
   }
+}
+
+test "a family is ranked if it can produce the values, and they show a place and a spread" (
+  seed: u32,
+  form: Form,
+  kind: Kind,
+) {
+  set_time_limit(120s)
+  observations = samples.generate(form, seed).observations
+  ranges = observations.filter(each => each.count > 0).map(each => ends_of(each.value, kind))
+
+  // A value that's bounded on both sides rules out an endlessly wide or distant curve, and a gap
+  // between two values rules out an endlessly narrow one.
+  is_anchored = ranges.any(((low, high)) => 0.0 < low and high < F64.infinity())
+  has_gap = ranges.any(((_, high)) => ranges.any(((low, _)) => high + 1e-6 < low))
+  if not (is_anchored and has_gap) { return }
+
+  report = distfit.fit(observations, kind.families(), few_points)
+  expect report.excluded.all(each => each.reason is :cannot_produce(_, _))
 }
 
 const wild_numbers = [

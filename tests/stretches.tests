@@ -1,31 +1,17 @@
 // Checks a fit's worst stretch and its histogram by counting with the textbook's formulas.
 import random
-import ../distfit { Fit, Observation, Stretch, Value }
+import ../distfit { Fit, Observation, Stretch }
 import ../src/helpers { draw }
 import ./samples { Form, few_points }
-import ./textbook { Model, model_of }
+import ./textbook { Model, ends_of, model_of }
 
 const infinity = F64.infinity()
-
-// Returns the numbers that a value stands for, from the first up to but not including the second.
-// A continuous family's exact value has the same two.
-fn ends_of(value: Value, model: Model) -> (F64, F64) {
-  past = if model.family.kind() == :discrete { 1.0 } else { 0.0 }
-  match value {
-    :exact(x) => (x, x + past)
-    :rounded(x, step) => (x - step / 2.0, x + step / 2.0)
-    :between(low, high) => (low, if past > 0.0 { high.floor() + past } else { high })
-    :bin(low, high) => (low, high)
-    :at_least(x) => (x, infinity)
-    :at_most(x) => ends_of(:between(-infinity, x), model)
-  }
-}
 
 // Counts the values that are below x, and if asked, those exactly on it. A range is split as the
 // model would split it.
 fn count_below(model: Model, observations: [Observation], x: F64, includes_x: Bool) -> F64 {
   observations.filter(each => each.count > 0).sum(each => {
-    (low, high) = ends_of(each.value, model)
+    (low, high) = ends_of(each.value, model.family.kind())
     part = if low == high {
       if low < x or (low == x and includes_x) { 1.0 } else { 0.0 }
     } else if x <= low {
@@ -64,7 +50,7 @@ fn expect_worst(fit: Fit, observations: [Observation]) {
   // A stretch may end on either side of any value's end, or well inside or outside a range.
   model = model_of(fit.distribution)
   ends = observations.flat_map(each => {
-    (low, high) = ends_of(each.value, model)
+    (low, high) = ends_of(each.value, model.family.kind())
     [low, high, low - 1.0, low / 2.0 + high / 2.0].filter(x => x.is_finite())
   })
 

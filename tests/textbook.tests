@@ -1,7 +1,7 @@
 // Each family's textbook formulas, to judge the package by. It shares no arithmetic with the
 // package, and has to stay that way. It's slow, and only accurate for everyday numbers.
 import math { tau }
-import ../distfit { Distribution, Family, Observation, Value }
+import ../distfit { Distribution, Family, Kind, Observation, Value }
 
 // A family and its parameters, in the README's order. One that can't be negative is kept as its
 // logarithm, and a probability as the logarithm of its odds, so that any numbers will do.
@@ -34,6 +34,20 @@ pub fn Model.log_likelihood(self, observations: [Observation]) -> F64 {
   } else {
     F64(each.count) * @chance(each.value).ln()
   })
+}
+
+// Returns the numbers that a value stands for, from the first up to but not including the second.
+// A continuous family's exact value has the same two.
+pub fn ends_of(value: Value, kind: Kind) -> (F64, F64) {
+  past = if kind == :discrete { 1.0 } else { 0.0 }
+  match value {
+    :exact(x) => (x, x + past)
+    :rounded(x, step) => (x - step / 2.0, x + step / 2.0)
+    :between(low, high) => (low, if past > 0.0 { high.floor() + past } else { high })
+    :bin(low, high) => (low, high)
+    :at_least(x) => (x, F64.infinity())
+    :at_most(x) => ends_of(:between(-F64.infinity(), x), kind)
+  }
 }
 
 // Returns a value's probability, or for an exact one of a continuous family, its density.
