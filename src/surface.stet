@@ -165,7 +165,8 @@ pub fn Surface.highest_with(self, fixed: Coordinate, value: F64, near: Place) ->
     (:gamma, :position) => @highest_along(free, place.moved(free, ridge))
     // The ridge fades below a shape of 1, and would lead to shapes so tiny that a height is noise.
     (:gamma, :spread) => @highest_along(free, place.moved(free, min(ridge, max(near.spread, 0.0))))
-    (:negative_binomial, :spread) => @highest_of_dispersions(place)
+    (:negative_binomial, :spread) if @sample.spans.any(span => span.high - span.low > 1.0) =>
+      @highest_of_dispersions(place)
     else => @highest_along(free, place)
   }
 }

@@ -5,10 +5,10 @@ import ../src/helpers { draw, seen, typical }
 
 pub const few_points = Options { plot_points: 5, histogram_bars: 4 }
 
-// Observations, and the distribution that they were drawn from. A lumpy histogram ignores it.
+// Observations, and the distribution that they were drawn from. The lumpy forms ignore it.
 pub data Drawn { truth: Distribution, observations: List<Observation> }
 
-pub type Form = records | coarse_histogram | lumpy_histogram
+pub type Form = records | coarse_histogram | lumpy_histogram | lumpy_values
 
 pub fn generate(form: Form, seed: u32) -> Drawn {
   var rng = random.new(seed)
@@ -16,6 +16,7 @@ pub fn generate(form: Form, seed: u32) -> Drawn {
   observations = match form {
     :records => records(truth, edit rng)
     :coarse_histogram => coarse_histogram(truth, edit rng)
+    :lumpy_values => lumpy_values(edit rng)
     :lumpy_histogram => lumpy_histogram(edit rng)
   }
 
@@ -66,4 +67,11 @@ fn lumpy_histogram(edit rng: random.Rng) -> List<Observation> {
 
   if rng.below(3) == 0 { edges[counts.size] = F64.infinity() }
   distfit.histogram(edges, counts)
+}
+
+// Makes a few exact whole numbers, with counts that follow no family.
+fn lumpy_values(edit rng: random.Rng) -> List<Observation> {
+  List.filled_by(1 + rng.below(5), _ => {
+    seen(:exact(F64(rng.below([4, 40][rng.below(2)]))), 1 + rng.below([3, 100][rng.below(2)]))
+  })
 }
