@@ -97,6 +97,10 @@ pub fn gamma_ln_kernel(a: F64, x: F64, mean: F64) -> F64 {
   0.5 * a.ln() - ln_sqrt_tau - stirling_error(a) - a * deviance(x, mean)
 }
 
+// Below this shape, a lower tail is so near 1 that its logarithm would be lost in rounding, and the
+// upper tail with it. That logarithm is proportional to the shape, so it's scaled down from here.
+const tiny_shape = 1e-7
+
 // Returns the tails at a positive x of the gamma distribution with this shape and mean.
 pub fn gamma_tails(shape: F64, x: F64, mean: F64) -> Tails {
   ratio = x / mean
@@ -104,6 +108,12 @@ pub fn gamma_tails(shape: F64, x: F64, mean: F64) -> Tails {
 
   y = shape * ratio
   if y == F64.infinity() { return all_below }
+
+  if shape < tiny_shape and y < shape + 1.0 {
+    ln_below = gamma_ln_kernel(tiny_shape, x, mean / shape * tiny_shape)
+      + ln_ratio(gamma_series(tiny_shape, y), tiny_shape)
+    return tails_from_below(ln_below * (shape / tiny_shape))
+  }
 
   ln_kernel = gamma_ln_kernel(shape, x, mean)
   if y < shape + 1.0 {
@@ -165,7 +175,7 @@ pub fn beta_tails(a: F64, b: F64, x: F64, y: F64) -> Tails {
   }
 
   if (a + 1.0) * y > (b + 1.0) * x {
-    tails_from_below(beta_ln_below(a, b, x, y))
+    tails_from_below(beta_ln_below(max(a, tiny_shape), b, x, y) * min(a / tiny_shape, 1.0))
   } else {
     tails_from_above(beta_ln_below(b, a, y, x))
   }

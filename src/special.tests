@@ -62,3 +62,14 @@ test "the beta's shortcut for huge parameters agrees with its continued fraction
 }
 
 expect gamma_tails(1e307, 0.9, mean: 1.0).ln_below.is_finite()
+
+test "a tiny shape keeps its upper tail" {
+  for (shape, gamma_ln_above, beta_ln_above) in [
+    (1e-8, -17.0249486825749, -16.9246920407626),
+    (1e-30, -67.6818207102665, -67.58156406597),
+    (1e-120, -274.914479079731, -274.814222435434),
+  ] {
+    expect gamma_tails(shape, 0.01, mean: shape).ln_above.is_near(gamma_ln_above, 1e-6)
+    expect beta_tails(shape, 7.0, 0.001, 0.999).ln_above.is_near(beta_ln_above, 1e-6)
+  }
+}

@@ -159,16 +159,15 @@ pub fn Surface.highest_with(self, fixed: Coordinate, value: F64, near: Place) ->
   }
 
   free: Coordinate = if fixed == :position { :spread } else { :position }
-  ridge = near.get(free) + (value - near.get(fixed))
-  match (@family, free) {
-    // The gamma has a narrow ridge where its mean stays the same, so its search starts on that.
-    (:gamma, :position) => @highest_along(free, place.moved(free, ridge))
-    // The ridge fades below a shape of 1, and would lead to shapes so tiny that a height is noise.
-    (:gamma, :spread) => @highest_along(free, place.moved(free, min(ridge, max(near.spread, 0.0))))
-    (:negative_binomial, :spread) if @sample.spans.any(span => span.high - span.low > 1.0) =>
-      @highest_of_dispersions(place)
-    else => @highest_along(free, place)
+  if @family == :negative_binomial
+      and free == :spread
+      and @sample.spans.any(span => span.high - span.low > 1.0) {
+    return @highest_of_dispersions(place)
   }
+
+  // The gamma has a narrow ridge where its mean stays the same, so its search starts on that.
+  start = near.get(free) + if @family == :gamma { value - near.get(fixed) } else { 0.0 }
+  @highest_along(free, place.moved(free, start))
 }
 
 fn Surface.highest_along(self, free: Coordinate, start: Place) -> Summit {

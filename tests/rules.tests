@@ -177,3 +177,13 @@ test "on wild data, each family is excluded or gets a sound fit" (seed: u32, kin
   expect report.ranking.size + report.excluded.size == kind.families().size
   expect_sound(report, observations)
 }
+
+test "a huge pile of zeros doesn't give a bar a negative count" {
+  observations = [
+    seen(:at_most(0.0), 1 << 60),
+    seen(:at_least(7.0), 1_000_000_000),
+    seen(:exact(1e9)),
+    seen(:rounded(3.0, 1.0000000000000002)),
+  ]
+  expect_sound(distfit.fit(observations, Kind.discrete.families(), few_points), observations)
+}
