@@ -18,7 +18,8 @@
 4. The ranking runs from the best score to the worst, and a family is called indistinguishable from
    the best exactly when it's within my margin.
 5. Each family that I asked for comes back once, either ranked or excluded with a reason.
-6. The parameters that I get are the most likely ones, and each lies inside its interval.
+6. The parameters that I get are the most likely ones, and each lies inside its interval, which ends
+   where the likelihood has dropped as far as my confidence calls for.
 7. The stretch that's called a family's worst is the one where its count is furthest from mine.
 
 ## Other rules

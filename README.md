@@ -85,16 +85,31 @@ A ranking only compares the candidates, so look at the best one's plots before y
 Time grows with the number of different observations. All eight continuous families take about 2 seconds for a million rounded values, 7 for 100,000 different exact ones and 90 for a million. Ranges that all differ take about six times as long as exact values.
 
 ## What's proved
-For every call of `fit` that returns:
+`exact`, `rounded` and `histogram` make one observation of each value or bin, in order, and a histogram's bins leave out their tops.
+
+`fit` fails just when your request has one of the problems that are listed above. For every call that returns:
 - Each candidate comes back exactly once, ranked or excluded.
-- A family that can't produce some observation is excluded, naming the first such observation, and no other family is given that reason. Which values a family can produce is proved for exact values, and for a continuous family's ranges and limits. For rounded values, and for a discrete family's ranges and limits, it's only tested.
+- A family that can't produce some observation is excluded, naming the first such observation, and no other family is given that reason. Which values a family can produce is proved for every form of value, where a rounded value's ends are as floats round them.
+- A family is only excluded for too few observations under AICc, with fewer than two more than it has parameters. Whether it has no peak, or one beyond floats, is only tested.
 - Each ranked family's score is its penalty less twice its log-likelihood on your whole list. The arithmetic of those two is only tested.
 - Discrete and continuous families are never ranked together.
-- The ranking is in order of score, and `indistinguishable()` has exactly the families within your margin of the best.
+- The ranking is in order of score, and equal scores are in your order. `indistinguishable()` has exactly the families within your margin of the best.
+- The search for the worst stretch looks at every observation's finite ends, however many there are. Listing those ends, counting the values below them and making the stretch from the two that it picks are only tested.
 
 ## What's only tested
-- Probabilities, estimates and intervals are compared with values worked out separately at high precision. On generated data, no nearby parameters are more likely than the estimate, and intervals hold the true value about as often as they should.
-- The worst stretch is compared with a search of every stretch. The plots are checked on examples, and against the Kaplan-Meier estimate.
-- Extreme numbers and counts give a sound fit or an exclusion, and no panic.
+Each family's probabilities, estimates and intervals are compared on fixed samples with values that were worked out separately at high precision.
+
+Generated samples have up to a few hundred values: mixed records, histograms of a few coarse bins, and lumpy data that follows no family. Their fits are judged by tests/textbook.tests, which shares no arithmetic with the package.
+- Each log-likelihood and AIC score is the textbook's.
+- A plain search finds no parameters that are more likely than the estimate. It climbs from a few starts, so it could miss a distant second peak.
+- Each end of an interval is where the best log-likelihood has dropped by the right amount, at four levels of confidence. An end is only left open if the likelihood doesn't drop that far at the points that are tried, or the other parameter runs out of floats first.
+- No stretch is worse than the worst one, and it and each histogram bar have the right counts.
+- A family that can produce the values is ranked, if two of them are apart and one is positive and bounded on both sides.
+
+Other tests check that:
+- Intervals hold the true value about as often as they should.
+- A pile is found among thousands of values, and the true family among up to a million.
+- The cumulative and quantile plots match examples, and the Kaplan-Meier estimate.
+- Extreme numbers and counts give an exclusion, or a fit whose numbers are in range, and no panic. How accurate such a fit is isn't tested.
 
 An option that's out of range, a `histogram` without one more edge than counts, or a bad argument to a distribution is checked at run time, and panics.
