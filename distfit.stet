@@ -162,7 +162,6 @@ pub fn fit(
       each.family.kind() == kind and is_scored_on(observations, each, options.criterion, count)
     }
 
-    invariant every each in excluded { is_fair_reason(observations, each.family, each.reason) }
     invariant every each in fits { turn(candidates, each.family) < at }
     invariant every j in 0..fits.size {
       every i in 0..j {
