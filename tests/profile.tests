@@ -147,6 +147,10 @@ test "a mean's interval follows whichever peak of the dispersion is higher" {
   expect_profile_of(:negative_binomial, [0.0, 6.0, 29.0], [121, 48], level: 2)
 }
 
+test "a mean's interval follows a dispersion in the hundreds" {
+  expect_profile_of(:negative_binomial, [0.0, 7.0, 8.0, 12.0, 19.0], [234952, 1, 68, 2], level: 2)
+}
+
 test "a gamma's scale isn't cut short by shapes too tiny to work with" {
   expect_profile_of(:gamma, [-infinity, 2.0, 8.0, infinity], [1, 1, 1], level: 3)
 }
