@@ -42,7 +42,7 @@ fn best_other(fit: Fit, observations: [Observation], at: Int, number: F64) -> Po
   other = fitted.numbers[1 - at]
   starts: List<F64> = match fit.family {
     // The dispersion may have more than one peak.
-    :negative_binomial if at == 0 => [-6.0, -2.0, 2.0]
+    :negative_binomial if at == 0 => [-6.0, -2.0, 2.0, 8.0]
     // A narrow gamma has to keep its mean, or its chances underflow.
     :gamma => [other, other + fitted.numbers[at] - number]
     else => [other]
@@ -130,6 +130,15 @@ test "an estimate is the peak, and its interval ends where the likelihood has dr
     options,
   ).ranking {
     expect_profile(fit, drawn.observations, cutoff)
+  }
+}
+
+test "a negative binomial's intervals are right however rare its tail is" (seed: u32) {
+  set_time_limit(120s)
+  bins = samples.rare_tail(seed)
+  (confidence, cutoff) = levels[Int(seed) % levels.size]
+  for fit in distfit.fit(bins, [:negative_binomial], Options { ..few_points, confidence }).ranking {
+    expect_profile(fit, bins, cutoff)
   }
 }
 

@@ -75,3 +75,12 @@ fn lumpy_values(edit rng: random.Rng) -> List<Observation> {
     seen(:exact(F64(rng.below([4, 40][rng.below(2)]))), 1 + rng.below([3, 100][rng.below(2)]))
   })
 }
+
+// Makes a histogram whose first bin has all but a few of up to 100,000 values. It isn't a `Form`,
+// since a short-tailed family gives those few a chance that underflows in the textbook's formulas.
+pub fn rare_tail(seed: u32) -> List<Observation> {
+  var rng = random.new(seed)
+  var bins = lumpy_histogram(edit rng)
+  bins[0].count = 100 * (1 + rng.below([10, 1000][rng.below(2)]))
+  bins
+}
