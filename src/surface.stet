@@ -175,10 +175,11 @@ fn Surface.highest_along(self, free: Coordinate, start: Place) -> Summit {
   Summit { place: start.moved(free, peak.at), height: peak.value, is_settled: peak.is_settled }
 }
 
-// Wide bins can give the dispersion two peaks, so this steps from 0 to about 50, and searches from
-// each step that's higher than those beside it.
+// Wide bins can give the dispersion two peaks, so this steps up from 0, and searches from each step
+// that's higher than those beside it. It stops at about 50 times the sample's size, where hardly
+// one value of the sample would be above 0.
 fn Surface.highest_of_dispersions(self, near: Place) -> Summit {
-  steps = (2.0 * (@center + 4.0)).to_int_clamped(8, 100)
+  steps = (2.0 * (@center + @sample.size.ln() + 4.0)).to_int_clamped(8, 200)
   places = List.filled_by(steps, at => near.moved(:spread, F64(at) / 2.0))
   heights = places.map(place => @height(place))
   var summits = List<Summit>()
