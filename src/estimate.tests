@@ -8,9 +8,9 @@ fn most_likely(family: Family, observations: [Observation]) -> Distribution {
   estimate(Surface.new(family, sample)).distribution
 }
 
-fn is_close(found: Distribution, expected: Distribution) -> Bool {
+fn is_close(found: Distribution, expected: Distribution, tolerance: F64 = 1e-6) -> Bool {
   (a, b) = (found.parameters(), expected.parameters())
-  found.family() == expected.family() and every i in 0..a.size { agrees(a[i].1, b[i].1, 1e-6) }
+  found.family() == expected.family() and every i in 0..a.size { agrees(a[i].1, b[i].1, tolerance) }
 }
 
 fn two_parameter_curves() -> List<Family> {
@@ -100,4 +100,20 @@ test "a range that ends far away doesn't blur its near end" {
     most_likely(:normal, values),
     most_likely(:normal, [values[0], seen(:at_least(5.0))]),
   )
+}
+
+test "a few failures among many survivors get the most likely parameters" {
+  days = [
+    seen(:rounded(84.0, 1.0), 4),
+    seen(:rounded(241.0, 1.0), 4),
+    seen(:at_least(365.0), 200_000),
+  ]
+
+  // These were worked out with mpmath.
+  expected = each(
+    Distribution.lognormal(21.70149203, 4.006475314),
+    Distribution.normal(3732.609271, 853.8781645),
+  )
+
+  expect is_close(most_likely(expected.family(), days), expected, 1e-4)
 }
