@@ -1,7 +1,7 @@
 // Tries the package's rules on generated data, both realistic and wild.
 import random
 import ../distfit { Distribution, Fit, Kind, Observation, Report, Value }
-import ../src/helpers { seen }
+import ../src/helpers { seen, typical }
 import ../src/likelihood { log_likelihood }
 import ./samples { Drawn, Form, few_points }
 import ./textbook { Model, ends_of, model_of }
@@ -125,6 +125,22 @@ test "a family is ranked if it can produce the values, and they show a place and
 
   report = distfit.fit(observations, kind.families(), few_points)
   expect report.excluded.all(each => each.reason is :cannot_produce(_, _))
+}
+
+test "however many values are censored, the true parameters are no more likely than the estimate" (
+  seed: u32,
+) {
+  set_time_limit(120s)
+  for truth in typical.filter(each => each.family().kind() == :continuous) {
+    observations = samples.heavily_censored(truth, seed)
+    report = distfit.fit(observations, [truth.family()], few_points)
+    expect report.excluded == []
+
+    // The search allows for a rounding error in each observation's term.
+    rounding = 1e-13 * F64(report.observation_count)
+    expect log_likelihood(truth, observations) <= report.ranking[0].log_likelihood + rounding
+    expect_sound(report, observations)
+  }
 }
 
 const wild_numbers = [

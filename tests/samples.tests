@@ -84,3 +84,20 @@ pub fn rare_tail(seed: u32) -> List<Observation> {
   bins[0].count = 100 * (1 + rng.below([10, 1000][rng.below(2)]))
   bins
 }
+
+// Draws a few values from one tail. The rest, of up to 100 billion, are only known to be on the
+// other side of a limit.
+pub fn heavily_censored(truth: Distribution, seed: u32) -> List<Observation> {
+  var rng = random.new(seed)
+  (few, rest) = (3 + rng.below(10), Int(F64(10).pow(2.0 + 9.0 * rng.float()).round()))
+  tail = F64(few) / F64(rest)
+  is_lower = rng.below(2) == 0
+  limit = truth.quantile(if is_lower { tail } else { 1.0 - tail })
+  known = List.filled_by(few, at => {
+    share = tail * (F64(at) + 0.1 + 0.8 * rng.float()) / F64(few)
+    x = truth.quantile(if is_lower { share } else { 1.0 - share })
+    seen(if rng.below(3) == 0 { :exact(x) } else { :rounded(x, (x - limit).abs() / 100.0) })
+  })
+
+  known + [seen(if is_lower { :at_least(limit) } else { :at_most(limit) }, rest)]
+}
