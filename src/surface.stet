@@ -165,14 +165,29 @@ pub fn Surface.highest_with(self, fixed: Coordinate, value: F64, near: Place) ->
     return @highest_of_dispersions(place)
   }
 
+  if free == :position and @family is not :gamma | :negative_binomial {
+    return @highest_of_locations(value, near)
+  }
+
   // The gamma has a narrow ridge where its mean stays the same, so its search starts on that.
   start = near.get(free) + if @family == :gamma { value - near.get(fixed) } else { 0.0 }
   @highest_along(free, place.moved(free, start))
 }
 
-fn Surface.highest_along(self, free: Coordinate, start: Place) -> Summit {
-  peak = maximize(@search(free, start.get(free)), at => @height(start.moved(free, at)))
+fn Surface.highest_along(self, free: Coordinate, start: Place, least_step: F64 = 0.0) -> Summit {
+  var search = @search(free, start.get(free))
+  search.step = max(search.step, least_step)
+  peak = maximize(search, at => @height(start.moved(free, at)))
   Summit { place: start.moved(free, peak.at), height: peak.value, is_settled: peak.is_settled }
+}
+
+// A search along the spread may try a curve that's 1e80 times too wide, and then a narrow one. So
+// both the start and the step are measured in the curve's own scale. Otherwise the narrow one would
+// start too far away to get back, and the wide one's steps would be lost in rounding.
+fn Surface.highest_of_locations(self, spread: F64, near: Place) -> Summit {
+  narrowing = min(spread - near.spread, 0.0).exp()
+  start = Place { position: @center + (near.position - @center) * narrowing, spread }
+  @highest_along(:position, start, least_step: spread.exp() / 100.0)
 }
 
 // Wide bins can give the dispersion two peaks, so this steps up from 0, and searches from each step
