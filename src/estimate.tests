@@ -117,3 +117,8 @@ test "a few failures among many survivors get the most likely parameters" {
 
   expect is_close(most_likely(expected.family(), days), expected, 1e-4)
 }
+
+test "a family that fits sizes in the billions very badly still has an estimate" {
+  sizes = [seen(:exact(1e8), 1000), seen(:exact(8e9), 1000)]
+  expect is_close(most_likely(:poisson, sizes), :poisson(4.05e9))
+}
