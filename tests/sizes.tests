@@ -1,0 +1,30 @@
+// Checks fits to large values and large counts, by the families whose answers have formulas.
+import random
+import ../distfit { Fit }
+import ../src/helpers { seen }
+import ./samples { few_points }
+
+// How far the log-likelihood drops at each end of a 95% interval.
+const cutoff = 1.920729410347062
+
+// Returns a whole number with up to this many digits, where each length is as likely as another.
+fn with_digits(most: F64, edit rng: random.Rng) -> F64 { F64(10).pow(most * rng.float()).round() }
+
+// Checks a Poisson's fit to `size` counts that add up to `total`.
+fn expect_poisson(fit: Fit, size: F64, total: F64) {
+  mean = fit.parameters[0]
+  for (value, drop) in [(mean.estimate, 0.0), (mean.low, cutoff), (mean.high, cutoff)] {
+    excess = value * size / total - 1.0
+    expect (total * (excess - excess.log1p())).is_near(drop, 0.1)
+  }
+}
+
+test "a Poisson is fitted at the average, however badly it fits" (seed: u32) {
+  var rng = random.new(seed)
+  for _ in 0..20 {
+    values = List.filled_by(3, _ => with_digits(10.0, edit rng))
+    report = distfit.fit(values.map(x => seen(:exact(x), 1000)), [:poisson], few_points)
+    expect report.excluded == []
+    expect_poisson(report.ranking[0], 3000.0, 1000.0 * values.sum())
+  }
+}
