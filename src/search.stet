@@ -2,8 +2,13 @@
 // how close they are by the function's value, so they work at any scale.
 
 // Where to search. `step` is a guess at the peak's width, and `noise` is the rounding error in a
-// value.
+// value that's near 0.
 pub data Search { start: F64, step: F64, low: F64, high: F64, noise: F64 }
+
+// Returns the rounding error in a value, which grows with its size.
+pub fn noise_at(value: F64, near_zero: F64) -> F64 {
+  if value.is_finite() { near_zero + 4.0 * F64.epsilon() * value.abs() } else { near_zero }
+}
 
 // It isn't settled if floats are too coarse to find the top, or the function overflows beside it.
 pub data Peak { at: F64, value: F64, is_settled: Bool }
@@ -20,7 +25,8 @@ const negligible = 1e-3
 pub fn maximize(search: Search, f: fn(F64) -> F64) -> Peak {
   bracket = narrow(surround(search, f), search.noise, f)
   best = bracket.best
-  is_settled = best.value.is_finite() and bracket.headroom() <= negligible + search.noise
+  is_settled =
+    best.value.is_finite() and bracket.headroom() <= negligible + noise_at(best.value, search.noise)
   Peak { at: best.at, value: best.value, is_settled }
 }
 
@@ -34,8 +40,8 @@ fn probe(at: F64, f: fn(F64) -> F64) -> Probe {
 fn surround(search: Search, f: fn(F64) -> F64) -> Bracket {
   var best = probe(search.start.clamp(search.low, search.high), f)
   var left = best, right = best, left_steps = 0, right_steps = 0
-  margin = negligible + search.noise
   for _ in 0..2 * max_strides {
+    margin = negligible + noise_at(best.value, search.noise)
     is_left_open = left.value >= best.value - margin and left.at > search.low
     is_right_open = right.value >= best.value - margin and right.at < search.high
     if is_right_open and (right_steps <= left_steps or not is_left_open) {
@@ -67,7 +73,7 @@ fn stride(first: F64, taken: Int) -> F64 { first.ldexp(taken + taken * taken / 4
 
 // Brent's method: it tries the top of a parabola through the three best points, and cuts the
 // bracket's wider side by the golden ratio whenever that's doing badly.
-fn narrow(start: Bracket, noise: F64, f: fn(F64) -> F64) -> Bracket {
+fn narrow(start: Bracket, least_noise: F64, f: fn(F64) -> F64) -> Bracket {
   var bracket = start
   var (second, third) = higher_first(start.left, start.right)
   var last_move = F64.infinity(), earlier_move = F64.infinity()
@@ -76,6 +82,7 @@ fn narrow(start: Bracket, noise: F64, f: fn(F64) -> F64) -> Bracket {
   // digit.
   for _ in 0..300 {
     best = bracket.best
+    noise = noise_at(best.value, least_noise)
     if not best.value.is_finite() or bracket.headroom() <= noise { break }
 
     var at = parabola_guess(bracket, second, third, noise)
