@@ -28,3 +28,20 @@ test "a Poisson is fitted at the average, however badly it fits" (seed: u32) {
     expect_poisson(report.ranking[0], 3000.0, 1000.0 * values.sum())
   }
 }
+
+test "rounding error isn't passed off as a fit" {
+  report =
+    distfit.fit([seen(:exact(0.0), 1_000_000_000_000_000), seen(:exact(1.0), 10)], [:poisson])
+  for fit in report.ranking { expect_poisson(fit, 1e15, 10.0) }
+}
+
+test "a mean that's beyond floats isn't ranked where the search lost its way" {
+  observations = [
+    seen(:exact(0.0), 1 << 60),
+    seen(:at_least(7.0), 1_000_000_000),
+    seen(:exact(1e9)),
+    seen(:exact(3.0)),
+  ]
+  report = distfit.fit(observations, [:negative_binomial])
+  expect report.excluded.map(each => each.reason) == [:beyond_precision]
+}
