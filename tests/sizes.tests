@@ -45,3 +45,25 @@ test "a mean that's beyond floats isn't ranked where the search lost its way" {
   report = distfit.fit(observations, [:negative_binomial])
   expect report.excluded.map(each => each.reason) == [:beyond_precision]
 }
+
+test "at any count a fit is right or excluded, and it's only excluded beyond a trillion" (
+  seed: u32,
+) {
+  var rng = random.new(seed)
+  (many, few) = (with_digits(18.0, edit rng), with_digits(3.0, edit rng))
+  rare = distfit.fit([seen(:exact(0.0), Int(many)), seen(:exact(1.0), Int(few))], [:poisson])
+  for fit in rare.ranking { expect_poisson(fit, many + few, few) }
+
+  // These have a mean of 2 and a standard deviation of 1.
+  even = distfit.fit([seen(:exact(1.0), Int(many)), seen(:exact(3.0), Int(many))], [:normal])
+  for fit in even.ranking {
+    mean = fit.parameters[0]
+    for (value, drop) in [(mean.estimate, 0.0), (mean.low, cutoff), (mean.high, cutoff)] {
+      expect (many * (value - 2.0).powi(2).log1p()).is_near(drop, 0.1)
+    }
+  }
+
+  for each in rare.excluded + even.excluded {
+    expect each.reason == :beyond_precision and many > 1e12
+  }
+}
