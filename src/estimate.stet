@@ -1,12 +1,16 @@
 // Finds a family's most likely parameters, or why it has none.
 import ./distribution { Distribution }
 import ./observation { Span }
-import ./search { maximize }
+import ./search { maximize, noise_at }
 import ./surface { Coordinate, Summit, Surface }
 
 pub type NoEstimate = no_maximum | beyond_precision
 
 pub data Estimate { distribution: Distribution, summit: Summit }
+
+// With more rounding error than this in a log-likelihood, it would show in the scores and
+// intervals.
+const max_noise = 0.1
 
 // The family has to be able to produce each of the sample's spans.
 pub fn estimate(surface: Surface) -> Estimate fails NoEstimate {
@@ -18,6 +22,7 @@ pub fn estimate(surface: Surface) -> Estimate fails NoEstimate {
   summit = climb(surface)
   if spreads_without_end(surface, summit) { fail :no_maximum }
   if not summit.is_settled or surface.is_at_float_limit(summit.place) { fail :beyond_precision }
+  if noise_at(summit.height, surface.noise()) > max_noise { fail :beyond_precision }
 
   distribution =
     surface.distribution_at(summit.place) else panic("a settled peak has a finite height")
@@ -39,7 +44,7 @@ fn climb(surface: Surface) -> Summit {
     // Unless some dispersion really helps, this repeats the Poisson's own search. The two then tie
     // exactly, and rounding can't decide whether they're within the margin.
     poisson = surface.highest_with(:spread, 0.0, near: surface.start())
-    if poisson.height >= summit.height - 10.0 * surface.noise() { return poisson }
+    if poisson.height >= summit.height - min(10.0 * surface.noise(), max_noise) { return poisson }
   }
 
   Summit { ..summit, is_settled: summit.is_settled and peak.is_settled }

@@ -33,8 +33,9 @@ fn interval_end(
   z: F64,
   direction: F64,
 ) -> F64 {
+  // The surface's noise is a generous bound, and an end can usually be placed much more closely.
   base = surface.search(coordinate, top.place.get(coordinate))
-  search = Search { ..base, noise: 1e-7 + base.noise }
+  search = Search { ..base, noise: 1e-7 + base.noise / 100.0 }
   limit = if direction < 0.0 { search.low } else { search.high }
 
   // The square root of the drop is nearly a straight line, so its crossing takes few tries to find.

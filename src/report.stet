@@ -27,7 +27,7 @@ pub type Reason =
   | cannot_produce(index: Int, value: Value)
   // The data doesn't single out any parameters, as when every value is the same.
   | no_maximum
-  // Floats are too coarse or too small to hold the most likely parameters.
+  // Floats are too coarse or too small to find or hold the most likely parameters.
   | beyond_precision
   // AICc needs at least two more observations than the family has parameters.
   | too_few_observations

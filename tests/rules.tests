@@ -167,7 +167,7 @@ const wild_numbers = [
   F64.min_value(),
 ]
 
-const wild_counts = [0, 1, 1, 1, 1, 2, 5, 1000, 1_000_000_000, 1 << 60]
+const wild_counts = [0, 1, 1, 1, 1, 2, 5, 1000, 1_000_000_000, 1 << 38, 1 << 60]
 
 fn wild_observation(edit rng: random.Rng) -> Observation {
   (a, b) = (wild_numbers[rng.below(wild_numbers.size)], wild_numbers[rng.below(wild_numbers.size)])
@@ -196,8 +196,8 @@ test "on wild data, each family is excluded or gets a sound fit" (seed: u32, kin
 
 test "a huge pile of zeros doesn't give a bar a negative count" {
   observations = [
-    seen(:at_most(0.0), 1 << 60),
-    seen(:at_least(7.0), 1_000_000_000),
+    seen(:at_most(0.0), each(1 << 40, 1 << 60)),
+    seen(:at_least(7.0), each(100, 1_000_000_000)),
     seen(:exact(1e9)),
     seen(:rounded(3.0, 1.0000000000000002)),
   ]

@@ -32,7 +32,7 @@ test "a Poisson is fitted at the average, however badly it fits" (seed: u32) {
 test "rounding error isn't passed off as a fit" {
   report =
     distfit.fit([seen(:exact(0.0), 1_000_000_000_000_000), seen(:exact(1.0), 10)], [:poisson])
-  for fit in report.ranking { expect_poisson(fit, 1e15, 10.0) }
+  expect report.excluded.map(each => each.reason) == [:beyond_precision]
 }
 
 test "a mean that's beyond floats isn't ranked where the search lost its way" {
