@@ -1,6 +1,6 @@
 // Checks fits to large values and large counts, by the families whose answers have formulas.
 import random
-import ../distfit { Fit }
+import ../distfit { Family, Fit }
 import ../src/helpers { seen }
 import ./samples { few_points }
 
@@ -66,4 +66,18 @@ test "at any count a fit is right or excluded, and it's only excluded beyond a t
   for each in rare.excluded + even.excluded {
     expect each.reason == :beyond_precision and many > 1e12
   }
+}
+
+// With one small value to stand against so many large ones, the most likely curve puts most of its
+// tail beyond the largest float.
+fn expect_beyond_floats(zeros: Int, large: Int) {
+  observations = [seen(:at_most(0.5), zeros), seen(:exact(3.0)), seen(:at_least(7.0), large)]
+  for family in [Family.gamma, :negative_binomial] {
+    report = distfit.fit(observations, [family], few_points)
+    expect report.excluded.map(each => each.reason) == [:beyond_precision]
+  }
+}
+
+test "a very long tail doesn't stop the search at a false peak" {
+  expect_beyond_floats(779_088_451_993, 3_059_199)
 }
