@@ -81,3 +81,10 @@ fn expect_beyond_floats(zeros: Int, large: Int) {
 test "a very long tail doesn't stop the search at a false peak" {
   expect_beyond_floats(779_088_451_993, 3_059_199)
 }
+
+test "a peak that's beyond floats is never ranked, whatever the counts" (seed: u32) {
+  set_time_limit(120s)
+  var rng = random.new(seed)
+  zeros = 1_000_000_000_000 / Int(with_digits([1.0, 7.0][rng.below(2)], edit rng))
+  expect_beyond_floats(zeros, 10_000 * Int(with_digits(4.0, edit rng)))
+}
