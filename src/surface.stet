@@ -158,20 +158,14 @@ pub fn Surface.highest_with(self, fixed: Coordinate, value: F64, near: Place) ->
     return Summit { place, height: @height(place), is_settled: true }
   }
 
-  free: Coordinate = if fixed == :position { :spread } else { :position }
-  if @family == :negative_binomial
-      and free == :spread
-      and @sample.spans.any(span => span.high - span.low > 1.0) {
+  if fixed == :spread { return @highest_of_positions(value, near) }
+  if @family == :negative_binomial and @sample.spans.any(span => span.high - span.low > 1.0) {
     return @highest_of_dispersions(place)
   }
 
-  if free == :position and @family is not :gamma | :negative_binomial {
-    return @highest_of_locations(value, near)
-  }
-
   // The gamma has a narrow ridge where its mean stays the same, so its search starts on that.
-  start = near.get(free) + if @family == :gamma { value - near.get(fixed) } else { 0.0 }
-  @highest_along(free, place.moved(free, start))
+  spread = near.spread + if @family == :gamma { value - near.position } else { 0.0 }
+  @highest_along(:spread, Place { position: value, spread })
 }
 
 fn Surface.highest_along(self, free: Coordinate, start: Place, least_step: F64 = 0.0) -> Summit {
@@ -184,10 +178,16 @@ fn Surface.highest_along(self, free: Coordinate, start: Place, least_step: F64 =
 // A search along the spread may try a curve that's 1e80 times too wide, and then a narrow one. So
 // both the start and the step are measured in the curve's own scale. Otherwise the narrow one would
 // start too far away to get back, and the wide one's steps would be lost in rounding.
-fn Surface.highest_of_locations(self, spread: F64, near: Place) -> Summit {
-  narrowing = min(spread - near.spread, 0.0).exp()
-  start = Place { position: @center + (near.position - @center) * narrowing, spread }
-  @highest_along(:position, start, least_step: spread.exp() / 100.0)
+fn Surface.highest_of_positions(self, spread: F64, near: Place) -> Summit {
+  widening = spread - near.spread
+  (position, scale) = match @family {
+    // These two keep their means.
+    :gamma => (near.position + widening, spread.exp())
+    :negative_binomial => (near.position, @parameter(:spread, spread))
+    else => (@center + (near.position - @center) * min(widening, 0.0).exp(), spread.exp())
+  }
+
+  @highest_along(:position, Place { position, spread }, least_step: scale / 100.0)
 }
 
 // Wide bins can give the dispersion two peaks, so this steps up from 0, and searches from each step
