@@ -72,3 +72,15 @@ test "a histogram starts where its family does" {
   bins = [seen(:rounded(0.0, 1.0)), seen(:rounded(1.0, 1.0))]
   expect bars_of(plot(:exponential(1.0), bins)) == [(0.0, 0.5, 1.0), (0.5, 1.5, 1.0)]
 }
+
+test "there's no bar between two rounded neighbors" {
+  // 2.6 + 0.05 is a hair below 2.7 - 0.05.
+  bins = [seen(:rounded(2.6, 0.1)), seen(:rounded(2.7, 0.1))]
+  expect plot(:normal(2.65, 0.1), bins).histogram.map(bar => bar.observed) == [1.0, 1.0]
+}
+
+test "an exact value on a bar's edge is in the bar above it" {
+  values = exactly(List.filled_by(21, n => F64(n + 1) / 10.0))
+  expect plot(:normal(1.0, 1.0), values, bars: 20).histogram.map(bar => bar.observed)
+    == List.filled(19, 1.0) + [2.0]
+}
