@@ -84,3 +84,27 @@ test "an exact value on a bar's edge is in the bar above it" {
   expect plot(:normal(1.0, 1.0), values, bars: 20).histogram.map(bar => bar.observed)
     == List.filled(19, 1.0) + [2.0]
 }
+
+test "values on a grid get a bar for each step, in any unit" (seed: u32) {
+  var rng = random.new(seed)
+  per_unit = each(1.0, 10.0, 60.0, 1000.0)
+  first = rng.below([40, 100_000][rng.below(2)]) - 20
+  steps = 2 + rng.below(30)
+  grid = List.filled_by(steps + 1, n => F64(first + n) / per_unit)
+  curve = Distribution.normal(grid[1], 10.0 / per_unit)
+
+  // However many bars are asked for, no bin is cut.
+  bins = grid.map(x => seen(:rounded(x, 1.0 / per_unit)))
+  binned = plot(curve, bins, bars: 2 * steps + rng.below(50)).histogram
+  expect binned.map(bar => bar.observed.round_to(6)) == List.filled(steps + 1, 1.0)
+
+  // The last bar has both of its ends.
+  expect plot(curve, exactly(grid), bars: steps).histogram.map(bar => bar.observed)
+    == List.filled(steps - 1, 1.0) + [2.0]
+
+  // Bins that nothing fell in leave gaps, which mustn't end a hair from the next bin.
+  sparse = [bins[0]][..] + bins[1..steps].filter(_ => rng.below(2) == 0) + [bins[steps]]
+  widths =
+    plot(curve, sparse, bars: 2 * (steps + 1)).histogram.map(bar => (bar.high - bar.low) * per_unit)
+  expect widths.all(width => width > 0.49)
+}
