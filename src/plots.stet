@@ -1,8 +1,9 @@
 // Points for drawing a fit against the data.
 import ./distribution { Distribution, Formula, Share, formula_of }
 import ./empirical { Empirical }
-import ./family { Family }
+import ./family { Family, Kind }
 import ./observation { Span }
+import ./sample { rounding_error }
 import ./stretch { Comparison, Stretch }
 
 pub type PointCount = Int where it >= 2
@@ -95,8 +96,11 @@ fn histogram(
       :discrete => low + F64(bar) * ((high - low) / F64(bars)).ceil()
     }
 
-    edge = outside_cells(empirical, min(target, high))
-    if not (start.position < edge < top) { continue }
+    // Near 0, a target is the difference of two larger numbers, and has their rounding error.
+    magnitude = max(low.abs() * (1.0 - fraction), high.abs() * fraction)
+    edge = outside_cells(empirical, min(target, high), hair(empirical.kind, magnitude))
+    least_width = hair(empirical.kind, edge)
+    if not (start.position + least_width < edge < top - least_width) { continue }
 
     end = comparison.cut_below(edge)
     stretches.push(comparison.stretch(start, end))
@@ -107,10 +111,16 @@ fn histogram(
   stretches
 }
 
-// A target that's inside a cell moves to the cell's nearer end.
-fn outside_cells(empirical: Empirical, target: F64) -> F64 {
-  begun = empirical.cells.partition_point(cell => cell.low < target)
+// Numbers of this size that are no further apart than this were meant to be the same, like
+// 2.6 + 0.05 and 2.7 - 0.05. Counts have no rounding error.
+fn hair(kind: Kind, x: F64) -> F64 {
+  if kind == :discrete { 0.0 } else { rounding_error(x) }
+}
+
+// A target that's inside a cell, or within `reach` of it, moves to the cell's nearer end.
+fn outside_cells(empirical: Empirical, target: F64, reach: F64) -> F64 {
+  begun = empirical.cells.partition_point(cell => cell.low < target + reach)
   cell = empirical.cells.get(begun - 1) else return target
-  if target >= cell.high { return target }
+  if target >= cell.high + reach { return target }
   if target - cell.low < cell.high - target { cell.low } else { cell.high }
 }

@@ -42,6 +42,9 @@ pub fn Sample.has_common_point(self) -> Bool {
 // How far rounding may have moved one of a span's ends. 0.1 + 0.05 isn't quite 0.2 - 0.05, but the
 // spans of those two rounded values are meant to touch, with no gap or overlap.
 pub fn slack(span: Span, end: F64) -> F64 {
-  error = 8.0 * F64.epsilon() * end.abs()
+  error = rounding_error(end)
   if (end.abs() + error).is_finite() { min(error, (span.high - span.low) / 8.0) } else { 0.0 }
 }
+
+// How far a few steps of arithmetic may have moved a number.
+pub fn rounding_error(x: F64) -> F64 { 8.0 * F64.epsilon() * x.abs() }
