@@ -98,3 +98,9 @@ test "a discrete quantile is the first count that reaches the share" {
 
 expect Distribution.negative_binomial(3.0, 0.0).density(2.0)
   == Distribution.poisson(3.0).density(2.0)
+
+test "a count that reaches a share exactly is its quantile" {
+  coin = Distribution.geometric(0.5)
+  expect coin.cumulative(8.0) == 511.0 / 512.0
+  expect coin.quantile(511.0 / 512.0) == 8.0
+}
