@@ -104,3 +104,9 @@ test "a count that reaches a share exactly is its quantile" {
   expect coin.cumulative(8.0) == 511.0 / 512.0
   expect coin.quantile(511.0 / 512.0) == 8.0
 }
+
+test "a discrete quantile undoes the cumulative probability" (position: u16) {
+  distribution = each(discrete)
+  count = distribution.quantile((F64(position) + 0.5) / 65536.0)
+  expect distribution.quantile(distribution.cumulative(count)) == count
+}
