@@ -83,7 +83,8 @@ pub fn Distribution.quantile(self, share: Share) -> F64 {
   match formula {
     :placed(placed) => placed.quantile(share)
     :gamma(_, _) => first_positive_where(x => has_below(formula.tails(x), share))
-    :counting(_) => first_positive_where(x => has_below(formula.tails(x), share)).floor()
+    // Differing from `cumulative` in a last digit would put the answer off by a whole count.
+    :counting(_) => first_positive_where(x => @cumulative(x) >= share).floor()
   }
 }
 
