@@ -148,3 +148,13 @@ test "a negative binomial with no dispersion is always just within the usual mar
   expect result.ranking[0].log_likelihood == result.ranking[1].log_likelihood
   expect result.indistinguishable() == [:poisson, :negative_binomial]
 }
+
+test "rounding doesn't set a family apart from the simpler one that it includes" {
+  halving = histogram([0.0, 1.0, 2.0, 3.0, F64.infinity()], [4, 2, 1, 1])
+  expect fit(halving, [:exponential, :weibull]).indistinguishable() == [:exponential, :weibull]
+}
+
+test "a tie in likelihood is within the margin even when the scores are small" {
+  one_bin = [seen(:between(2.0, 10.0))]
+  expect fit(one_bin, [:poisson, :negative_binomial]).indistinguishable().size == 2
+}
