@@ -158,3 +158,22 @@ test "a tie in likelihood is within the margin even when the scores are small" {
   one_bin = [seen(:between(2.0, 10.0))]
   expect fit(one_bin, [:poisson, :negative_binomial]).indistinguishable().size == 2
 }
+
+test "by AIC, a family is never told apart from a simpler one that it includes" (seed: u32) {
+  var rng = random.new(seed)
+  (simple, wider) = each(
+    (Family.exponential, Family.gamma),
+    (Family.exponential, Family.weibull),
+    (Family.poisson, Family.negative_binomial),
+    (Family.geometric, Family.negative_binomial),
+  )
+
+  // Each bin has the same share of what's left, so an exponential or a geometric matches it
+  // exactly.
+  (width, a, b) = (F64(1 + rng.below(9)), 1 + rng.below(9), 1 + rng.below(9))
+  decaying = histogram([0.0, width, 2.0 * width, F64.infinity()], [a * (a + b), a * b, b * b])
+  for observations in [decaying, [seen(:between(F64(a), F64(a + b)))]] {
+    result = fit(observations, [simple, wider])
+    expect ranked_families(result).has(wider) == result.indistinguishable().has(wider)
+  }
+}
