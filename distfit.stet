@@ -199,7 +199,7 @@ spec fn is_scored_on(
     and produces_all(fitted.family, observations)
     and identical(fitted.log_likelihood, log_likelihood(fitted.distribution, observations))
     and criterion.penalty(chosen, fitted.family.parameter_count, count) is some(penalty)
-    and fitted.score == penalty - 2.0 * fitted.log_likelihood
+    and fitted.score == (2.0 - 2.0 * fitted.log_likelihood) + (penalty - 2.0)
 }
 
 // If the family can't produce some observation, the reason names the first, and otherwise it names
@@ -253,7 +253,11 @@ fn Study.judge(self, candidate: Family) -> Verdict {
 
   // The search only proposes parameters. The score comes from the caller's own list.
   ln_likelihood = log_likelihood(found.distribution, @observations)
-  score = Finite.of(penalty - 2.0 * ln_likelihood) else return :excluded(:beyond_precision)
+
+  // In this order, equally likely fits have AIC scores that are exactly 2 apart, even after
+  // rounding.
+  score = Finite.of((2.0 - 2.0 * ln_likelihood) + (penalty - 2.0))
+    else return :excluded(:beyond_precision)
   comparison = stretch.Comparison.new(distribution.formula_of(found.distribution), @sample)
   :fitted(Fit {
     family: candidate,

@@ -98,6 +98,7 @@ pub fn formula_of(distribution: Distribution) -> Formula {
     :gumbel(location, scale) => placed(:largest_extreme, :linear, location, scale)
     :lognormal(log_mean, log_sd) => placed(:normal, :logarithmic, log_mean, log_sd)
     :loglogistic(shape, scale) => placed(:logistic, :logarithmic, scale.ln(), 1.0 / shape)
+    :weibull(shape, scale) if shape == 1.0 => :gamma(1.0, scale)
     :weibull(shape, scale) => placed(:smallest_extreme, :logarithmic, scale.ln(), 1.0 / shape)
     :gamma(shape, scale) => :gamma(shape, shape * scale)
     :exponential(mean) => :gamma(1.0, mean)

@@ -1,5 +1,6 @@
 // Finds a family's most likely parameters, or why it has none.
-import ./distribution { Distribution }
+import ./distribution { Distribution, Positive }
+import ./family { Family }
 import ./observation { Span }
 import ./search { maximize, noise_at }
 import ./surface { Coordinate, Summit, Surface }
@@ -19,14 +20,42 @@ pub fn estimate(surface: Surface) -> Estimate fails NoEstimate {
   if slides_away(surface) or shrinks_to_a_point(surface) { fail :no_maximum }
   if has_inexact_counts(surface) { fail :beyond_precision }
 
-  summit = climb(surface)
+  var summit = climb(surface)
+  var distribution = surface.distribution_at(summit.place)
+
+  // Unless its second parameter really helps, a family repeats the fit of a simpler one that it
+  // includes. The two then tie exactly, and rounding can't decide whether they're within the
+  // margin.
+  simpler = surface.family.special_cases().filter_map(family => special_case(surface, family))
+  if simpler.max_by(each => each.summit.height) is some(best)
+      and best.summit.height >= summit.height - min(10.0 * surface.noise(), max_noise) {
+    summit = best.summit
+    distribution = best.distribution
+  }
+
   if spreads_without_end(surface, summit) { fail :no_maximum }
   if not summit.is_settled or surface.is_at_float_limit(summit.place) { fail :beyond_precision }
   if noise_at(summit.height, surface.noise()) > max_noise { fail :beyond_precision }
 
-  distribution =
-    surface.distribution_at(summit.place) else panic("a settled peak has a finite height")
-  Estimate { distribution, summit }
+  Estimate { distribution: distribution else panic("a settled peak has a finite height"), summit }
+}
+
+// Fits a simpler family, and returns the same distribution as a member of the surface's own.
+fn special_case(surface: Surface, family: Family) -> Estimate? {
+  simpler = Surface.new(family, surface.sample)
+  summit = climb(simpler)
+  (distribution, spread) = match (surface.family, try simpler.distribution_at(summit.place)) {
+    (:weibull, :exponential(mean)) => (Distribution.weibull(1.0, mean), 0.0)
+    (:gamma, :exponential(mean)) => (Distribution.gamma(1.0, mean), 0.0)
+    (:negative_binomial, :poisson(mean)) => (Distribution.negative_binomial(mean, 0.0), 0.0)
+    (:negative_binomial, :geometric(chance)) => {
+      mean = try Positive.of((1.0 - chance) / chance)
+      (Distribution.negative_binomial(mean, 1.0), surface.spread_for_dispersion(1.0))
+    }
+    else => panic("each special case is listed here")
+  }
+
+  Estimate { distribution, summit: Summit { ..summit, place: summit.place.moved(:spread, spread) } }
 }
 
 // Searches along one coordinate, and for each value that it tries, along the other.
@@ -40,13 +69,6 @@ fn climb(surface: Surface) -> Summit {
   })
 
   summit = surface.highest_with(outer, peak.at, near: best.place)
-  if surface.family == :negative_binomial {
-    // Unless some dispersion really helps, this repeats the Poisson's own search. The two then tie
-    // exactly, and rounding can't decide whether they're within the margin.
-    poisson = surface.highest_with(:spread, 0.0, near: surface.start())
-    if poisson.height >= summit.height - min(10.0 * surface.noise(), max_noise) { return poisson }
-  }
-
   Summit { ..summit, is_settled: summit.is_settled and peak.is_settled }
 }
 

@@ -25,5 +25,14 @@ pub fn Family.kind(self) -> Kind {
   if @support == :counts { :discrete } else { :continuous }
 }
 
+// Lists the simpler families that this one includes.
+pub fn Family.special_cases(self) -> List<Family> {
+  match self {
+    :weibull | :gamma => [:exponential]
+    :negative_binomial => [:poisson, :geometric]
+    else => []
+  }
+}
+
 // Lists the whole catalog of one kind.
 pub fn Kind.families(self) -> List<Family> { Family.all.filter(family => family.kind() == self) }

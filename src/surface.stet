@@ -73,6 +73,11 @@ pub fn Surface.parameter(self, coordinate: Coordinate, at: F64) -> F64 {
   }
 }
 
+// The reverse of `parameter`, for the negative binomial's spread.
+pub fn Surface.spread_for_dispersion(self, dispersion: F64) -> F64 {
+  (dispersion * @center.exp()).log1p()
+}
+
 // Lists the coordinates in the order of the parameters that they stand for.
 pub fn Surface.coordinates(self) -> List<Coordinate> {
   match @family {
