@@ -26,6 +26,12 @@ test "a rounded value keeps its own number when only the top of its range rounds
     == Span { low: x, high: x + 1.0, count: 1.0 }
 }
 
+test "a huge odd count that's rounded to the nearest 1 is still one count" {
+  x = F64((1 << 52) + 1)
+  expect span_of(Observation { value: :rounded(x, 1.0) }, :discrete)
+    == Span { low: x, high: x + 1.0, count: 1.0 }
+}
+
 // The ends are whole numbers of quarters, so that the answer can be found without floats.
 test "a value's span has just the counts that it stands for" {
   for a in -9..=9 {
