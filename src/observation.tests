@@ -32,6 +32,18 @@ test "a huge odd count that's rounded to the nearest 1 is still one count" {
     == Span { low: x, high: x + 1.0, count: 1.0 }
 }
 
+test "a rounded count stands for just the counts within half a step, at any size" (
+  offset: u8,
+  quarters: u8,
+) {
+  count = each(100, 1 << 50, 1 << 51, 1 << 52) + Int(offset)
+  step = Int(quarters) + 1
+  span = span_of(Observation { value: :rounded(F64(count), F64(step) / 4.0) }, :discrete)
+  for distance in -40..=40 {
+    expect (span.low <= F64(count + distance) < span.high) == (-step <= 8 * distance < step)
+  }
+}
+
 // The ends are whole numbers of quarters, so that the answer can be found without floats.
 test "a value's span has just the counts that it stands for" {
   for a in -9..=9 {
