@@ -171,6 +171,11 @@ pub fn span_of(observation: Observation, kind: Kind) -> Span {
   count = F64(observation.count)
   match kind {
     :continuous => Span { low: range.low, high: range.high, count }
+    // Half a step could be rounded if it were added to a huge count, but a whole number isn't.
+    :discrete if observation.value is :rounded(x, step) and x >= 0.0 and x == x.floor() => {
+      (below, above) = ((step / 2.0).floor(), max((step / 2.0).ceil(), 1.0))
+      Span { low: max(x - below, 0.0), high: x + above, count }
+    }
     :discrete => {
       // A value that holds no count has no width. It excludes every discrete family, so it's never
       // scored.
