@@ -8,7 +8,18 @@
 - **Can a family of positive values produce an exact 0?** The exponential can, since its density
   there is finite and above 0. The lognormal, gamma, Weibull and log-logistic can't.
 - **What if the data has no most likely parameters,** as when every value is the same? The family is
-  excluded with that reason, and isn't ranked at wherever a search happened to stop.
+  excluded with that reason, and isn't ranked at wherever a search happened to stop. That includes
+  counts that are all 0, where the alternative is a Poisson with a mean of 0.
+- **What should the cumulative and quantile plots show for exact values among bins?** They use
+  Turnbull's estimate, which assumes no family, but moves a bin's whole count onto any exact values
+  inside it. One exact 0.05 in a bin of 632 from 0 to 1 plots a perfect fit as 63% observed against 5%
+  fitted. The alternatives are to plot only at the bins' edges, which gives fewer points, or to split
+  bins as the fit would, which flatters it.
+- **Should a family still be ranked when rounding shows in its score?** It's excluded as
+  `:beyond_precision` if rounding could move its log-likelihood by 0.1. That takes trillions of
+  observations, or a score above about 2e14. The alternative is an estimate with no interval.
+- **Should `histogram_bars` have an upper limit?** It has none. Time grows with it even if the data
+  leaves room for only a few bars, so the largest Int never finishes.
 
 ## Rules that must always hold
 1. A family that can't produce one of my observations is never ranked, and I'm told which
@@ -29,18 +40,23 @@
 - A score that's exactly the margin behind the best is within the margin.
 - A `:between` or a `:bin` may have infinite ends. A `:between` whose ends are equal is an exact
   value, and so is a `:rounded` whose step is too fine for a float of its size.
-- The ends of a `:rounded` are worked out in floats, but it always includes its own number.
+- The ends of a `:rounded` are worked out in floats, but it always includes its own number. For a
+  discrete family, a rounded count stands for exactly the counts within half a step.
 - AICc excludes a family unless there are two more observations than it has parameters.
 - A family is excluded as `:beyond_precision` if floats can't locate its peak, as with a lognormal for
   values that differ only in their last digit, or a discrete family for counts of 2^53 or more.
 - Counts that vary no more than a Poisson's give a negative binomial with a dispersion of 0, which is
   ranked, and still pays for two parameters.
+- A family that does no better than a simpler one that it includes gets the very same fit, and so is
+  exactly 2 behind it by AIC. The gamma and Weibull include the exponential, and the negative binomial
+  includes the Poisson and the geometric.
 - If the data doesn't bound an interval on one side, that end is the parameter's own limit, such as 0
   or infinity. So is an end at which the other parameter would be too large or small for a float.
 - In a worst stretch or a histogram's bar, a range that's only partly inside is split in the fit's own
   proportions. So a miss is never invented, but heavy censoring makes a real one look smaller.
-- The cumulative and quantile plots assume no family. They use Turnbull's estimate, which puts a
-  range's count on any exact values inside it. It's found by iteration, and is taken as it stands
-  after 1,000 rounds.
+- Turnbull's estimate takes an exact value on a continuous range's end to be outside the range. It's
+  found by iteration, and is taken as it stands after 1,000 rounds.
+- A histogram's edges that differ only by rounding are the same edge. If every value is the same exact
+  number, a continuous family's histogram is one bar with no width.
 - If all that's below a point and all that's above it miss equally, the worst stretch is the side
   with fewer values.

@@ -80,7 +80,7 @@ A `Report` has a `ranking` of fits, best first, and the families that were `excl
 - `worst_stretch`, the range of values where the `observed` and `expected` counts differ the most. It describes the miss, and isn't a test of significance.
 - `plots`, with points for `cumulative` (or P-P), `quantiles` (Q-Q) and `histogram` plots.
 
-A ranking only compares the candidates, so look at the best one's plots before you rely on it.
+A ranking only compares the candidates, so look at the best one's plots before you rely on it. If you mix exact values with bins, go by the histogram and the worst stretch. The other two plots move a bin's count onto the exact values inside it, which can make a good fit look bad.
 
 Time grows with the number of different observations. All eight continuous families take about 2 seconds for a million rounded values, 7 for 100,000 different exact ones and 90 for a million. Ranges that all differ take about six times as long as exact values.
 
@@ -91,7 +91,7 @@ Time grows with the number of different observations. All eight continuous famil
 - Each candidate comes back exactly once, ranked or excluded.
 - A family that can't produce some observation is excluded, naming the first such observation, and no other family is given that reason. Which values a family can produce is proved for every form of value, where a rounded value's ends are as floats round them.
 - A family is only excluded for too few observations under AICc, with fewer than two more than it has parameters. Whether it has no peak, or one beyond floats, is only tested.
-- Each ranked family's score is its penalty less twice its log-likelihood on your whole list. The arithmetic of those two is only tested.
+- Each ranked family's score is its penalty less twice its log-likelihood, and the function that works that out is given your whole list. That it counts each observation, with the right range and probability, is only tested, and so is the penalty.
 - Discrete and continuous families are never ranked together.
 - The ranking is in order of score, and equal scores are in your order. `indistinguishable()` has exactly the families within your margin of the best.
 - The search for the worst stretch looks at every observation's finite ends, however many there are. Listing those ends, counting the values below them and making the stretch from the two that it picks are only tested.
@@ -108,8 +108,13 @@ Generated samples have up to a few hundred values: mixed records, histograms of 
 
 Other tests check that:
 - Intervals hold the true value about as often as they should.
+- With up to 100 billion values past a limit, the true continuous family is ranked, and its estimate is at least as likely as the truth.
+- A negative binomial's intervals are right when nearly all values are in one bin.
+- The Poisson's and the normal's means and their intervals match their formulas for counts up to a trillion. Past that they either match or are excluded as `:beyond_precision`.
+- A family that includes a simpler one is never more than 2 behind it by AIC.
+- A histogram's bars don't depend on the unit.
 - A pile is found among thousands of values, and the true family among up to a million.
 - The cumulative and quantile plots match examples, and the Kaplan-Meier estimate.
-- Extreme numbers and counts give an exclusion, or a fit whose numbers are in range, and no panic. How accurate such a fit is isn't tested.
+- Extreme numbers and counts give an exclusion, or a fit whose numbers are in range, and no panic. How accurate such a fit is isn't tested, apart from the cases above.
 
-An option that's out of range, a `histogram` without one more edge than counts, or a bad argument to a distribution is checked at run time, and panics.
+An option that's out of range, a `histogram` without one more edge than counts, or a bad argument to a distribution is checked at run time, and panics. A distribution that you build yourself may give NaN if the product or the reciprocal of its parameters is beyond floats, as with `:gamma(1e-300, 1e-100)`.

@@ -17,13 +17,14 @@ pub data CumulativePoint { value: F64, observed: F64, fitted: F64 }
 pub data QuantilePoint { share: F64, observed: F64, fitted: F64 }
 
 // Each list is in ascending order. No point is inside a bin, since the data doesn't say where its
-// values are.
+// values are, unless other observations lie or end inside it.
 pub data Plots {
   // Draw both shares against the value, or for a P-P plot, against each other.
   cumulative: List<CumulativePoint>,
   // For a Q-Q plot, draw the two values against each other.
   quantiles: List<QuantilePoint>,
-  // A bar is widened or narrowed so as not to cut a bin, so divide its counts by its width.
+  // A bar is widened or narrowed so as not to cut a bin that overlaps nothing else, so divide its
+  // counts by its width.
   histogram: List<Stretch>,
 }
 
