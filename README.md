@@ -112,7 +112,7 @@ Other tests check that:
 - A negative binomial's intervals are right when nearly all values are in one bin.
 - The Poisson's and the normal's means and their intervals match their formulas for counts up to a trillion. Past that they either match or are excluded as `:beyond_precision`.
 - A family that includes a simpler one is never more than 2 behind it by AIC.
-- A histogram's bars don't depend on the unit.
+- Values on a grid get one histogram bar for each step, whatever the unit.
 - A pile is found among thousands of values, and the true family among up to a million.
 - The cumulative and quantile plots match examples, and the Kaplan-Meier estimate.
 - Extreme numbers and counts give an exclusion, or a fit whose numbers are in range, and no panic. How accurate such a fit is isn't tested, apart from the cases above.
