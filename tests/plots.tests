@@ -1,0 +1,76 @@
+// The cumulative and Q-Q plots of coarse records that are mixed with finer ones.
+import ../distfit { Family, Observation, Options, Plots, exact, histogram, rounded }
+import ../src/helpers { seen }
+
+fn plot(family: Family, observations: [Observation], options: Options = Options {}) -> Plots {
+  distfit.fit(observations, [family], options).ranking[0].plots
+}
+
+// A value, and the share of the data that's plotted at it.
+type Point = (F64, F64)
+
+fn cumulative(plots: Plots) -> List<Point> {
+  plots.cumulative.map(point => (point.value, point.observed))
+}
+
+fn quantiles(plots: Plots) -> List<Point> {
+  plots.quantiles.map(point => (point.observed, point.share))
+}
+
+// A range's end may be rounded, and the shares are found by iteration.
+fn expect_points(actual: [Point], expected: [Point]) {
+  expect actual.map(point => point.0.round_to(9)) == expected.map(point => point.0.round_to(9))
+  for at, (_, share) in actual { expect share.is_near(expected[at].1, 1e-6) }
+}
+
+// An exponential with a mean of 1 fits these almost perfectly.
+fn durations() -> List<Observation> { histogram([0.0, 1.0, 2.0, F64.infinity()], [632, 233, 135]) }
+
+test "one timed value doesn't make a good fit to a histogram plot as a bad one" {
+  plots = plot(:exponential, durations() + exact([0.05]))
+  expect_points(cumulative(plots), [(1.0, 633.0 / 1001.0), (2.0, 866.0 / 1001.0)])
+  expect plots.cumulative.map(point => point.fitted.round_to(4)) == [0.6327, 0.8651]
+  expect quantiles(plots) == cumulative(plots)
+}
+
+test "a large bin is kept whole until 100 values cut it" {
+  cut = durations() + [seen(:exact(0.25), 50), seen(:exact(0.75), 49)]
+  expect_points(cumulative(plot(:exponential, cut)), [(1.0, 731.0 / 1099.0), (2.0, 964.0 / 1099.0)])
+  expect_points(cumulative(plot(:exponential, cut + exact([0.75]))), [
+    (0.25, 366.0 / 1100.0),
+    (0.75, 732.0 / 1100.0),
+    (2.0, 965.0 / 1100.0),
+  ])
+}
+
+test "a small bin is kept whole until as many values cut it as it holds" {
+  cut = histogram([0.0, 2.0, 4.0], [3, 4]) + exact([0.5, 1.0])
+  expect_points(cumulative(plot(:exponential, cut)), [(2.0, 5.0 / 9.0), (4.0, 1.0)])
+  expect_points(cumulative(plot(:exponential, cut + exact([1.5]))), [
+    (0.5, 0.2),
+    (1.0, 0.4),
+    (1.5, 0.6),
+    (4.0, 1.0),
+  ])
+}
+
+test "separate observations of a range are kept whole together" {
+  coarse = rounded(List.filled(6, 5.0) + List.filled(3, 10.0), 5.0)
+  expect_points(cumulative(plot(:normal, coarse + rounded([3.0], 1.0))), [(7.5, 0.7), (12.5, 1.0)])
+}
+
+test "a fine range across an edge leaves both bins whole" {
+  cut = histogram([0.0, 2.0, 4.0, 8.0], [4, 4, 1]) + rounded([2.0], 0.1)
+  expect_points(cumulative(plot(:exponential, cut)), [(2.0, 0.45), (4.0, 0.9), (8.0, 1.0)])
+}
+
+test "a range of counts that's kept whole is drawn at its last count" {
+  plots = plot(:geometric, histogram([0.0, 5.0, 10.0], [6, 3]) + exact([0.0]))
+  expect_points(cumulative(plots), [(4.0, 0.7), (9.0, 1.0)])
+  expect_points(quantiles(plots), [(4.0, 0.7)])
+}
+
+test "a range with an infinite end isn't kept whole" {
+  censored = exact([1.0, 3.0, 4.0]) + [seen(:at_least(2.0), 7)]
+  expect_points(cumulative(plot(:exponential, censored)), [(1.0, 0.1), (3.0, 0.55), (4.0, 1.0)])
+}
