@@ -7,18 +7,18 @@ fn plot(family: Family, observations: [Observation], options: Options = Options 
 }
 
 // A value, and the share of the data that's plotted at it.
-type Point = (F64, F64)
+pub type Point = (F64, F64)
 
-fn cumulative(plots: Plots) -> List<Point> {
+pub fn cumulative(plots: Plots) -> List<Point> {
   plots.cumulative.map(point => (point.value, point.observed))
 }
 
-fn quantiles(plots: Plots) -> List<Point> {
+pub fn quantiles(plots: Plots) -> List<Point> {
   plots.quantiles.map(point => (point.observed, point.share))
 }
 
 // A range's end may be rounded, and the shares are found by iteration.
-fn expect_points(actual: [Point], expected: [Point]) {
+pub fn expect_points(actual: [Point], expected: [Point]) {
   expect actual.map(point => point.0.round_to(9)) == expected.map(point => point.0.round_to(9))
   for at, (_, share) in actual { expect share.is_near(expected[at].1, 1e-6) }
 }
@@ -73,4 +73,47 @@ test "a range of counts that's kept whole is drawn at its last count" {
 test "a range with an infinite end isn't kept whole" {
   censored = exact([1.0, 3.0, 4.0]) + [seen(:at_least(2.0), 7)]
   expect_points(cumulative(plot(:exponential, censored)), [(1.0, 0.1), (3.0, 0.55), (4.0, 1.0)])
+}
+
+test "of two ranges that are kept whole, one inside the other, only the outer is drawn" {
+  nested = [seen(:bin(0.0, 4.0), 9), seen(:bin(1.0, 2.0), 5), seen(:bin(4.0, 6.0), 5)]
+  expect_points(cumulative(plot(:exponential, nested + exact([1.5]))), [(4.0, 0.75), (6.0, 1.0)])
+}
+
+test "an exact value on a range's end keeps its own point, whatever its last digit is" {
+  // This range ends a hair above 0.15.
+  values = [seen(:rounded(0.1, 0.1), 2)] + exact([0.05, 0.1, 0.15])
+  points = cumulative(plot(:exponential, values))
+  expect_points(points, [(0.05, 0.2), (0.15, 0.8), (0.15, 1.0)])
+  expect points.is_sorted()
+}
+
+test "ranges that are the same but for rounding are kept whole together" {
+  // The rounded value starts a hair above 0.15.
+  same = [seen(:rounded(0.2, 0.1), 2), seen(:bin(0.15, 0.25), 2)]
+  values = same[..] + [seen(:exact(0.2), 3), seen(:exact(1.0))]
+  expect_points(cumulative(plot(:exponential, values)), [(0.25, 0.875), (1.0, 1.0)])
+}
+
+test "exact values that differ in their last digit have a point each" {
+  values = exact([0.3, 0.30000000000000004])
+  expect cumulative(plot(:exponential, values)) == [(0.3, 0.5), (0.30000000000000004, 1.0)]
+}
+
+test "counts that are at most 4 are the range from 0 to 4" {
+  values = [seen(:at_most(4.0), 6), seen(:bin(5.0, 10.0), 3)] + exact([0.0])
+  expect_points(cumulative(plot(:geometric, values)), [(4.0, 0.7), (9.0, 1.0)])
+}
+
+test "a range's first and last counts are inside it, however large they are" {
+  values = histogram([1e15, 2e15, 3e15], [6, 3]) + exact([each(1e15, 2e15 - 1.0)])
+  expect_points(cumulative(plot(:geometric, values)), [(2e15 - 1.0, 0.7), (3e15 - 1.0, 1.0)])
+}
+
+test "a range that's kept whole takes only one of a plot's points" {
+  values = histogram([0.0, 1.0, 2.0, 3.0], [9, 5, 3]) + exact([0.2, 0.4, 0.6, 0.8])
+  for (limit, expected) in [(3, [1.0, 2.0, 3.0].list()), (2, [1.0, 3.0].list())] {
+    plots = plot(:exponential, values, Options { plot_points: limit })
+    expect plots.cumulative.map(point => point.value) == expected
+  }
 }

@@ -65,6 +65,7 @@ fn expect_sound(report: Report, observations: [Observation]) {
       point => 0.0 < point.observed <= 1.0 and 0.0 <= point.fitted <= 1.0
     )
     expect fit.plots.quantiles.all(point => not point.fitted.is_nan())
+    expect fit.plots.cumulative.map(point => point.value).is_sorted()
   }
 
   expect not "{report}".contains("NaN")
