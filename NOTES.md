@@ -10,11 +10,6 @@
 - **What if the data has no most likely parameters,** as when every value is the same? The family is
   excluded with that reason, and isn't ranked at wherever a search happened to stop. That includes
   counts that are all 0, where the alternative is a Poisson with a mean of 0.
-- **What should the cumulative and quantile plots show for exact values among bins?** They use
-  Turnbull's estimate, which assumes no family, but moves a bin's whole count onto any exact values
-  inside it. One exact 0.05 in a bin of 632 from 0 to 1 plots a perfect fit as 63% observed against 5%
-  fitted. The alternatives are to plot only at the bins' edges, which gives fewer points, or to split
-  bins as the fit would, which flatters it.
 - **Should a family still be ranked when rounding shows in its score?** It's excluded as
   `:beyond_precision` if rounding could move its log-likelihood by 0.1. That takes trillions of
   observations, or a score above about 2e14. The alternative is an estimate with no interval.
@@ -32,6 +27,9 @@
 6. The parameters that I get are the most likely ones, and each lies inside its interval, which ends
    where the likelihood has dropped as far as my confidence calls for.
 7. The stretch that's called a family's worst is the one where its count is furthest from mine.
+8. No point of a cumulative or Q-Q plot lies inside a range that's kept whole, short of its top.
+9. The observed side of those plots comes from my data alone, and is the same for every ranked
+   family.
 
 ## Other rules
 - An observation with a count of 0, such as an empty bin, excludes no family and changes no fit.
@@ -56,6 +54,13 @@
   proportions. So a miss is never invented, but heavy censoring makes a real one look smaller.
 - Turnbull's estimate takes an exact value on a continuous range's end to be outside the range. It's
   found by iteration, and is taken as it stands after 1,000 rounds.
+- In deciding what's kept whole, continuous ranges whose ends differ only by rounding are the same
+  range, and one that covers another but for rounding doesn't cut it. Rounding is a few parts in 1e15
+  of the end itself, so an end of 0 only matches 0.
+- For a discrete family, `:at_most(4)` is the counts from 0 to 4, and so may be kept whole. For a
+  continuous one it has an infinite end, even if the family has no negative values.
+- An exact value on either end of a continuous range that's kept whole has a point of its own.
+- `plot_points` picks from the points that are left once ranges are kept whole.
 - A histogram's edges that differ only by rounding are the same edge. If every value is the same exact
   number, a continuous family's histogram is one bar with no width.
 - If all that's below a point and all that's above it miss equally, the worst stretch is the side

@@ -80,9 +80,18 @@ A `Report` has a `ranking` of fits, best first, and the families that were `excl
 - `worst_stretch`, the range of values where the `observed` and `expected` counts differ the most. It describes the miss, and isn't a test of significance.
 - `plots`, with points for `cumulative` (or P-P), `quantiles` (Q-Q) and `histogram` plots.
 
-A ranking only compares the candidates, so look at the best one's plots before you rely on it. If you mix exact values with bins, go by the histogram and the worst stretch. The other two plots move a bin's count onto the exact values inside it, which can make a good fit look bad.
+A ranking only compares the candidates, so look at the best one's plots before you rely on it.
 
 Time grows with the number of different observations. All eight continuous families take about 2 seconds for a million rounded values, 7 for 100,000 different exact ones and 90 for a million. Ranges that all differ take about six times as long as exact values.
+
+## Ranges in the plots
+The observed shares in the cumulative and Q-Q plots are Turnbull's estimate from all of your observations. They come from your data alone, and are the same for every ranked family. The data can't say where a range's values lie inside it, so the plots follow this rule:
+- An observation *cuts* a range if it covers some of that range but not all. For a continuous family, an exact value on a range's end doesn't cut it, nor does a range that only touches it, even if their ends differ by rounding. For a discrete family, a range is the counts that it holds, and its top is the last of them. A range of one count is an exact value.
+- Observations of the same range are one range, with their counts added.
+- A range with two finite ends is *kept whole* if the counts of the observations that cut it add up to less than its own count, and also to less than 100.
+- A range that's kept whole has one point at its top, with the whole share up to there, and no point inside it. If one such range lies inside another, only the outer one is drawn. The Q-Q plot leaves out a point whose share is 1.
+
+Any other range's count goes to the finer observations inside it, so exact values with lower limits give the Kaplan-Meier estimate. That's also the rule's limit: a few values inside an open-ended range still stand for all of its count, which can make a good fit look bad there.
 
 ## What's proved
 `exact`, `rounded` and `histogram` make one observation of each value or bin, in order, and a histogram's bins leave out their tops.
@@ -114,7 +123,8 @@ Other tests check that:
 - A family that includes a simpler one is never more than 2 behind it by AIC.
 - Values on a grid get one histogram bar for each step, whatever the unit.
 - A pile is found among thousands of values, and the true family among up to a million.
-- The cumulative and quantile plots match examples, and the Kaplan-Meier estimate.
+- The cumulative and quantile plots match examples, the Kaplan-Meier estimate, and a slow model of which ranges are kept whole. Their observed side is the same for every family.
+- The true family plots close to a histogram that has a few exact values too.
 - Extreme numbers and counts give an exclusion, or a fit whose numbers are in range, and no panic. How accurate such a fit is isn't tested, apart from the cases above.
 
 An option that's out of range, a `histogram` without one more edge than counts, or a bad argument to a distribution is checked at run time, and panics. A distribution that you build yourself may give NaN if the product or the reciprocal of its parameters is beyond floats, as with `:gamma(1e-300, 1e-100)`.

@@ -5,7 +5,6 @@ pub module
 
 import ./src/criterion
 import ./src/distribution
-import ./src/empirical { Empirical }
 import ./src/estimate { estimate }
 import ./src/family
 import ./src/input
@@ -149,7 +148,7 @@ pub fn fit(
   kind = input.common_kind(candidates)
   count = input.checked_count(observations)
   sample = Sample.new(observations, kind)
-  study = Study { observations, count, empirical: Empirical.new(sample), sample, options }
+  study = Study { observations, count, observed: plots.Observed.new(sample), sample, options }
 
   var fits = List<Fit>(), excluded = List<Exclusion>()
   for at, candidate in candidates {
@@ -218,7 +217,7 @@ data Study {
   observations: [Observation],
   count: Int,
   sample: Sample,
-  empirical: Empirical,
+  observed: plots.Observed,
   options: Options,
 }
 
@@ -267,7 +266,7 @@ fn Study.judge(self, candidate: Family) -> Verdict {
     score,
     worst_stretch: comparison.worst_stretch(),
     plots: plots.plots_of(
-      found.distribution, @empirical, comparison, @options.plot_points, @options.histogram_bars,
+      found.distribution, @observed, comparison, @options.plot_points, @options.histogram_bars,
     ),
   })
 }

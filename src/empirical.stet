@@ -1,11 +1,11 @@
-// Where the observed values lie, with no family assumed. It's what the plots draw each fit against.
+// Where the observed values lie, with no family assumed. The plots are made from it.
 //
 // This is Turnbull's estimate. For exact values or separate bins it's simply their counts, and with
 // lower limits as well, it's the Kaplan-Meier estimate.
 import ./apportion { Cover, apportion }
 import ./family { Kind }
 import ./observation { Span }
-import ./sample { Sample, slack }
+import ./sample { Sample, without_slack }
 
 // The cells are in order and don't overlap. The data says how many values are in each, but not
 // where they are inside it. `before[i]` is the count in the cells before cell i, and ends with the
@@ -27,9 +27,11 @@ pub fn Empirical.new(sample: Sample) -> Empirical {
 
 // At one position, the ends are taken in this order. So ranges that only touch don't overlap, and a
 // value that's "at least 5" is taken to have outlasted one that's exactly 5.
-type Side = range_high | point_low | point_high | range_low
+pub type Side = range_high | point_low | point_high | range_low
 
-data End { position: F64, side: Side, span_index: Int }
+pub data End { position: F64, side: Side, span_index: Int }
+
+pub fn End.is_low(self) -> Bool { @side is :point_low | :range_low }
 
 // The most likely estimate only puts values where some span begins and the very next end closes
 // one. Returns those places, and which of them each span covers.
@@ -37,9 +39,9 @@ fn innermost_spans(spans: [Span]) -> (List<Span>, List<Cover>) {
   var places = List<Span>()
   var covers = spans.map(span => Cover { start: 0, end: 0, count: span.count })
   var opened: F64? = none, reached = -F64.infinity()
-  for end in sorted_ends(spans) {
+  for end in sorted_ends(spans.map(without_slack)) {
     span = spans[end.span_index]
-    if end.side is :point_low | :range_low {
+    if end.is_low() {
       covers[end.span_index].start = places.size
       opened = span.low
       continue
@@ -58,7 +60,7 @@ fn innermost_spans(spans: [Span]) -> (List<Span>, List<Cover>) {
   (places, covers)
 }
 
-fn sorted_ends(spans: [Span]) -> List<End> {
+pub fn sorted_ends(spans: [Span]) -> List<End> {
   var ends = List<End>()
   for span_index, span in spans {
     (low, high) = if span.is_point() {
@@ -67,8 +69,8 @@ fn sorted_ends(spans: [Span]) -> List<End> {
       (Side.range_low, Side.range_high)
     }
 
-    ends.push(End { position: span.low + slack(span, span.low), side: low, span_index })
-    ends.push(End { position: span.high - slack(span, span.high), side: high, span_index })
+    ends.push(End { position: span.low, side: low, span_index })
+    ends.push(End { position: span.high, side: high, span_index })
   }
 
   ends.sort_by(end => (end.position, Int(end.side)))

@@ -1,10 +1,11 @@
 // Points for drawing a fit against the data.
 import ./distribution { Distribution, Formula, Share, formula_of }
 import ./empirical { Empirical }
-import ./family { Family, Kind }
+import ./family { Family }
 import ./observation { Span }
-import ./sample { rounding_error }
+import ./sample { Sample, hair }
 import ./stretch { Comparison, Stretch }
+import ./whole
 
 pub type PointCount = Int where it >= 2
 pub type BarCount = Int where it >= 1
@@ -16,8 +17,8 @@ pub data CumulativePoint { value: F64, observed: F64, fitted: F64 }
 // The values that have `share` of the data, and of the fit, below them.
 pub data QuantilePoint { share: F64, observed: F64, fitted: F64 }
 
-// Each list is in ascending order. No point is inside a bin, since the data doesn't say where its
-// values are, unless other observations lie or end inside it.
+// Each list is in ascending order. No point is inside a range that's kept whole, since the data
+// doesn't say where its values are. README.md says which ranges those are.
 pub data Plots {
   // Draw both shares against the value, or for a P-P plot, against each other.
   cumulative: List<CumulativePoint>,
@@ -28,19 +29,28 @@ pub data Plots {
   histogram: List<Stretch>,
 }
 
+// What every family is drawn against. The histogram's bars follow the cells of `estimate`, and the
+// other plots have a point for each cell of `merged`.
+pub type Observed { estimate: Empirical, merged: Empirical }
+
+pub fn Observed.new(sample: Sample) -> Observed {
+  estimate = Empirical.new(sample)
+  Observed { merged: whole.merge_cells(estimate, sample), estimate }
+}
+
 pub fn plots_of(
   distribution: Distribution,
-  empirical: Empirical,
+  observed: Observed,
   comparison: Comparison,
   max_points: PointCount,
   bars: BarCount,
 ) -> Plots {
   formula = formula_of(distribution)
-  shown = evenly_spaced(empirical.cells.size, max_points)
+  shown = evenly_spaced(observed.merged.cells.size, max_points)
   Plots {
-    cumulative: shown.filter_map(at => cumulative_point(formula, empirical, at)),
-    quantiles: shown.filter_map(at => quantile_point(distribution, empirical, at)),
-    histogram: histogram(distribution.family(), empirical, comparison, bars),
+    cumulative: shown.filter_map(at => cumulative_point(formula, observed.merged, at)),
+    quantiles: shown.filter_map(at => quantile_point(distribution, observed.merged, at)),
+    histogram: histogram(distribution.family(), observed.estimate, comparison, bars),
   }
 }
 
@@ -69,7 +79,12 @@ fn cumulative_point(formula: Formula, empirical: Empirical, at: Int) -> Cumulati
 fn quantile_point(distribution: Distribution, empirical: Empirical, at: Int) -> QuantilePoint? {
   cell = empirical.cells[at]
   observed = try last_value(cell, empirical)
-  below = empirical.before[at] + if observed == cell.low { cell.count / 2.0 } else { cell.count }
+  below = if observed == cell.low {
+    empirical.before[at] + cell.count / 2.0
+  } else {
+    empirical.before[at + 1]
+  }
+
   share = try Share.of(below / empirical.size)
   QuantilePoint { share, observed, fitted: distribution.quantile(share) }
 }
@@ -110,12 +125,6 @@ fn histogram(
 
   stretches.push(comparison.stretch(start, comparison.cut_above(top)))
   stretches
-}
-
-// Numbers of this size that are no further apart than this were meant to be the same, like
-// 2.6 + 0.05 and 2.7 - 0.05. Counts have no rounding error.
-fn hair(kind: Kind, x: F64) -> F64 {
-  if kind == :discrete { 0.0 } else { rounding_error(x) }
 }
 
 // A target that's inside a cell, or within `reach` of it, moves to the cell's nearer end.

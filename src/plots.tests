@@ -1,7 +1,6 @@
 import random
 import ./helpers { agrees, draw, exactly, seen, typical }
 import ./observation { Observation }
-import ./sample { Sample }
 
 fn plot(
   distribution: Distribution,
@@ -11,7 +10,7 @@ fn plot(
 ) -> Plots {
   sample = Sample.new(observations, distribution.family().kind())
   comparison = Comparison.new(formula_of(distribution), sample)
-  plots_of(distribution, Empirical.new(sample), comparison, max_points, bars)
+  plots_of(distribution, Observed.new(sample), comparison, max_points, bars)
 }
 
 fn bars_of(plots: Plots) -> List<(F64, F64, F64)> {

@@ -46,5 +46,16 @@ pub fn slack(span: Span, end: F64) -> F64 {
   if (end.abs() + error).is_finite() { min(error, (span.high - span.low) / 8.0) } else { 0.0 }
 }
 
+// Moves both ends inward, so that spans that were meant to touch don't overlap.
+pub fn without_slack(span: Span) -> Span {
+  Span { ..span, low: span.low + slack(span, span.low), high: span.high - slack(span, span.high) }
+}
+
 // How far a few steps of arithmetic may have moved a number.
 pub fn rounding_error(x: F64) -> F64 { 8.0 * F64.epsilon() * x.abs() }
+
+// Numbers of this size that are no further apart than this were meant to be the same, like
+// 2.6 + 0.05 and 2.7 - 0.05. Counts have no rounding error.
+pub fn hair(kind: Kind, x: F64) -> F64 {
+  if kind == :discrete { 0.0 } else { rounding_error(x) }
+}
