@@ -177,3 +177,10 @@ test "by AIC, a family is never told apart from a simpler one that it includes" 
     expect ranked_families(result).has(wider) == result.indistinguishable().has(wider)
   }
 }
+
+test "a histogram may aim for 10,000 bars, and no more" {
+  durations = histogram([0.0, 1.0, 2.0, F64.infinity()], [632, 233, 135])
+  drawn = fit(durations, [:exponential], Options { histogram_bars: 10_000 }).ranking[0].plots
+  expect drawn.histogram.map(bar => bar.observed) == [632.0, 233.0, 135.0]
+  expect [0, 1, 10_000, 10_001].filter(bars => BarCount.of(bars) is not none) == [1, 10_000]
+}
