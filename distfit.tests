@@ -184,3 +184,10 @@ test "a histogram may aim for 10,000 bars, and no more" {
   expect drawn.histogram.map(bar => bar.observed) == [632.0, 233.0, 135.0]
   expect [0, 1, 10_000, 10_001].filter(bars => BarCount.of(bars) is not none) == [1, 10_000]
 }
+
+test "a fit finishes with any options that are in range" (options: Options) {
+  drawn = fit(exact([1.0, 2.0, 4.0]), [:exponential], options).ranking[0].plots
+  expect drawn.cumulative.size == min(options.plot_points, 3)
+  expect drawn.histogram.size == options.histogram_bars
+  expect drawn.histogram.sum(bar => bar.observed) == 3.0
+}
