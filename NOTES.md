@@ -13,8 +13,6 @@
 - **Should a family still be ranked when rounding shows in its score?** It's excluded as
   `:beyond_precision` if rounding could move its log-likelihood by 0.1. That takes trillions of
   observations, or a score above about 2e14. The alternative is an estimate with no interval.
-- **Should `histogram_bars` have an upper limit?** It has none. Time grows with it even if the data
-  leaves room for only a few bars, so the largest Int never finishes.
 
 ## Rules that must always hold
 1. A family that can't produce one of my observations is never ranked, and I'm told which

@@ -68,7 +68,7 @@ The candidates have to be all continuous or all discrete. `Kind.continuous.famil
 | `margin` | 2 | how far behind the best score a family is still indistinguishable from it |
 | `confidence` | 0.95 | the level of the parameters' intervals |
 | `plot_points` | 200 | the most points in a plot |
-| `histogram_bars` | 20 | how many bars a histogram aims for |
+| `histogram_bars` | 20 | how many bars a histogram aims for, from 1 to 10,000 |
 
 `fit` fails with a `Problem` if there are no candidates or observations, the candidates are of both kinds, the counts overflow, or an observation makes no sense, such as a NaN or a backward range.
 
@@ -122,6 +122,7 @@ Other tests check that:
 - The Poisson's and the normal's means and their intervals match their formulas for counts up to a trillion. Past that they either match or are excluded as `:beyond_precision`.
 - A family that includes a simpler one is never more than 2 behind it by AIC.
 - Values on a grid get one histogram bar for each step, whatever the unit.
+- A small fit finishes with any options that are in range.
 - A pile is found among thousands of values, and the true family among up to a million.
 - The cumulative and quantile plots match examples, the Kaplan-Meier estimate, and a slow model of which ranges are kept whole. Their observed side is the same for every family.
 - The true family plots close to a histogram that has a few exact values too.

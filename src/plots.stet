@@ -8,7 +8,9 @@ import ./stretch { Comparison, Stretch }
 import ./whole
 
 pub type PointCount = Int where it >= 2
-pub type BarCount = Int where it >= 1
+
+// Each bar that's aimed for takes time, even if the data only leaves room for a few.
+pub type BarCount = Int where 1 <= it <= 10_000
 
 // The shares of the data and of the fit that are at or below `value`, or for a bin's edge, below
 // it.
