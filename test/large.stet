@@ -1,4 +1,5 @@
 // Fits large samples, and checks that the family and parameters that made each one come back.
+// It also checks that many bins are all kept whole in a plot.
 import distfit { Distribution, Observation, Options }
 import random
 
@@ -18,12 +19,21 @@ fn recovers(truth: Distribution, observations: [Observation]) -> Bool {
   }
 }
 
+fn keeps_whole(bin_count: Size) -> Bool {
+  edges = List.filled_by(bin_count + 1, at => F64(at) / 10.0)
+  bins = distfit.histogram(edges, List.filled(bin_count, 2))
+  timed = distfit.exact(edges[1..].map(top => top - 0.05))
+  report = distfit.fit(bins + timed, [:normal], Options { plot_points: bin_count })
+  report.ranking[0].plots.cumulative.map(point => point.value) == edges[1..]
+}
+
 fn main() -> u8 {
   weibull = Distribution.weibull(1.5, 20.0)
   counts = Distribution.negative_binomial(12.0, 0.3)
   passed = recovers(weibull, distfit.rounded(draw(weibull, 1_000_000).map(x => x.round_to(1)), 0.1))
     and recovers(weibull, distfit.exact(draw(weibull, 30_000)))
     and recovers(counts, distfit.exact(draw(counts, 30_000)))
+    and keeps_whole(30_000)
 
   if passed { 0 } else { 1 }
 }
