@@ -1,19 +1,5 @@
 # Notes
 
-## Open questions about the spec
-- **Should a list of both discrete and continuous candidates be refused, or get two rankings?** It's
-  refused, since two rankings side by side invite the comparison that the spec forbids.
-- **Who states the margin?** The caller may. It's 2 points of the criterion otherwise, and the report
-  repeats it.
-- **Can a family of positive values produce an exact 0?** The exponential can, since its density
-  there is finite and above 0. The lognormal, gamma, Weibull and log-logistic can't.
-- **What if the data has no most likely parameters,** as when every value is the same? The family is
-  excluded with that reason, and isn't ranked at wherever a search happened to stop. That includes
-  counts that are all 0, where the alternative is a Poisson with a mean of 0.
-- **Should a family still be ranked when rounding shows in its score?** It's excluded as
-  `:beyond_precision` if rounding could move its log-likelihood by 0.1. That takes trillions of
-  observations, or a score above about 2e14. The alternative is an estimate with no interval.
-
 ## Rules that must always hold
 1. A family that can't produce one of my observations is never ranked, and I'm told which
    observation it was. No other family is excluded for that reason.
@@ -39,7 +25,11 @@
 - The ends of a `:rounded` are worked out in floats, but it always includes its own number. For a
   discrete family, a rounded count stands for exactly the counts within half a step.
 - AICc excludes a family unless there are two more observations than it has parameters.
-- A family is excluded as `:beyond_precision` if floats can't locate its peak, as with a lognormal for
+- A family with no most likely parameters is excluded as `:no_maximum`, as a normal is when every
+  value is the same, and every discrete family is when all counts are 0.
+- A family is excluded as `:beyond_precision` if rounding could move its log-likelihood by 0.1. That
+  takes trillions of observations, or a score above about 2e14.
+- It's also excluded as `:beyond_precision` if floats can't locate its peak, as with a lognormal for
   values that differ only in their last digit, or a discrete family for counts of 2^53 or more.
 - Counts that vary no more than a Poisson's give a negative binomial with a dispersion of 0, which is
   ranked, and still pays for two parameters.

@@ -75,7 +75,7 @@ The candidates have to be all continuous or all discrete. `Kind.continuous.famil
 ## What you get
 A `Report` has a `ranking` of fits, best first, and the families that were `excluded`, each with a reason. `best()` is none if all were excluded. `indistinguishable()` lists the best family and those within the margin of it. Each fit has:
 - `family`, `log_likelihood` and `score`, where a lower score is better.
-- `distribution`, such as `:gamma(shape, scale)`, with `density`, `cumulative` and `quantile`. To draw from it in a simulation, take the quantile of a uniform number that's above 0 and below 1.
+- `distribution`, such as `:gamma(shape, scale)`, with `density`, `cumulative` and `quantile`. To draw from it in a simulation, take the quantile of a uniform number that's above 0 and below 1. A discrete quantile is the first count at which `cumulative`, as floats compute it, reaches the share. So rounding can decide a tie: `:geometric(0.5)` at 7/8 gives 3, and not 2.
 - `parameters`, each with its `estimate` and a profile-likelihood interval from `low` to `high`.
 - `worst_stretch`, the range of values where the `observed` and `expected` counts differ the most. It describes the miss, and isn't a test of significance.
 - `plots`, with points for `cumulative` (or P-P), `quantiles` (Q-Q) and `histogram` plots.
