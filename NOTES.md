@@ -14,6 +14,10 @@
 8. No point of a cumulative or Q-Q plot lies inside a range that's kept whole, short of its top.
 9. The observed side of those plots comes from my data alone, and is the same for every ranked
    family.
+10. A distribution that has a minimum never draws a value below it, and gives such values no
+    probability.
+11. No minimum from 0 to the ceiling, given as known, makes a moved family more likely than its
+    estimated one does.
 
 ## Other rules
 - An observation with a count of 0, such as an empty bin, excludes no family and changes no fit.
@@ -53,3 +57,7 @@
   number, a continuous family's histogram is one bar with no width.
 - If all that's below a point and all that's above it miss equally, the worst stretch is the side
   with fewer values.
+- A known minimum moves each family that starts at 0, and cuts off the normal, logistic and Gumbel. It
+  isn't a parameter. It has to be finite, and for discrete candidates a whole number from 0 up.
+- An estimated minimum moves each family that starts at 0 to its own most likely one, from 0 up to a
+  ceiling, and is charged as a parameter. If none does better than 0, it's 0.
