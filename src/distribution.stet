@@ -25,9 +25,16 @@ pub type Distribution =
   | geometric(probability: Share)
   // Its variance is mean + dispersion × mean², so with a dispersion of 0 it's the Poisson.
   | negative_binomial(mean: Positive, dispersion: NonNegative)
+  // This adds the minimum to each of the base's values. For a discrete base, it has to be a whole
+  // number from 0 up.
+  | moved(base: Movable, minimum: Finite)
+
+// A distribution that starts at 0.
+pub type Movable = Distribution
+  where it is not :normal(_, _) | :logistic(_, _) | :gumbel(_, _) | :moved(_, _)
 
 pub fn Distribution.family(self) -> Family {
-  claim result.name == @name
+  claim result.name == if self is :moved(base, _) { base.name } else { @name }
 
   match self {
     :normal(_, _) => :normal
@@ -41,10 +48,17 @@ pub fn Distribution.family(self) -> Family {
     :poisson(_) => :poisson
     :geometric(_) => :geometric
     :negative_binomial(_, _) => :negative_binomial
+    :moved(base, _) => base.family()
   }
 }
 
-// Lists the parameters' names and values, in the order that the case has them.
+// Returns none unless the distribution was given a minimum.
+pub fn Distribution.minimum(self) -> Finite? {
+  if self is :moved(_, minimum) { minimum } else { none }
+}
+
+// Lists the names and values of the family's own parameters, in the order that its case has them.
+// A minimum isn't one of those.
 pub fn Distribution.parameters(self) -> List<(Text, F64)> {
   claim result.size == @family().parameter_count
 
@@ -62,25 +76,43 @@ pub fn Distribution.parameters(self) -> List<(Text, F64)> {
     :exponential(mean) | :poisson(mean) => [("mean", mean)]
     :geometric(probability) => [("probability", probability)]
     :negative_binomial(mean, dispersion) => [("mean", mean), ("dispersion", dispersion)]
+    :moved(base, _) => base.parameters()
   }
 }
 
 // Returns the height of the density curve at x, or for a discrete family, the probability of x.
 pub fn Distribution.density(self, x: Finite) -> F64 {
+  claim if @minimum() is some(minimum) and x < minimum { result == 0.0 }
+
+  if @starts_above(x) { return 0.0 }
   if @family().kind() == :discrete and x != x.floor() { return 0.0 }
   formula_of(self).ln_density(x).exp()
 }
 
 // Returns the probability of a value that's at most x.
 pub fn Distribution.cumulative(self, x: Finite) -> F64 {
+  claim if @minimum() is some(minimum) and x < minimum { result == 0.0 }
+
+  if @starts_above(x) { return 0.0 }
   end: F64 = if @family().kind() == :discrete { x.floor() + 1.0 } else { x }
   formula_of(self).tails(end).ln_below.exp()
 }
 
+fn Distribution.starts_above(self, x: F64) -> Bool { @minimum() is some(minimum) and x < minimum }
+
 // Returns the smallest value that has at least this share of the distribution at or below it.
 pub fn Distribution.quantile(self, share: Share) -> F64 {
+  claim if @minimum() is some(minimum) { not (result < minimum) }
+
   formula = formula_of(self)
-  match formula {
+  if self is :moved(base, minimum) {
+    // The sum may round to the minimum itself, which not every family can produce.
+    is_above = base.family().support == :above_zero
+    lowest = if is_above { minimum.nextafter(F64.infinity()) } else { minimum }
+    return max(minimum + base.quantile(share), lowest)
+  }
+
+  match formula.form {
     :placed(placed) => placed.quantile(share)
     :gamma(_, _) => first_positive_where(x => has_below(formula.tails(x), share))
     // Differing from `cumulative` in a last digit would put the answer off by a whole count.
@@ -88,10 +120,21 @@ pub fn Distribution.quantile(self, share: Share) -> F64 {
   }
 }
 
-// How a distribution's probabilities are worked out. Several families share each formula.
-pub type Formula = placed(Placed) | gamma(shape: F64, mean: F64) | counting(Counting)
+// How a distribution's probabilities are worked out. The form measures values from `origin`.
+pub data Formula { form: Form, origin: F64 }
+
+// Several families share each form.
+pub type Form = placed(Placed) | gamma(shape: F64, mean: F64) | counting(Counting)
 
 pub fn formula_of(distribution: Distribution) -> Formula {
+  require if distribution is :moved(base, minimum) { base.family().kind().can_start_at(minimum) },
+    "A discrete distribution's minimum has to be a whole number from 0 up."
+
+  origin = if distribution is :moved(_, minimum) { minimum } else { 0.0 }
+  Formula { form: form_of(distribution), origin }
+}
+
+fn form_of(distribution: Distribution) -> Form {
   match distribution {
     :normal(mean, sd) => placed(:normal, :linear, mean, sd)
     :logistic(location, scale) => placed(:logistic, :linear, location, scale)
@@ -105,14 +148,17 @@ pub fn formula_of(distribution: Distribution) -> Formula {
     :poisson(mean) => :counting(Counting { mean, dispersion: 0.0 })
     :geometric(chance) => :counting(Counting { mean: (1.0 - chance) / chance, dispersion: 1.0 })
     :negative_binomial(mean, dispersion) => :counting(Counting { mean, dispersion })
+    :moved(base, _) => form_of(base)
   }
 }
 
-fn placed(curve: Curve, axis: Axis, location: F64, scale: F64) -> Formula {
+fn placed(curve: Curve, axis: Axis, location: F64, scale: F64) -> Form {
   :placed(Placed { curve, axis, location, scale })
 }
 
-pub fn Formula.ln_density(self, x: F64) -> F64 {
+pub fn Formula.ln_density(self, x: F64) -> F64 { @form.ln_density(x - @origin) }
+
+pub fn Form.ln_density(self, x: F64) -> F64 {
   match self {
     :placed(placed) => placed.ln_density(x)
     :gamma(shape, mean) if shape == 1.0 and x >= 0.0 => -x / mean - mean.ln()
@@ -123,7 +169,9 @@ pub fn Formula.ln_density(self, x: F64) -> F64 {
 }
 
 // Returns the probabilities of a value below x, and of one at or above it. x may be infinite.
-pub fn Formula.tails(self, x: F64) -> Tails {
+pub fn Formula.tails(self, x: F64) -> Tails { @form.tails(x - @origin) }
+
+fn Form.tails(self, x: F64) -> Tails {
   if x == F64.infinity() { return special.all_below }
   match self {
     :placed(placed) => placed.tails(x)

@@ -1,4 +1,4 @@
-import ./helpers { agrees }
+import ./helpers { agrees, typical }
 
 const continuous: List<Distribution> = [
   :normal(3.0, 2.0),
@@ -109,4 +109,22 @@ test "a discrete quantile undoes the cumulative probability" (position: u16) {
   distribution = each(discrete)
   count = distribution.quantile((F64(position) + 0.5) / 65536.0)
   expect distribution.quantile(distribution.cumulative(count)) == count
+}
+
+test "a moved distribution is its base, measured from the minimum" {
+  base = each(typical.filter(each => each.family().support != :any_number))
+  moved = Distribution.moved(base, 30.0)
+  expect moved.family() == base.family() and moved.parameters() == base.parameters()
+  expect moved.minimum() == 30.0 and base.minimum() is none
+  for x in [-30.0, -1.0, -0.25, 0.0, 0.25, 1.0, 7.0] {
+    expect moved.density(30.0 + x) == base.density(x)
+    expect moved.cumulative(30.0 + x) == base.cumulative(x)
+  }
+
+  for share in [0.001, 0.5, 0.999] { expect moved.quantile(share) == 30.0 + base.quantile(share) }
+}
+
+test "rounding doesn't make a family draw a minimum that it can't produce" {
+  expect Distribution.moved(:gamma(0.1, 1.0), 30.0).quantile(0.001) == F64(30).nextafter(31.0)
+  expect Distribution.moved(:exponential(1.0), 30.0).quantile(1e-30) == 30.0
 }

@@ -36,3 +36,8 @@ pub fn Family.special_cases(self) -> List<Family> {
 
 // Lists the whole catalog of one kind.
 pub fn Kind.families(self) -> List<Family> { Family.all.filter(family => family.kind() == self) }
+
+// Says whether a family of this kind can have this minimum.
+pub fn Kind.can_start_at(self, minimum: F64) -> Bool {
+  minimum.is_finite() and (self == :continuous or (minimum >= 0.0 and minimum == minimum.floor()))
+}

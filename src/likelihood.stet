@@ -31,7 +31,9 @@ pub fn ln_likelihood_of(formula: Formula, span: Span) -> F64 {
 
 // Returns the logarithm of the probability of a value that's at least `low` and below `high`.
 pub fn ln_probability(formula: Formula, low: F64, high: F64) -> F64 {
-  if formula is :counting(counting) and high - low == 1.0 { return counting.ln_mass(low) }
+  if formula.form is :counting(counting) and high - low == 1.0 {
+    return counting.ln_mass(low - formula.origin)
+  }
 
   // The probability is the difference of two tails, and the smaller pair has more digits to give.
   (start, end) = (formula.tails(low), formula.tails(high))
@@ -54,13 +56,13 @@ pub fn ln_probability(formula: Formula, low: F64, high: F64) -> F64 {
 // Integrates the density by Gauss's two-point rule. Returns the result's logarithm, and how much
 // the density's logarithm differs between the two points.
 fn integrate(formula: Formula, low: F64, high: F64) -> (F64, F64) {
-  width = high - low
-  (middle, offset) = if formula is :counting(_) {
-    (low + (width - 1.0) / 2.0, ((width * width - 1.0) / 12.0).sqrt())
+  (form, start, width) = (formula.form, low - formula.origin, high - low)
+  (middle, offset) = if form is :counting(_) {
+    (start + (width - 1.0) / 2.0, ((width * width - 1.0) / 12.0).sqrt())
   } else {
-    (low + width / 2.0, width / F64(12).sqrt())
+    (start + width / 2.0, width / F64(12).sqrt())
   }
 
-  (left, right) = (formula.ln_density(middle - offset), formula.ln_density(middle + offset))
+  (left, right) = (form.ln_density(middle - offset), form.ln_density(middle + offset))
   (width.ln() + ln_sum(left, right) - F64(2).ln(), (right - left).abs())
 }

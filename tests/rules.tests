@@ -21,6 +21,7 @@ fn nudged(distribution: Distribution, a: F64, b: F64) -> Distribution {
     :geometric(chance) => :geometric(chance / (chance + (1.0 - chance) * a))
     :negative_binomial(mean, dispersion) =>
       :negative_binomial(mean * a, dispersion * b + max(b - 1.0, 0.0))
+    :moved(base, minimum) => :moved(nudged(base, a, b), minimum)
   }
 }
 
