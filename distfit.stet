@@ -25,6 +25,7 @@ pub type Kind = family.Kind
 pub type Support = family.Support
 pub type Distribution = distribution.Distribution
 pub type Movable = distribution.Movable
+pub type Unbounded = distribution.Unbounded
 pub type Finite = distribution.Finite
 pub type Positive = distribution.Positive
 pub type NonNegative = distribution.NonNegative

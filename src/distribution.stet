@@ -1,5 +1,6 @@
 // A family together with values for its parameters.
 import ./counting { Counting }
+import ./cut_off { CutOff }
 import ./family { Family }
 import ./special { Tails }
 import ./standard { Axis, Curve, Placed }
@@ -28,13 +29,23 @@ pub type Distribution =
   // This adds the minimum to each of the base's values. For a discrete base, it has to be a whole
   // number from 0 up.
   | moved(base: Movable, minimum: Finite)
+  // This takes away all that's below the minimum, and scales the rest up to a total of 1.
+  | cut_off(base: Unbounded, minimum: Finite)
 
 // A distribution that starts at 0.
 pub type Movable = Distribution
-  where it is not :normal(_, _) | :logistic(_, _) | :gumbel(_, _) | :moved(_, _)
+  where it is not :normal(_, _) | :logistic(_, _) | :gumbel(_, _)
+    and it is not :moved(_, _) | :cut_off(_, _)
+
+// A distribution that has no lowest value.
+pub type Unbounded = Distribution where it is :normal(_, _) | :logistic(_, _) | :gumbel(_, _)
 
 pub fn Distribution.family(self) -> Family {
-  claim result.name == if self is :moved(base, _) { base.name } else { @name }
+  claim result.name == match self {
+    :moved(base, _) => base.name
+    :cut_off(base, _) => base.name
+    else => @name
+  }
 
   match self {
     :normal(_, _) => :normal
@@ -49,12 +60,13 @@ pub fn Distribution.family(self) -> Family {
     :geometric(_) => :geometric
     :negative_binomial(_, _) => :negative_binomial
     :moved(base, _) => base.family()
+    :cut_off(base, _) => base.family()
   }
 }
 
 // Returns none unless the distribution was given a minimum.
 pub fn Distribution.minimum(self) -> Finite? {
-  if self is :moved(_, minimum) { minimum } else { none }
+  if self is :moved(_, minimum) | :cut_off(_, minimum) { minimum } else { none }
 }
 
 // Lists the names and values of the family's own parameters, in the order that its case has them.
@@ -77,6 +89,7 @@ pub fn Distribution.parameters(self) -> List<(Text, F64)> {
     :geometric(probability) => [("probability", probability)]
     :negative_binomial(mean, dispersion) => [("mean", mean), ("dispersion", dispersion)]
     :moved(base, _) => base.parameters()
+    :cut_off(base, _) => base.parameters()
   }
 }
 
@@ -112,11 +125,12 @@ pub fn Distribution.quantile(self, share: Share) -> F64 {
     return max(minimum + base.quantile(share), lowest)
   }
 
+  lowest = @minimum() else 0.0
   match formula.form {
     :placed(placed) => placed.quantile(share)
-    :gamma(_, _) => first_positive_where(x => has_below(formula.tails(x), share))
+    :gamma(_, _) | :cut_off(_) => first_above(lowest, x => has_below(formula.tails(x), share))
     // Differing from `cumulative` in a last digit would put the answer off by a whole count.
-    :counting(_) => first_positive_where(x => @cumulative(x) >= share).floor()
+    :counting(_) => first_above(lowest, x => @cumulative(x) >= share).floor()
   }
 }
 
@@ -124,7 +138,7 @@ pub fn Distribution.quantile(self, share: Share) -> F64 {
 pub data Formula { form: Form, origin: F64 }
 
 // Several families share each form.
-pub type Form = placed(Placed) | gamma(shape: F64, mean: F64) | counting(Counting)
+pub type Form = placed(Placed) | gamma(shape: F64, mean: F64) | counting(Counting) | cut_off(CutOff)
 
 pub fn formula_of(distribution: Distribution) -> Formula {
   require if distribution is :moved(base, minimum) { base.family().kind().can_start_at(minimum) },
@@ -149,6 +163,10 @@ fn form_of(distribution: Distribution) -> Form {
     :geometric(chance) => :counting(Counting { mean: (1.0 - chance) / chance, dispersion: 1.0 })
     :negative_binomial(mean, dispersion) => :counting(Counting { mean, dispersion })
     :moved(base, _) => form_of(base)
+    :cut_off(base, minimum) => {
+      :placed(whole) = form_of(base) else panic("each unbounded family is a placed curve")
+      :cut_off(CutOff.new(whole, minimum))
+    }
   }
 }
 
@@ -165,6 +183,7 @@ pub fn Form.ln_density(self, x: F64) -> F64 {
     :gamma(shape, mean) if x > 0.0 => special.gamma_ln_kernel(shape, x, mean) - x.ln()
     :gamma(_, _) => special.ln_zero
     :counting(counting) => counting.ln_mass(x)
+    :cut_off(curve) => curve.ln_density(x)
   }
 }
 
@@ -178,6 +197,7 @@ fn Form.tails(self, x: F64) -> Tails {
     :gamma(shape, mean) if x > 0.0 => special.gamma_tails(shape, x, mean)
     :gamma(_, _) => special.all_above
     :counting(counting) => counting.tails(x)
+    :cut_off(curve) => curve.tails(x)
   }
 }
 
@@ -186,15 +206,15 @@ fn has_below(tails: Tails, share: Share) -> Bool {
   if share <= 0.5 { tails.ln_below >= share.ln() } else { tails.ln_above <= (-share).log1p() }
 }
 
-// Finds where a test turns from false to true, by halving the floats from 0 to infinity.
-fn first_positive_where(has_passed: fn(F64) -> Bool) -> F64 {
-  var before = F64(0).bits(), after = F64.infinity().bits()
+// Finds where a test turns from false to true, by halving the floats from `low` to infinity.
+fn first_above(low: Finite, has_passed: fn(F64) -> Bool) -> F64 {
+  var before = low.ordered_bits(), after = F64.infinity().ordered_bits()
   while after - before > 1 {
     decreases after - before
 
     middle = before + (after - before) / 2
-    if has_passed(F64.from_bits(middle)) { after = middle } else { before = middle }
+    if has_passed(F64.from_ordered_bits(middle)) { after = middle } else { before = middle }
   }
 
-  F64.from_bits(after)
+  F64.from_ordered_bits(after)
 }

@@ -128,3 +128,30 @@ test "rounding doesn't make a family draw a minimum that it can't produce" {
   expect Distribution.moved(:gamma(0.1, 1.0), 30.0).quantile(0.001) == F64(30).nextafter(31.0)
   expect Distribution.moved(:exponential(1.0), 30.0).quantile(1e-30) == 30.0
 }
+
+test "a curve that's cut off far out in its tail is an exponential" {
+  base = each(
+    Distribution.normal(-5e19, 1e10),
+    Distribution.logistic(-1e15, 2.0),
+    Distribution.gumbel(-1e15, 2.0),
+  )
+  (cut, limit) = (Distribution.cut_off(base, 0.0), Distribution.exponential(2.0))
+  for x in [0.0, 1e-200, 1e-6, 0.5, 60.0] {
+    expect agrees(cut.density(x), limit.density(x), 1e-12)
+    expect agrees(cut.cumulative(x), limit.cumulative(x), 1e-12)
+  }
+
+  for share in [1e-30, 0.5, 0.999999] {
+    expect agrees(cut.quantile(share), limit.quantile(share), 1e-12)
+  }
+}
+
+test "a curve that's cut off far below its values is unchanged" {
+  base = each(continuous[..3])
+  cut = Distribution.cut_off(base, each(-1e4, -1e300))
+  for share in [1e-30, 0.3, 0.999999] {
+    x = base.quantile(share)
+    expect agrees(cut.quantile(share), x, 1e-12) and agrees(cut.cumulative(x), share, 1e-12)
+    expect cut.density(x) == base.density(x)
+  }
+}

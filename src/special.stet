@@ -66,7 +66,7 @@ pub fn normal_quantile(share: F64) -> F64 {
 }
 
 // Returns the standard normal's probability above z, divided by its density at z.
-fn mills_ratio(z: F64) -> F64 {
+pub fn mills_ratio(z: F64) -> F64 {
   if z < 30.0 {
     (normal_tails(z).ln_above - normal_ln_density(z)).exp()
   } else {

@@ -34,6 +34,27 @@ fn smallest_extreme_tails(z: F64) -> Tails {
   Tails { ln_below: if z < -40.0 { z } else { special.ln_complement(ln_above) }, ln_above }
 }
 
+// Returns the logarithm of the density at z + distance, divided by that at z. It keeps its digits
+// however far z is into the upper tail.
+pub fn Curve.ln_density_ratio(self, z: F64, distance: F64) -> F64 {
+  match self {
+    :normal => -distance * (z + distance / 2.0)
+    :logistic => -distance - 2.0 * ((-z - distance).exp().log1p() - (-z).exp().log1p())
+    :largest_extreme => -distance - (-z).exp() * (-distance).expm1()
+    :smallest_extreme => distance - z.exp() * distance.expm1()
+  }
+}
+
+// The same, for the probability above z, divided by the density at z.
+pub fn Curve.ln_mills_ratio(self, z: F64) -> F64 {
+  match self {
+    :normal => special.mills_ratio(z).ln()
+    :logistic => (-z).exp().log1p()
+    :largest_extreme => if z > 40.0 { 0.0 } else { ((-z).exp().expm1() / (-z).exp()).ln() }
+    :smallest_extreme => -z
+  }
+}
+
 fn Curve.quantile(self, share: F64) -> F64 {
   match self {
     :normal => special.normal_quantile(share)

@@ -22,6 +22,7 @@ fn nudged(distribution: Distribution, a: F64, b: F64) -> Distribution {
     :negative_binomial(mean, dispersion) =>
       :negative_binomial(mean * a, dispersion * b + max(b - 1.0, 0.0))
     :moved(base, minimum) => :moved(nudged(base, a, b), minimum)
+    :cut_off(base, minimum) => :cut_off(nudged(base, a, b), minimum)
   }
 }
 

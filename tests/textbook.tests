@@ -5,13 +5,13 @@ import ../distfit { Distribution, Family, Kind, Observation, Value }
 
 // A family and its parameters, in the README's order. One that can't be negative is kept as its
 // logarithm, and a probability as the logarithm of its odds, so that any numbers will do.
-pub data Model { family: Family, numbers: [F64; 2] }
+pub data Model { family: Family, numbers: [F64; 2], minimum: F64? = none }
 
 pub fn model_of(distribution: Distribution) -> Model {
   family = distribution.family()
   var numbers = [0.0, 0.0]
   for at, (_, value) in distribution.parameters() { numbers[at] = number_for(family, at, value) }
-  Model { family, numbers }
+  Model { family, numbers, minimum: distribution.minimum() }
 }
 
 pub fn number_for(family: Family, at: Int, parameter: F64) -> F64 {
@@ -66,13 +66,27 @@ pub fn Model.chance(self, value: Value) -> F64 {
 
 // Returns the probability of a value that's at least `low` and below `high`.
 pub fn Model.share(self, low: F64, high: F64) -> F64 {
+  if @minimum is some(minimum) {
+    base = Model { ..self, minimum: none }
+    if not @is_cut_off() { return base.share(low - minimum, high - minimum) }
+    return base.share(max(low, minimum), max(high, minimum)) / base.share(minimum, F64.infinity())
+  }
+
   if @family.kind() == :discrete { return @share_of_counts(low, high) }
 
   (start, end) = (@sides(low), @sides(high))
   if end.0 < 0.5 { end.0 - start.0 } else { start.1 - end.1 }
 }
 
+fn Model.is_cut_off(self) -> Bool { @family is :normal | :logistic | :gumbel }
+
 fn Model.density(self, x: F64) -> F64 {
+  if @minimum is some(minimum) {
+    base = Model { ..self, minimum: none }
+    if not @is_cut_off() { return base.density(x - minimum) }
+    return if x < minimum { 0.0 } else { base.density(x) / base.share(minimum, F64.infinity()) }
+  }
+
   [a, b] = @numbers
   match @family {
     :normal => (-0.5 * ((x - a) / b.exp()).powi(2) - b).exp() / F64(tau).sqrt()
