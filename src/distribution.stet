@@ -64,6 +64,12 @@ pub fn Distribution.family(self) -> Family {
   }
 }
 
+// Moves or cuts off a distribution that has no minimum yet, as its family calls for.
+internal fn Distribution.starting_at(take self, minimum: Finite?) -> Distribution {
+  start = minimum else return self
+  if @family().support == :any_number { :cut_off(self, start) } else { :moved(self, start) }
+}
+
 // Returns none unless the distribution was given a minimum.
 pub fn Distribution.minimum(self) -> Finite? {
   if self is :moved(_, minimum) | :cut_off(_, minimum) { minimum } else { none }

@@ -16,12 +16,13 @@ const max_noise = 0.1
 // The family has to be able to produce each of the sample's spans.
 pub fn estimate(surface: Surface) -> Estimate fails NoEstimate {
   claim if succeeds { result.distribution.family() == surface.family }
+  claim if succeeds { result.distribution.minimum() == surface.minimum }
 
   if slides_away(surface) or shrinks_to_a_point(surface) { fail :no_maximum }
   if has_inexact_counts(surface) { fail :beyond_precision }
 
   var summit = climb(surface)
-  var distribution = surface.distribution_at(summit.place)
+  var distribution = surface.base_at(summit.place)
 
   // Unless its second parameter really helps, a family repeats the fit of a simpler one that it
   // includes. The two then tie exactly, and rounding can't decide whether they're within the
@@ -37,14 +38,16 @@ pub fn estimate(surface: Surface) -> Estimate fails NoEstimate {
   if not summit.is_settled or surface.is_at_float_limit(summit.place) { fail :beyond_precision }
   if noise_at(summit.height, surface.noise()) > max_noise { fail :beyond_precision }
 
-  Estimate { distribution: distribution else panic("a settled peak has a finite height"), summit }
+  base = distribution else panic("a settled peak has a finite height")
+  Estimate { distribution: base.starting_at(surface.minimum), summit }
 }
 
-// Fits a simpler family, and returns the same distribution as a member of the surface's own.
+// Fits a simpler family, and returns the same distribution as a member of the surface's own,
+// without its minimum.
 fn special_case(surface: Surface, family: Family) -> Estimate? {
-  simpler = Surface.new(family, surface.sample)
+  simpler = Surface.new(family, surface.sample, surface.minimum)
   summit = climb(simpler)
-  (distribution, spread) = match (surface.family, try simpler.distribution_at(summit.place)) {
+  (distribution, spread) = match (surface.family, try simpler.base_at(summit.place)) {
     (:weibull, :exponential(mean)) => (Distribution.weibull(1.0, mean), 0.0)
     (:gamma, :exponential(mean)) => (Distribution.gamma(1.0, mean), 0.0)
     (:negative_binomial, :poisson(mean)) => (Distribution.negative_binomial(mean, 0.0), 0.0)
@@ -73,7 +76,7 @@ fn climb(surface: Surface) -> Summit {
 }
 
 fn has_floor(span: Span, surface: Surface) -> Bool {
-  span.low > if surface.family.support == :any_number { -F64.infinity() } else { 0.0 }
+  span.low > surface.family.bottom(surface.minimum)
 }
 
 fn has_ceiling(span: Span) -> Bool { span.high < F64.infinity() }

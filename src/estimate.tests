@@ -1,11 +1,16 @@
+import ./distribution { Finite }
 import ./family { Family, Kind }
 import ./helpers { agrees, exactly, mixed_sample, seen }
 import ./observation { Observation }
 import ./sample { Sample }
 
-fn most_likely(family: Family, observations: [Observation]) -> Distribution {
+fn most_likely(
+  family: Family,
+  observations: [Observation],
+  minimum: Finite? = none,
+) -> Distribution {
   sample = Sample.new(observations, family.kind())
-  estimate(Surface.new(family, sample)).distribution
+  estimate(Surface.new(family, sample, minimum)).distribution
 }
 
 fn is_close(found: Distribution, expected: Distribution, tolerance: F64 = 1e-6) -> Bool {
@@ -121,4 +126,24 @@ test "a few failures among many survivors get the most likely parameters" {
 test "a family that fits sizes in the billions very badly still has an estimate" {
   sizes = [seen(:exact(1e8), 1000), seen(:exact(8e9), 1000)]
   expect is_close(most_likely(:poisson, sizes), :poisson(4.05e9))
+}
+
+test "a family that's moved along with its values keeps its estimate" {
+  family = each(Family.all.filter(each => each.support != :any_number))
+  minimum = each(0.0, 30.0, 1e9)
+  [here, there] = [0.0, minimum].map(
+    start => exactly([1.0, 2.0, 2.0, 4.0, 11.0].map(x => start + x)) + [
+      seen(:between(start - 3.0, start + 3.0)),
+      seen(:at_least(start + 8.0)),
+      seen(:at_most(start + 1.0)),
+    ]
+  ) else panic("there are two starts")
+
+  moved = most_likely(family, there, minimum)
+  expect moved.minimum() == minimum and is_close(moved, most_likely(family, here))
+}
+
+test "values that could all be the minimum have no most likely position" {
+  family = each(Kind.discrete.families() + [Family.exponential])
+  expect most_likely(family, [seen(:exact(3.0)), seen(:between(2.0, 9.0))], 3.0) fails :no_maximum
 }

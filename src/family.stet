@@ -25,6 +25,11 @@ pub fn Family.kind(self) -> Kind {
   if @support == :counts { :discrete } else { :continuous }
 }
 
+// Returns the number that none of the family's values are below.
+pub fn Family.bottom(self, minimum: F64?) -> F64 {
+  minimum else if @support == :any_number { -F64.infinity() } else { 0.0 }
+}
+
 // Lists the simpler families that this one includes.
 pub fn Family.special_cases(self) -> List<Family> {
   match self {

@@ -7,12 +7,12 @@ import ./special { ln_complement, ln_sum, ln_zero }
 // Adds up the logarithms of each exact value's density and each range's probability. The sum is
 // exact, so the observations' order can't change it.
 pub fn log_likelihood(distribution: Distribution, observations: [Observation]) -> F64 {
-  family = distribution.family()
+  (family, minimum) = (distribution.family(), distribution.minimum())
   formula = formula_of(distribution)
   var total = ExactSum.new()
   for observation in observations {
     if observation.count == 0 { continue }
-    if not can_produce(family, observation.value) { return ln_zero }
+    if not can_produce(family, observation.value, minimum) { return ln_zero }
 
     span = span_of(observation, family.kind())
     total.add_product(span.count, ln_likelihood_of(formula, span))

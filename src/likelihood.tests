@@ -71,3 +71,15 @@ test "a wide range may hold very little of a far wider distribution" {
   expected = lognormal.cumulative(1e9) - lognormal.cumulative(1000.0)
   expect agrees(ln_chance(lognormal, :between(1000.0, 1e9)).exp(), expected, 1e-9)
 }
+
+test "a family with a minimum can produce exactly the values that it gives some likelihood" {
+  distribution = each(typical).starting_at(3.0)
+  for low in [0.0, 1.0, 2.5, 3.0, 3.25, 4.0] {
+    for value in [Value.exact(low), :bin(low, low + 0.5), :between(low, low + 2.0), :at_most(low)] {
+      expect can_produce(distribution.family(), value, 3.0)
+        == (ln_chance(distribution, value) > ln_zero)
+    }
+  }
+
+  expect ln_chance(distribution, :bin(1.0, 7.0)) == ln_chance(distribution, :bin(3.0, 7.0))
+}

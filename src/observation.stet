@@ -1,4 +1,5 @@
 // What a caller knows about the values that they observed, and which families can produce them.
+import ./distribution { Finite }
 import ./family { Family, Kind }
 
 pub type Value =
@@ -75,9 +76,9 @@ fn range_of(value: Value) -> Range {
   }
 }
 
-// Returns the lowest count that isn't below the range. It may be above it.
-fn Range.first_count(self) -> F64 {
-  if @low > 0.0 { @low.ceil() } else { 0.0 }
+// Returns the lowest count that isn't below the range or the minimum. It may be above the range.
+fn Range.first_count(self, minimum: F64 = 0.0) -> F64 {
+  if @low > minimum { @low.ceil() } else { minimum }
 }
 
 fn Range.last_whole_number(self) -> F64 {
@@ -85,12 +86,13 @@ fn Range.last_whole_number(self) -> F64 {
 }
 
 // Says whether this is one of the family's numbers.
-spec fn is_possible(family: Family, x: F64) -> Bool {
+spec fn is_possible(family: Family, x: F64, minimum: Finite?) -> Bool {
+  start = minimum else 0.0
   x.is_finite() and match family {
-    :normal | :logistic | :gumbel => true
-    :lognormal | :loglogistic | :weibull | :gamma => x > 0.0
-    :exponential => x >= 0.0
-    :poisson | :geometric | :negative_binomial => x >= 0.0 and x.ceil() == x
+    :normal | :logistic | :gumbel => minimum is none or x >= start
+    :lognormal | :loglogistic | :weibull | :gamma => x > start
+    :exponential => x >= start
+    :poisson | :geometric | :negative_binomial => x >= start and x.ceil() == x
   }
 }
 
@@ -107,55 +109,58 @@ spec fn stands_for(value: Value, x: F64) -> Bool {
 }
 
 // Says whether the family gives the value any probability, or for an exact one, any density.
-pub fn can_produce(family: Family, value: Value) -> Bool {
-  claim if value is :exact(x) and x.is_finite() { result == is_possible(family, x) }
+pub fn can_produce(family: Family, value: Value, minimum: Finite? = none) -> Bool {
+  require if minimum is some(start) { family.kind().can_start_at(start) }
+
+  claim if value is :exact(x) and x.is_finite() { result == is_possible(family, x, minimum) }
 
   // A continuous family can produce a range unless the range is wholly below its values.
   claim if family.kind() == :continuous {
-    spec may_be_negative = family is :normal | :logistic | :gumbel
+    spec start = minimum else 0.0
+    spec is_endless = minimum is none and family is :normal | :logistic | :gumbel
 
     match value {
-      :between(low, high) | :bin(low, high) if low < high =>
-        result == (may_be_negative or high > 0.0)
-      :at_most(high) => result == (may_be_negative or high > 0.0)
+      :between(low, high) | :bin(low, high) if low < high => result == (is_endless or high > start)
+      :at_most(high) => result == (is_endless or high > start)
       :at_least(_) => result
-      :between(x, high) if x == high and x.is_finite() => result == is_possible(family, x)
+      :between(x, high) if x == high and x.is_finite() => result == is_possible(family, x, minimum)
       :rounded(x, step) if x.is_finite() and step > 0.0 =>
-        result == (is_possible(family, x) or x + step / 2.0 > 0.0)
+        result == (is_possible(family, x, minimum) or x + step / 2.0 > start)
       else => true
     }
   }
 
   // A discrete family can produce a value just when it stands for some count.
   claim if family.kind() == :discrete and flaw_of(Observation { value }) is none {
-    result == any x: F64 { is_possible(family, x) and stands_for(value, x) }
+    result == any x: F64 { is_possible(family, x, minimum) and stands_for(value, x) }
   }
 
   // Nobody loses a family because a number that it can produce was recorded less exactly.
   claim if flaw_of(Observation { value }) is none and value is :rounded(x, _) {
-    if is_possible(family, x) { result }
+    if is_possible(family, x, minimum) { result }
   }
 
   range = range_of(value)
+  bottom = minimum else 0.0
 
   // If any count is in the range, the lowest one that isn't below it is.
-  spec lowest = range.first_count()
-  prove if flaw_of(Observation { value }) is none {
-    is_possible(:poisson, lowest)
+  spec lowest = range.first_count(bottom)
+  prove if family.kind() == :discrete and flaw_of(Observation { value }) is none {
+    is_possible(:poisson, lowest, minimum)
       and stands_for(value, lowest)
         == (lowest < range.high or (lowest == range.high and range.includes_high))
   }
 
   prove every x: F64 {
-    if is_possible(:poisson, x) and range.low <= x { lowest <= x }
+    if is_possible(:poisson, x, minimum) and range.low <= x { lowest <= x }
   }
 
   match family.support {
-    :any_number => true
-    :above_zero => range.high > 0.0
-    :zero_or_above => range.high > 0.0 or range.low == 0.0
+    :any_number if minimum is none => true
+    :above_zero => range.high > bottom
+    :any_number | :zero_or_above => range.high > bottom or range.low == bottom
     :counts => {
-      first = range.first_count()
+      first = range.first_count(bottom)
       first < range.high or (first == range.high and range.includes_high)
     }
   }

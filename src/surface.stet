@@ -29,28 +29,30 @@ pub fn Place.moved(self, coordinate: Coordinate, to: F64) -> Place {
   }
 }
 
-// `center` and `width` roughly describe the values, or for a family that can't be negative, their
-// logarithms.
+// `center` and `width` roughly describe the values, or for a family that starts at 0, the
+// logarithms of their distances from its start. The minimum is fixed.
 pub type Surface {
   pub readonly family: Family,
   pub readonly sample: read Sample,
+  pub readonly minimum: Finite?,
   center: F64,
   width: F64,
 }
 
-pub fn Surface.new(family: Family, sample: Sample) -> Surface {
-  typical = sample.spans.filter_map(span => (try typical_value(span, family), span.count))
+pub fn Surface.new(family: Family, sample: Sample, minimum: Finite? = none) -> Surface {
+  bottom = family.bottom(minimum)
+  typical = sample.spans.filter_map(span => (try typical_value(span, family, bottom), span.count))
   total = typical.sum(((_, count)) => count)
   center = typical.sum(((value, count)) => value * (count / total))
   width = typical.sum(((value, count)) => (value - center).abs() * (count / total))
-  Surface { family, sample, center, width: if width > 0.0 { width } else { 1.0 } }
+  Surface { family, sample, minimum, center, width: if width > 0.0 { width } else { 1.0 } }
 }
 
-fn typical_value(span: Span, family: Family) -> F64? {
+fn typical_value(span: Span, family: Family, bottom: F64) -> F64? {
   (low, high) = if family.support == :any_number {
     (span.low, span.high)
   } else {
-    (max(span.low, 0.0).ln(), span.high.ln())
+    (max(span.low - bottom, 0.0).ln(), (span.high - bottom).ln())
   }
 
   match (low.is_finite(), high.is_finite()) {
@@ -87,8 +89,9 @@ pub fn Surface.coordinates(self) -> List<Coordinate> {
   }
 }
 
-// Returns none if a parameter would be too large or too small for a float.
-pub fn Surface.distribution_at(self, place: Place) -> Distribution? {
+// Returns the distribution before it's given the minimum, or none if a parameter would be too large
+// or too small for a float.
+pub fn Surface.base_at(self, place: Place) -> Distribution? {
   position = @parameter(:position, place.position)
   spread = @parameter(:spread, place.spread)
   match @family {
@@ -108,7 +111,8 @@ pub fn Surface.distribution_at(self, place: Place) -> Distribution? {
 
 // Where the arithmetic overflows, a place counts as lower than any other.
 pub fn Surface.height(self, place: Place) -> F64 {
-  formula = formula_of(@distribution_at(place) else return ln_zero)
+  base = @base_at(place) else return ln_zero
+  formula = formula_of(base.starting_at(@minimum))
   total = math.sum_of(@sample.spans, span => span.count * ln_likelihood_of(formula, span))
   if total.is_finite() { total } else { ln_zero }
 }
