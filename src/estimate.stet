@@ -2,7 +2,7 @@
 import ./distribution { Distribution, Positive }
 import ./family { Family }
 import ./observation { Span }
-import ./search { maximize, noise_at }
+import ./search { Peak, Plateau, Search, maximize, maximize_beside, noise_at }
 import ./surface { Coordinate, Summit, Surface }
 
 pub type NoEstimate = no_maximum | beyond_precision
@@ -37,6 +37,7 @@ pub fn estimate(surface: Surface) -> Estimate fails NoEstimate {
   if spreads_without_end(surface, summit) { fail :no_maximum }
   if not summit.is_settled or surface.is_at_float_limit(summit.place) { fail :beyond_precision }
   if noise_at(summit.height, surface.noise()) > max_noise { fail :beyond_precision }
+  if falls_without_end(surface, summit) { fail :no_maximum }
 
   base = distribution else panic("a settled peak has a finite height")
   Estimate { distribution: base.starting_at(surface.minimum), summit }
@@ -65,7 +66,7 @@ fn special_case(surface: Surface, family: Family) -> Estimate? {
 fn climb(surface: Surface) -> Summit {
   outer: Coordinate = if surface.family.parameter_count == 1 { :position } else { :spread }
   var best = Summit { place: surface.start(), height: -F64.infinity(), is_settled: false }
-  peak = maximize(surface.search(outer, best.place.get(outer)), at => {
+  peak = maximize_outer(surface, surface.search(outer, best.place.get(outer)), at => {
     summit = surface.highest_with(outer, at, near: best.place)
     if summit.height > best.height { best = summit }
     summit.height
@@ -73,6 +74,28 @@ fn climb(surface: Surface) -> Summit {
 
   summit = surface.highest_with(outer, peak.at, near: best.place)
   Summit { ..summit, is_settled: summit.is_settled and peak.is_settled }
+}
+
+// A cut-off normal levels off into its exponential limit once it's wider than that is.
+fn maximize_outer(surface: Surface, search: Search, f: fn(F64) -> F64) -> Peak {
+  if surface.family == :normal and exponential_limit(surface) is some(limit) {
+    return maximize_beside(Plateau { knee: limit.place.position, unit: 0.5 }, search, f)
+  }
+
+  maximize(search, f)
+}
+
+// A cut-off family comes as near as you like to any exponential, as its position falls. Returns the
+// most likely of those, or none if the family isn't cut off.
+pub fn exponential_limit(surface: Surface) -> Summit? {
+  if not surface.is_cut_off() { return none }
+  climb(Surface.new(:exponential, surface.sample, surface.minimum))
+}
+
+// A real peak has to beat that limit.
+fn falls_without_end(surface: Surface, summit: Summit) -> Bool {
+  exponential_limit(surface) is some(limit)
+    and summit.height <= limit.height + min(100.0 * surface.noise(), max_noise)
 }
 
 fn has_floor(span: Span, surface: Surface) -> Bool {
@@ -96,9 +119,10 @@ fn shrinks_to_a_point(surface: Surface) -> Bool {
 }
 
 // If each value is only known to be below or above some limit, an endlessly wide curve can explain
-// them as a coin toss between very small and very large. A real peak has to beat that.
+// them as a coin toss between very small and very large. A real peak has to beat that. A cut-off
+// curve can't toss that coin, since a wide one has no small values left.
 fn spreads_without_end(surface: Surface, summit: Summit) -> Bool {
-  if surface.family.parameter_count == 1 { return false }
+  if surface.family.parameter_count == 1 or surface.is_cut_off() { return false }
 
   var small = 0.0, large = 0.0
   for span in surface.sample.spans {

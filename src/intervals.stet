@@ -2,7 +2,8 @@
 // other parameter free, it fits nearly as well as the estimate does. Unlike a standard error, that
 // follows a lopsided likelihood, and never leaves the values that the parameter can have.
 import ./distribution { Share }
-import ./estimate { Estimate }
+import ./estimate { Estimate, exponential_limit }
+import ./family { Family }
 import ./search { Search, find_crossing }
 import ./special { normal_quantile }
 import ./surface { Coordinate, Summit, Surface }
@@ -33,6 +34,12 @@ fn interval_end(
   z: F64,
   direction: F64,
 ) -> F64 {
+  if leads_to_exponential(surface.family, coordinate, direction)
+      and exponential_limit(surface) is some(last)
+      and top.height - last.height <= z * z / 2.0 {
+    return direction * F64.infinity()
+  }
+
   // The surface's noise is a generous bound, and an end can usually be placed much more closely.
   base = surface.search(coordinate, top.place.get(coordinate))
   search = Search { ..base, noise: 1e-7 + base.noise / 100.0 }
@@ -54,4 +61,9 @@ fn interval_end(
   }
 
   surface.parameter(coordinate, if limit == 0.0 { limit } else { direction * F64.infinity() })
+}
+
+// Says whether this is the way to a cut-off family's exponential limit.
+fn leads_to_exponential(family: Family, coordinate: Coordinate, direction: F64) -> Bool {
+  if coordinate == :position { direction < 0.0 } else { family == :normal and direction > 0.0 }
 }

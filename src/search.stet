@@ -30,6 +30,38 @@ pub fn maximize(search: Search, f: fn(F64) -> F64) -> Peak {
   Peak { at: best.at, value: best.value, is_settled }
 }
 
+// Past `knee`, a function levels off: each `unit` further takes it e times nearer to its last
+// value. The unit is negative if that's toward lower numbers.
+pub data Plateau { knee: F64, unit: F64 }
+
+// A stride that lands on a plateau can't tell where the peak was. So this squeezes all of it into
+// one unit, where it's a slope that ends at a limit.
+pub fn maximize_beside(plateau: Plateau, search: Search, f: fn(F64) -> F64) -> Peak {
+  Plateau { knee, unit } = plateau
+  (start, far_limit) = if unit > 0.0 {
+    (min(search.start, knee), search.low)
+  } else {
+    (max(search.start, knee), search.high)
+  }
+
+  squeezed = Search {
+    start: 0.0,
+    step: search.step / unit.abs(),
+    low: max((far_limit - start) / unit, F64.min_value()),
+    high: (knee - start) / unit + 1.0,
+    noise: search.noise,
+  }
+
+  peak = maximize(squeezed, units => f(plateau.stretched(start, units)))
+  Peak { ..peak, at: plateau.stretched(start, peak.at) }
+}
+
+// Returns the place that's this many squeezed units from the start.
+fn Plateau.stretched(self, start: F64, units: F64) -> F64 {
+  left = ((@knee - start) / @unit + 1.0) - units
+  if left >= 1.0 { start + units * @unit } else { @knee - @unit * max(left, F64.epsilon()).ln() }
+}
+
 // Where the arithmetic breaks down, the point counts as worse than any other.
 fn probe(at: F64, f: fn(F64) -> F64) -> Probe {
   value = f(at)

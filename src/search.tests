@@ -50,3 +50,11 @@ test "a stride that lands a hair from a limit doesn't hide a peak just inside it
   search = Search { ..from(1.0, 1.0 / 3.0), low: 0.0 }
   expect maximize(search, x => lopsided(x - 0.1)).at.is_near(0.1, 1e-6)
 }
+
+test "a low peak is found at the edge of a plateau, and so is the lack of one" {
+  plateau = Plateau { knee: 0.0, unit: each(-2.0, 0.5) }
+  search = from(each(-1e3, 0.0, 1e3), each(1e-3, 1.0, 1e3))
+  peak = maximize_beside(plateau, search, x => -((-x / plateau.unit).exp() - 0.001).powi(2))
+  expect peak.is_settled and (-peak.at / plateau.unit).exp().is_near(0.001, 1e-6)
+  expect maximize_beside(plateau, search, x => -(-x / plateau.unit).exp()).value > -1e-15
+}

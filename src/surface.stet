@@ -9,7 +9,7 @@ import ./family { Family }
 import ./likelihood { ln_likelihood_of }
 import ./observation { Span }
 import ./sample { Sample }
-import ./search { Search, maximize }
+import ./search { Peak, Plateau, Search, maximize, maximize_beside }
 import ./special { ln_zero }
 
 pub type Coordinate = position | spread
@@ -50,7 +50,8 @@ pub fn Surface.new(family: Family, sample: Sample, minimum: Finite? = none) -> S
 
 fn typical_value(span: Span, family: Family, bottom: F64) -> F64? {
   (low, high) = if family.support == :any_number {
-    (span.low, span.high)
+    // A minimum may be far below the values, so it says nothing about where they are.
+    (if span.low > bottom { span.low } else { -F64.infinity() }, span.high)
   } else {
     (max(span.low - bottom, 0.0).ln(), (span.high - bottom).ln())
   }
@@ -62,6 +63,8 @@ fn typical_value(span: Span, family: Family, bottom: F64) -> F64? {
     (false, false) => none
   }
 }
+
+pub fn Surface.is_cut_off(self) -> Bool { @family.support == :any_number and @minimum is not none }
 
 // Returns the value of the parameter that a coordinate stands for.
 pub fn Surface.parameter(self, coordinate: Coordinate, at: F64) -> F64 {
@@ -188,6 +191,12 @@ fn Surface.highest_along(self, free: Coordinate, start: Place, least_step: F64 =
 // both the start and the step are measured in the curve's own scale. Otherwise the narrow one would
 // start too far away to get back, and the wide one's steps would be lost in rounding.
 fn Surface.highest_of_positions(self, spread: F64, near: Place) -> Summit {
+  if @is_cut_off() {
+    peak = @best_cut_off_position(spread)
+    place = Place { position: peak.at, spread }
+    return Summit { place, height: peak.value, is_settled: peak.is_settled }
+  }
+
   widening = spread - near.spread
   (position, scale) = match @family {
     // These two keep their means.
@@ -197,6 +206,21 @@ fn Surface.highest_of_positions(self, spread: F64, near: Place) -> Summit {
   }
 
   @highest_along(:position, Place { position, spread }, least_step: scale / 100.0)
+}
+
+// As its position falls, a cut-off logistic or Gumbel soon levels off into an exponential. A normal
+// doesn't, but a wide one has to fall by the square of its width to keep its mean.
+fn Surface.best_cut_off_position(self, spread: F64) -> Peak {
+  (minimum, scale) = (@family.bottom(@minimum), spread.exp())
+  fall = if @family == :normal { scale * (scale / max(@center - minimum, @width)) } else { 0.0 }
+  var search = @search(:position, @center - fall)
+  search.step = max(search.step, max(scale, fall) / 100.0)
+  if @family == :normal {
+    return maximize(search, position => @height(Place { position, spread }))
+  }
+
+  plateau = Plateau { knee: minimum, unit: -scale }
+  maximize_beside(plateau, search, position => @height(Place { position, spread }))
 }
 
 // Wide bins can give the dispersion two peaks, so this steps up from 0, and searches from each step
