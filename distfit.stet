@@ -10,6 +10,7 @@ import ./src/family
 import ./src/input
 import ./src/intervals
 import ./src/likelihood { log_likelihood }
+import ./src/minimum
 import ./src/observation { can_produce }
 import ./src/plots
 import ./src/report
@@ -31,6 +32,7 @@ pub type Positive = distribution.Positive
 pub type NonNegative = distribution.NonNegative
 pub type Share = distribution.Share
 pub type Criterion = criterion.Criterion
+pub type Minimum = minimum.Minimum
 pub type Problem = input.Problem
 pub type Report = report.Report
 pub type Fit = report.Fit
@@ -54,6 +56,9 @@ pub data Options {
   plot_points: PointCount = 200,
   // How many bars a histogram aims for.
   histogram_bars: BarCount = 20,
+  // The lowest value that can occur. Each family is moved to start at a known one, or cut off
+  // there.
+  minimum: Minimum = :absent,
 }
 
 // Makes an observation of each value.
@@ -96,7 +101,10 @@ pub fn fit(
   candidates: [Family],
   options: Options = Options {},
 ) -> Report fails Problem {
-  claim succeeds == (input.is_one_kind(candidates) and input.is_usable(observations))
+  claim succeeds
+    == (input.is_one_kind(candidates)
+      and input.is_usable(observations)
+      and input.suits(options.minimum, candidates[0].kind()))
 
   // Each candidate comes back once, and nothing else does.
   claim if succeeds {
@@ -126,16 +134,19 @@ pub fn fit(
     result.observation_count == observations.sum(each => each.count)
       and result.criterion == options.criterion
       and result.margin == options.margin
+      and identical(result.minimum, options.minimum)
   }
 
   claim if succeeds {
     every each in result.ranking {
-      is_scored_on(observations, each, options.criterion, result.observation_count)
+      is_scored_on(observations, each, options, result.observation_count)
     }
   }
 
   claim if succeeds {
-    every each in result.excluded { is_fair_reason(observations, each.family, each.reason) }
+    every each in result.excluded {
+      is_fair_reason(observations, each.family, options.minimum.given(), each.reason)
+    }
   }
 
   // Too few observations are only blamed when AICc really has no value.
@@ -149,6 +160,7 @@ pub fn fit(
 
   kind = input.common_kind(candidates)
   count = input.checked_count(observations)
+  input.check_minimum(options.minimum, kind)
   sample = Sample.new(observations, kind)
   study = Study { observations, count, observed: plots.Observed.new(sample), sample, options }
 
@@ -160,7 +172,7 @@ pub fn fit(
     }
 
     invariant every each in fits {
-      each.family.kind() == kind and is_scored_on(observations, each, options.criterion, count)
+      each.family.kind() == kind and is_scored_on(observations, each, options, count)
     }
 
     invariant every each in fits { turn(candidates, each.family) < at }
@@ -177,7 +189,7 @@ pub fn fit(
     }
   }
 
-  report.ranked(fits, excluded, count, options.criterion, options.margin)
+  report.ranked(fits, excluded, count, options.criterion, options.margin, options.minimum)
 }
 
 // Where the caller first named this family.
@@ -185,33 +197,39 @@ spec fn turn(candidates: [Family], named: Family) -> Int {
   candidates.find(named) else candidates.size
 }
 
-spec fn produces_all(candidate: Family, observations: [Observation]) -> Bool {
-  every each in observations { each.count <= 0 or can_produce(candidate, each.value) }
+spec fn produces_all(candidate: Family, observations: [Observation], known: Finite?) -> Bool {
+  every each in observations { each.count <= 0 or can_produce(candidate, each.value, known) }
 }
 
 // The fit can produce each of these observations, and its score comes from them and nothing else.
 spec fn is_scored_on(
   observations: [Observation],
   fitted: Fit,
-  chosen: Criterion,
+  options: Options,
   count: Int,
 ) -> Bool {
   fitted.distribution.family() == fitted.family
-    and produces_all(fitted.family, observations)
+    and fitted.distribution.minimum() == options.minimum.given()
+    and produces_all(fitted.family, observations, options.minimum.given())
     and identical(fitted.log_likelihood, log_likelihood(fitted.distribution, observations))
-    and criterion.penalty(chosen, fitted.family.parameter_count, count) is some(penalty)
+    and criterion.penalty(options.criterion, fitted.family.parameter_count, count) is some(penalty)
     and fitted.score == (2.0 - 2.0 * fitted.log_likelihood) + (penalty - 2.0)
 }
 
 // If the family can't produce some observation, the reason names the first, and otherwise it names
 // none.
-spec fn is_fair_reason(observations: [Observation], candidate: Family, reason: Reason) -> Bool {
-  :cannot_produce(index, value) = reason else return produces_all(candidate, observations)
+spec fn is_fair_reason(
+  observations: [Observation],
+  candidate: Family,
+  known: Finite?,
+  reason: Reason,
+) -> Bool {
+  :cannot_produce(index, value) = reason else return produces_all(candidate, observations, known)
   0 <= index < observations.size
     and identical(value, observations[index].value)
     and observations[index].count > 0
-    and not can_produce(candidate, value)
-    and produces_all(candidate, observations[..index])
+    and not can_produce(candidate, value, known)
+    and produces_all(candidate, observations[..index], known)
 }
 
 // What every candidate is judged on.
@@ -228,23 +246,25 @@ type Verdict = fitted(Fit) | excluded(Reason)
 fn Study.judge(self, candidate: Family) -> Verdict {
   claim match result {
     :fitted(fitted) =>
-      fitted.family == candidate and is_scored_on(@observations, fitted, @options.criterion, @count)
-    :excluded(reason) => is_fair_reason(@observations, candidate, reason)
+      fitted.family == candidate and is_scored_on(@observations, fitted, @options, @count)
+    :excluded(reason) => is_fair_reason(@observations, candidate, @options.minimum.given(), reason)
   }
 
   claim if result is :excluded(:too_few_observations) {
     @options.criterion == :aicc and @count < candidate.parameter_count + 2
   }
 
-  if @observations.find_where(each => each.count > 0 and not can_produce(candidate, each.value))
-      is some(index) {
+  known = @options.minimum.given()
+  if @observations.find_where(
+    each => each.count > 0 and not can_produce(candidate, each.value, known)
+  ) is some(index) {
     return :excluded(:cannot_produce(index, @observations[index].value))
   }
 
   penalty = criterion.penalty(@options.criterion, candidate.parameter_count, @count)
     else return :excluded(:too_few_observations)
 
-  surface = Surface.new(candidate, @sample)
+  surface = Surface.new(candidate, @sample, known)
   found = estimate(surface) catch e {
     return :excluded(match e {
       :no_maximum => :no_maximum

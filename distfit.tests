@@ -185,7 +185,8 @@ test "a histogram may aim for 10,000 bars, and no more" {
   expect [0, 1, 10_000, 10_001].filter(bars => BarCount.of(bars) is not none) == [1, 10_000]
 }
 
-test "a fit finishes with any options that are in range" (options: Options) {
+test "a fit finishes with any options that are in range" (chosen: Options) {
+  options = Options { ..chosen, minimum: each(Minimum.absent, Minimum.known(0.5)) }
   drawn = fit(exact([1.0, 2.0, 4.0]), [:exponential], options).ranking[0].plots
   expect drawn.cumulative.size == min(options.plot_points, 3)
   expect drawn.histogram.size == options.histogram_bars

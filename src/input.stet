@@ -1,5 +1,6 @@
 // Checks what a caller passes in.
 import ./family { Family, Kind }
+import ./minimum { Minimum }
 import ./observation { Flaw, Observation, flaw_of }
 
 // Why nothing could be fitted. An index is a position in the caller's list, from 0.
@@ -9,6 +10,7 @@ pub type Problem =
   | no_observations
   | bad_observation(index: Int, flaw: Flaw)
   | counts_overflow
+  | bad_minimum
 
 Problem is Shown {
   fn text(self) -> Text {
@@ -19,6 +21,8 @@ Problem is Shown {
       :no_observations => "there are no observations"
       :bad_observation(index, flaw) => "the observation at index {index} {flaw.description}"
       :counts_overflow => "the observations' counts add up to more than an Int can hold"
+      :bad_minimum =>
+        "a known minimum has to be finite, and for discrete families a whole number from 0 up"
     }
   }
 }
@@ -57,4 +61,15 @@ pub fn checked_count(observations: [Observation]) -> Int fails Problem {
 
   if total == 0 { fail :no_observations }
   total
+}
+
+pub spec fn suits(minimum: Minimum, kind: Kind) -> Bool {
+  :known(value) = minimum else return true
+  value.is_finite() and (kind == :continuous or (value >= 0.0 and value.floor() == value))
+}
+
+pub fn check_minimum(minimum: Minimum, kind: Kind) fails Problem {
+  claim succeeds == suits(minimum, kind)
+
+  if minimum is :known(value) and not kind.can_start_at(value) { fail :bad_minimum }
 }

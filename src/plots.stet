@@ -1,7 +1,6 @@
 // Points for drawing a fit against the data.
 import ./distribution { Distribution, Formula, Share, formula_of }
 import ./empirical { Empirical }
-import ./family { Family }
 import ./observation { Span }
 import ./sample { Sample, hair }
 import ./stretch { Comparison, Stretch }
@@ -52,7 +51,7 @@ pub fn plots_of(
   Plots {
     cumulative: shown.filter_map(at => cumulative_point(formula, observed.merged, at)),
     quantiles: shown.filter_map(at => quantile_point(distribution, observed.merged, at)),
-    histogram: histogram(distribution.family(), observed.estimate, comparison, bars),
+    histogram: histogram(distribution, observed.estimate, comparison, bars),
   }
 }
 
@@ -92,18 +91,19 @@ fn quantile_point(distribution: Distribution, empirical: Empirical, at: Int) -> 
 }
 
 // Divides the cells' finite extent into equal bars. Ranges that reach beyond it get one more on
-// each side.
+// each side. No bar reaches below a minimum.
 fn histogram(
-  family: Family,
+  distribution: Distribution,
   empirical: Empirical,
   comparison: Comparison,
   bars: BarCount,
 ) -> List<Stretch> {
   (first, last) = (empirical.cells[0], empirical.cells[empirical.cells.size - 1])
-  low = if first.low.is_finite() { first.low } else { first.high }
+  var low = if first.low.is_finite() { first.low } else { first.high }
+  if distribution.minimum() is some(minimum) { low = max(low, minimum) }
   high = if last.high.is_finite() { last.high } else { last.low }
   spans = comparison.sample.spans
-  bottom = if family.support == :any_number { spans[0].low } else { max(spans[0].low, 0.0) }
+  bottom = max(spans[0].low, distribution.family().bottom(distribution.minimum()))
   top = spans.max_by(span => span.high)?.high else panic("a sample isn't empty")
 
   var stretches = List<Stretch>(), start = comparison.cut_below(bottom)

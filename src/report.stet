@@ -3,6 +3,7 @@ import ./criterion { Criterion }
 import ./distribution { Distribution, Finite, NonNegative }
 import ./family { Family }
 import ./intervals { Parameter }
+import ./minimum { Minimum }
 import ./observation { Value }
 import ./plots { Plots }
 import ./stretch { Stretch }
@@ -53,6 +54,7 @@ pub type Report {
   pub readonly observation_count: Int,
   pub readonly criterion: Criterion,
   pub readonly margin: NonNegative,
+  pub readonly minimum: Minimum,
 }
   claim every i in 0..@ranking.size {
     every j in i..@ranking.size { @ranking[i].score <= @ranking[j].score }
@@ -68,9 +70,10 @@ pub fn ranked(
   observation_count: Int,
   criterion: Criterion,
   margin: NonNegative,
+  minimum: Minimum,
 ) -> Report {
   fits.sort_with((a, b) => a.score < b.score)
-  Report { ranking: fits, excluded, observation_count, criterion, margin }
+  Report { ranking: fits, excluded, observation_count, criterion, margin, minimum }
 }
 
 // Returns none if every candidate was excluded.

@@ -83,7 +83,7 @@ pub fn Comparison.cut_above(self, x: F64) -> Cut {
 pub fn Comparison.stretch(self, start: Cut, end: Cut) -> Stretch {
   (low, high) = match @sample.kind {
     :continuous => (start.position, end.position)
-    :discrete => (max(start.position, 0.0), end.position - 1.0)
+    :discrete => (max(start.position, @formula.origin), end.position - 1.0)
   }
 
   // Subtracting the cuts' expected counts would lose a small one in the upper tail.

@@ -85,3 +85,10 @@ test "a stretch far up the tail keeps its tiny expected count" {
   far = comparison.stretch(comparison.cut_below(100.0), comparison.cut_below(F64.infinity()))
   expect agrees(far.expected, F64(-100).exp(), 1e-13)
 }
+
+test "a stretch of counts doesn't reach below the minimum" {
+  sample = Sample.new(exactly([7.0, 9.0]), :discrete)
+  comparison = Comparison.new(formula_of(:moved(:poisson(1.0), 7.0)), sample)
+  found = comparison.stretch(comparison.cut_below(-F64.infinity()), comparison.cut_below(9.0))
+  expect (found.low, found.high, found.observed) == (7.0, 8.0, 1.0)
+}

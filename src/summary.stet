@@ -8,8 +8,10 @@ pub fn summary_of(report: Report) -> Text {
   var lines: List<Text> = [
     "{report.observation_count.with_noun("observation", "observations")}, ranked by {report.criterion.label}",
   ]
+  if report.minimum is :known(minimum) { lines[0].add(", with a known minimum of {minimum}") }
   for at, fit in report.ranking {
-    lines.push("{at + 1}. {fit.family}: {fit.score.to_fixed(2)}{standing(report, at)}")
+    mark = if fit.distribution is :cut_off(_, _) { " (cut off)" } else { "" }
+    lines.push("{at + 1}. {fit.family}{mark}: {fit.score.to_fixed(2)}{standing(report, at)}")
     for parameter in fit.parameters { lines.push("   {parameter_text(parameter)}") }
     lines.push("   fits worst {stretch_text(fit.worst_stretch, fit.family.kind())}")
   }
