@@ -2,7 +2,7 @@
 import ./distribution { Distribution, Positive }
 import ./family { Family }
 import ./observation { Span }
-import ./search { Peak, Plateau, Search, maximize, maximize_beside, noise_at }
+import ./search { Peak, Plateau, Search, maximize, maximize_among, maximize_beside, noise_at }
 import ./surface { Coordinate, Summit, Surface }
 
 pub type NoEstimate = no_maximum | beyond_precision
@@ -76,13 +76,15 @@ fn climb(surface: Surface) -> Summit {
   Summit { ..summit, is_settled: summit.is_settled and peak.is_settled }
 }
 
-// A cut-off normal levels off into its exponential limit once it's wider than that is.
+// A cut-off normal levels off into its exponential limit once it's wider than that is. For a
+// logistic or a Gumbel, that limit can be a peak of its own, beside a higher one that's narrower.
 fn maximize_outer(surface: Surface, search: Search, f: fn(F64) -> F64) -> Peak {
-  if surface.family == :normal and exponential_limit(surface) is some(limit) {
-    return maximize_beside(Plateau { knee: limit.place.position, unit: 0.5 }, search, f)
+  knee = exponential_limit(surface)?.place.position else return maximize(search, f)
+  if surface.family == :normal {
+    return maximize_beside(Plateau { knee, unit: 0.5 }, search, f)
   }
 
-  maximize(search, f)
+  maximize_among(List.filled_by(16, at => knee + F64(1 - at) / 8.0), search, f)
 }
 
 // A cut-off family comes as near as you like to any exponential, as its position falls. Returns the

@@ -1,5 +1,5 @@
-// Searches along one number. They're for log-likelihoods, which have a single peak, and they judge
-// how close they are by the function's value, so they work at any scale.
+// Searches along one number. They're for log-likelihoods, which mostly have a single peak, and they
+// judge how close they are by the function's value, so they work at any scale.
 
 // Where to search. `step` is a guess at the peak's width, and `noise` is the rounding error in a
 // value that's near 0.
@@ -13,7 +13,7 @@ pub fn noise_at(value: F64, near_zero: F64) -> F64 {
 // It isn't settled if floats are too coarse to find the top, or the function overflows beside it.
 pub data Peak { at: F64, value: F64, is_settled: Bool }
 
-data Probe { at: F64, value: F64 }
+pub data Probe { at: F64, value: F64 }
 
 // The highest point that's been found, and a point on each side. At a limit, that's the same point.
 data Bracket { left: Probe, best: Probe, right: Probe }
@@ -53,13 +53,38 @@ pub fn maximize_beside(plateau: Plateau, search: Search, f: fn(F64) -> F64) -> P
   }
 
   peak = maximize(squeezed, units => f(plateau.stretched(start, units)))
-  Peak { ..peak, at: plateau.stretched(start, peak.at) }
+  at = plateau.stretched(start, peak.at)
+  Peak { at, value: peak.value, is_settled: peak.is_settled and search.low <= at <= search.high }
 }
 
 // Returns the place that's this many squeezed units from the start.
 fn Plateau.stretched(self, start: F64, units: F64) -> F64 {
   left = ((@knee - start) / @unit + 1.0) - units
   if left >= 1.0 { start + units * @unit } else { @knee - @unit * max(left, F64.epsilon()).ln() }
+}
+
+// Searches a function that may have several peaks. It tries the stops, which are in order, and
+// closes in on each that's higher than those beside it. Returns those peaks, in order too.
+pub fn peaks_among(stops: [F64], noise: F64, f: fn(F64) -> F64) -> List<Probe> {
+  probes = stops.map(at => probe(at, f))
+  var peaks = List<Probe>()
+  for at, best in probes {
+    (left, right) = (probes[max(at - 1, 0)], probes[min(at + 1, probes.size - 1)])
+    if (at == 0 or best.value > left.value) and best.value >= right.value {
+      peaks.push(narrow(Bracket { left, best, right }, noise, f).best)
+    }
+  }
+
+  peaks
+}
+
+// Searches from the highest peak that's beside the start or one of the stops.
+pub fn maximize_among(take stops: List<F64>, search: Search, f: fn(F64) -> F64) -> Peak {
+  stops.push(search.start)
+  stops.sort()
+  peaks = peaks_among(stops, search.noise, f)
+  best = peaks.max_by(peak => peak.value) else panic("some stop is the highest")
+  maximize(Search { ..search, start: best.at }, f)
 }
 
 // Where the arithmetic breaks down, the point counts as worse than any other.

@@ -58,3 +58,8 @@ test "a low peak is found at the edge of a plateau, and so is the lack of one" {
   expect peak.is_settled and (-peak.at / plateau.unit).exp().is_near(0.001, 1e-6)
   expect maximize_beside(plateau, search, x => -(-x / plateau.unit).exp()).value > -1e-15
 }
+
+test "each peak is found, whether it's between two stops or on the last" {
+  peaks = peaks_among(List.filled_by(14, at => F64(at)), 1e-13, x => x.sin())
+  expect peaks.map(peak => peak.at.round_to(4)) == [1.5708, 7.854, 13.0]
+}

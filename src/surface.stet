@@ -9,7 +9,7 @@ import ./family { Family }
 import ./likelihood { ln_likelihood_of }
 import ./observation { Span }
 import ./sample { Sample }
-import ./search { Peak, Plateau, Search, maximize, maximize_beside }
+import ./search { Peak, Plateau, Search, maximize, maximize_among, maximize_beside }
 import ./special { ln_zero }
 
 pub type Coordinate = position | spread
@@ -175,6 +175,14 @@ pub fn Surface.highest_with(self, fixed: Coordinate, value: F64, near: Place) ->
     return @highest_of_dispersions(place)
   }
 
+  // A cut can give the spread two peaks: a narrow curve that loses little, and a wide one.
+  if @is_cut_off() {
+    stops = List.filled_by(16, at => near.spread + (F64(at) - 7.5) / 4.0)
+    peak =
+      maximize_among(stops, @search(:spread, near.spread), at => @height(place.moved(:spread, at)))
+    return summit_at(peak, :spread, place)
+  }
+
   // The gamma has a narrow ridge where its mean stays the same, so its search starts on that.
   spread = near.spread + if @family == :gamma { value - near.position } else { 0.0 }
   @highest_along(:spread, Place { position: value, spread })
@@ -184,6 +192,10 @@ fn Surface.highest_along(self, free: Coordinate, start: Place, least_step: F64 =
   var search = @search(free, start.get(free))
   search.step = max(search.step, least_step)
   peak = maximize(search, at => @height(start.moved(free, at)))
+  summit_at(peak, free, start)
+}
+
+fn summit_at(peak: Peak, free: Coordinate, start: Place) -> Summit {
   Summit { place: start.moved(free, peak.at), height: peak.value, is_settled: peak.is_settled }
 }
 
@@ -192,9 +204,7 @@ fn Surface.highest_along(self, free: Coordinate, start: Place, least_step: F64 =
 // start too far away to get back, and the wide one's steps would be lost in rounding.
 fn Surface.highest_of_positions(self, spread: F64, near: Place) -> Summit {
   if @is_cut_off() {
-    peak = @best_cut_off_position(spread)
-    place = Place { position: peak.at, spread }
-    return Summit { place, height: peak.value, is_settled: peak.is_settled }
+    return summit_at(@best_cut_off_position(spread), :position, near.moved(:spread, spread))
   }
 
   widening = spread - near.spread

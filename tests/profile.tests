@@ -45,6 +45,11 @@ fn best_other(fit: Fit, observations: [Observation], at: Int, number: F64) -> Po
     :negative_binomial if at == 0 => [-6.0, -2.0, 2.0, 8.0]
     // A narrow gamma has to keep its mean, or its chances underflow.
     :gamma => [other, other + fitted.numbers[at] - number]
+    // A wide normal that's cut off has to fall by the square of its width.
+    :normal if at == 1 and fitted.minimum is some(minimum) => [
+      other,
+      minimum - (2.0 * number).exp() / (fit.distribution.quantile(0.63) - minimum),
+    ]
     else => [other]
   }
 
@@ -133,6 +138,21 @@ test "an estimate is the peak, and its interval ends where the likelihood has dr
   }
 }
 
+test "the same goes for a family that's moved or cut off by a known minimum" (
+  seed: u32,
+  form: Form,
+) {
+  set_time_limit(120s)
+  drawn = samples.generate(form, seed)
+  kind = drawn.truth.family().kind()
+  (confidence, cutoff) = levels[Int(seed) % levels.size]
+  minimum = samples.minimum_under(drawn.observations, kind, seed)
+  options = Options { ..few_points, confidence, minimum: :known(minimum) }
+  for fit in distfit.fit(drawn.observations, kind.families(), options).ranking {
+    expect_profile(fit, drawn.observations, cutoff)
+  }
+}
+
 test "a negative binomial's intervals are right however rare its tail is" (seed: u32) {
   set_time_limit(120s)
   bins = samples.rare_tail(seed)
@@ -167,4 +187,10 @@ test "a gamma's scale isn't cut short by shapes too tiny to work with" {
 test "an interval doesn't end just because the other parameter has nearly run out of floats" {
   expect_profile_of(:weibull, [0.0, 1.0, 3.0, infinity], [2, 1, 6], level: 3)
   expect_profile_of(:negative_binomial, [0.0, 2.0, 5.0, infinity], [3, 1, 4], level: 3)
+}
+
+test "a cut-off location's interval follows whichever peak of the scale is higher" {
+  bins = distfit.histogram([0.0, 1.0, 2.0, 3.0, infinity], [1, 2, 6, 27])
+  options = Options { confidence: levels[0].0, minimum: :known(0.80464) }
+  expect_profile(distfit.fit(bins, [:logistic], options).ranking[0], bins, levels[0].1)
 }

@@ -1,6 +1,6 @@
 // Tries the package's rules on generated data, both realistic and wild.
 import random
-import ../distfit { Distribution, Fit, Kind, Observation, Report, Value }
+import ../distfit { Distribution, Fit, Kind, Observation, Options, Report, Value }
 import ../src/helpers { seen, typical }
 import ../src/likelihood { log_likelihood }
 import ./samples { Drawn, Form, few_points }
@@ -195,6 +195,20 @@ test "on wild data, each family is excluded or gets a sound fit" (seed: u32, kin
   report = distfit.fit(observations, kind.families(), few_points)
   expect report.ranking.size + report.excluded.size == kind.families().size
   expect_sound(report, observations)
+}
+
+test "on wild data with a wild minimum, each family is excluded or gets a sound fit" (
+  seed: u32,
+  kind: Kind,
+) {
+  set_time_limit(120s)
+  var rng = random.new(seed)
+  observations = List.filled_by(1 + rng.below(4), _ => wild_observation(edit rng))
+  if observations.all(each => each.count == 0) { return }
+
+  usable = wild_numbers.filter(x => kind.can_start_at(x))
+  options = Options { ..few_points, minimum: :known(usable[rng.below(usable.size)]) }
+  expect_sound(distfit.fit(observations, kind.families(), options), observations)
 }
 
 test "a huge pile of zeros doesn't give a bar a negative count" {

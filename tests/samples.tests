@@ -1,7 +1,8 @@
 // Generates the kinds of data that callers really have.
 import random
-import ../distfit { Distribution, Observation, Options, Value }
+import ../distfit { Distribution, Kind, Observation, Options, Value }
 import ../src/helpers { draw, seen, typical }
+import ./textbook { ends_of }
 
 pub const few_points = Options { plot_points: 5, histogram_bars: 4 }
 
@@ -100,4 +101,12 @@ pub fn heavily_censored(truth: Distribution, seed: u32) -> List<Observation> {
   })
 
   known + [seen(if is_lower { :at_least(limit) } else { :at_most(limit) }, rest)]
+}
+
+// Picks a minimum that's from just under the lowest top of any value to well below it.
+pub fn minimum_under(observations: [Observation], kind: Kind, seed: u32) -> F64 {
+  var rng = random.new(Int(seed) + 1)
+  tops = observations.filter(each => each.count > 0).map(each => ends_of(each.value, kind).1)
+  minimum = min(tops.min() else 0.0, 50.0) - 0.01 * F64(1000).pow(rng.float())
+  if kind == :discrete { max(minimum.floor(), 0.0) } else { minimum }
 }

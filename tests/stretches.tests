@@ -1,6 +1,6 @@
 // Checks a fit's worst stretch and its histogram by counting with the textbook's formulas.
 import random
-import ../distfit { Fit, Observation, Stretch }
+import ../distfit { Fit, Minimum, Observation, Options, Stretch }
 import ../src/helpers { draw }
 import ./samples { Form, few_points }
 import ./textbook { Model, ends_of, model_of }
@@ -70,7 +70,10 @@ fn expect_worst(fit: Fit, observations: [Observation]) {
 test "no stretch is worse than the worst, and each bar has its own counts" (seed: u32, form: Form) {
   set_time_limit(120s)
   drawn = samples.generate(form, seed)
-  report = distfit.fit(drawn.observations, drawn.truth.family().kind().families(), few_points)
+  kind = drawn.truth.family().kind()
+  minimum =
+    each(Minimum.absent, Minimum.known(samples.minimum_under(drawn.observations, kind, seed)))
+  report = distfit.fit(drawn.observations, kind.families(), Options { ..few_points, minimum })
   for fit in report.ranking {
     expect_worst(fit, drawn.observations)
     for at, bar in fit.plots.histogram {

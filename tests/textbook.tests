@@ -69,7 +69,12 @@ pub fn Model.share(self, low: F64, high: F64) -> F64 {
   if @minimum is some(minimum) {
     base = Model { ..self, minimum: none }
     if not @is_cut_off() { return base.share(low - minimum, high - minimum) }
-    return base.share(max(low, minimum), max(high, minimum)) / base.share(minimum, F64.infinity())
+    if @is_far_normal(minimum) {
+      return @far_normal_above(minimum, max(low, minimum))
+        - @far_normal_above(minimum, max(high, minimum))
+    }
+
+    return base.share(max(low, minimum), max(high, minimum)) / base.kept(minimum)
   }
 
   if @family.kind() == :discrete { return @share_of_counts(low, high) }
@@ -80,11 +85,42 @@ pub fn Model.share(self, low: F64, high: F64) -> F64 {
 
 fn Model.is_cut_off(self) -> Bool { @family is :normal | :logistic | :gumbel }
 
+// Returns the share that a cut leaves, or NaN if that's too near underflow to divide by.
+fn Model.kept(self, minimum: F64) -> F64 {
+  share = @share(minimum, F64.infinity())
+  if share > 1e-100 { share } else { F64.nan() }
+}
+
+// A normal's tail underflows long before it has turned into an exponential.
+fn Model.is_far_normal(self, minimum: F64) -> Bool {
+  @family == :normal and minimum - @numbers[0] > 12.0 * @numbers[1].exp()
+}
+
+// The density divided by the tail, from Abramowitz and Stegun's series 26.2.12.
+fn Model.far_normal_hazard(self, x: F64) -> F64 {
+  z = (x - @numbers[0]) / @numbers[1].exp()
+  var term = 1.0, series = 0.0
+  for n in 0..20 {
+    series += term
+    term *= -F64(2 * n + 1) / (z * z)
+  }
+
+  z / series / @numbers[1].exp()
+}
+
+fn Model.far_normal_above(self, minimum: F64, x: F64) -> F64 {
+  [a, b] = @numbers
+  (-(x - minimum) * ((x + minimum) / 2.0 - a) / (2.0 * b).exp()).exp() * @far_normal_hazard(minimum)
+    / @far_normal_hazard(x)
+}
+
 fn Model.density(self, x: F64) -> F64 {
   if @minimum is some(minimum) {
     base = Model { ..self, minimum: none }
     if not @is_cut_off() { return base.density(x - minimum) }
-    return if x < minimum { 0.0 } else { base.density(x) / base.share(minimum, F64.infinity()) }
+    if x < minimum { return 0.0 }
+    if @is_far_normal(minimum) { return @far_normal_above(minimum, x) * @far_normal_hazard(x) }
+    return base.density(x) / base.kept(minimum)
   }
 
   [a, b] = @numbers
