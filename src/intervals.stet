@@ -50,7 +50,13 @@ fn interval_end(
   crossing = find_crossing(search, -z, limit, at => {
     summit = surface.highest_with(coordinate, at, near)
     beyond = (2.0 * max(top.height - summit.height, 0.0)).sqrt() - z
-    if beyond < 1.0 { near = summit.place }
+
+    // The surface can be flat at a float's limit, and a search from there wouldn't find its way
+    // back.
+    if beyond < (if surface.is_at_float_limit(summit.place) { 0.0 } else { 1.0 }) {
+      near = summit.place
+    }
+
     beyond
   })
 

@@ -1,5 +1,6 @@
 // Checks estimates and intervals by a plain search of the textbook's likelihood.
 import ../distfit { Family, Fit, Observation, Options }
+import ../src/helpers { seen }
 import ./samples { Form, few_points }
 import ./textbook { model_of, number_for }
 
@@ -193,4 +194,16 @@ test "a cut-off location's interval follows whichever peak of the scale is highe
   bins = distfit.histogram([0.0, 1.0, 2.0, 3.0, infinity], [1, 2, 6, 27])
   options = Options { confidence: levels[0].0, minimum: :known(0.80464) }
   expect_profile(distfit.fit(bins, [:logistic], options).ranking[0], bins, levels[0].1)
+}
+
+test "an end isn't lost by stepping past it, to where the best curve is endlessly wide" {
+  limits = [
+    seen(:at_most(5.03)),
+    seen(:at_least(0.476)),
+    seen(:at_most(0.135)),
+    seen(:at_most(0.886)),
+  ]
+  fit = distfit.fit(limits, [:weibull], Options { confidence: levels[0].0 }).ranking[0]
+  expect fit.parameters[1].high.is_finite()
+  expect_profile(fit, limits, levels[0].1)
 }
