@@ -11,16 +11,14 @@ pub data Estimate { distribution: Distribution, summit: Summit }
 
 // With more rounding error than this in a log-likelihood, it would show in the scores and
 // intervals.
-const max_noise = 0.1
+pub const max_noise = 0.1
 
 // The family has to be able to produce each of the sample's spans.
 pub fn estimate(surface: Surface) -> Estimate fails NoEstimate {
   claim if succeeds { result.distribution.family() == surface.family }
   claim if succeeds { result.distribution.minimum() == surface.minimum }
 
-  if slides_away(surface) or shrinks_to_a_point(surface) { fail :no_maximum }
-  if has_inexact_counts(surface) { fail :beyond_precision }
-
+  rule_out(surface)
   var summit = climb(surface)
   var distribution = surface.base_at(summit.place)
 
@@ -43,6 +41,12 @@ pub fn estimate(surface: Surface) -> Estimate fails NoEstimate {
   Estimate { distribution: base.starting_at(surface.minimum), summit }
 }
 
+// Fails if it's plain without any search that there's no estimate.
+pub fn rule_out(surface: Surface) fails NoEstimate {
+  if slides_away(surface) or shrinks_to_a_point(surface) { fail :no_maximum }
+  if has_inexact_counts(surface) { fail :beyond_precision }
+}
+
 // Fits a simpler family, and returns the same distribution as a member of the surface's own,
 // without its minimum.
 fn special_case(surface: Surface, family: Family) -> Estimate? {
@@ -63,7 +67,7 @@ fn special_case(surface: Surface, family: Family) -> Estimate? {
 }
 
 // Searches along one coordinate, and for each value that it tries, along the other.
-fn climb(surface: Surface) -> Summit {
+pub fn climb(surface: Surface) -> Summit {
   outer: Coordinate = if surface.family.parameter_count == 1 { :position } else { :spread }
   var best = Summit { place: surface.start(), height: -F64.infinity(), is_settled: false }
   peak = maximize_outer(surface, surface.search(outer, best.place.get(outer)), at => {
@@ -123,7 +127,7 @@ fn shrinks_to_a_point(surface: Surface) -> Bool {
 // If each value is only known to be below or above some limit, an endlessly wide curve can explain
 // them as a coin toss between very small and very large. A real peak has to beat that. A cut-off
 // curve can't toss that coin, since a wide one has no small values left.
-fn spreads_without_end(surface: Surface, summit: Summit) -> Bool {
+pub fn spreads_without_end(surface: Surface, summit: Summit) -> Bool {
   if surface.family.parameter_count == 1 or surface.is_cut_off() { return false }
 
   var small = 0.0, large = 0.0

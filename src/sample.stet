@@ -8,8 +8,22 @@ import ./observation { Observation, Span, span_of }
 pub data Sample { kind: Kind, spans: List<Span>, size: F64, edges: List<F64> }
 
 pub fn Sample.new(observations: [Observation], kind: Kind) -> Sample {
-  var seen =
-    observations.filter_map(each => if each.count > 0 { span_of(each, kind) } else { none })
+  seen = observations.filter_map(each => if each.count > 0 { span_of(each, kind) } else { none })
+  of_spans(seen, kind)
+}
+
+// Moves onto this edge each range's end that only rounding has kept from it.
+pub fn Sample.joined_at(self, edge: F64) -> Sample {
+  spans = @spans.map(span => Span {
+    low: if span.low.is_near(edge, slack(span, edge)) { edge } else { span.low },
+    high: if span.high.is_near(edge, slack(span, edge)) { edge } else { span.high },
+    count: span.count,
+  })
+
+  of_spans(spans, @kind)
+}
+
+fn of_spans(take seen: List<Span>, kind: Kind) -> Sample {
   seen.sort_by(span => (span.low, span.high))
 
   var spans = List<Span>()

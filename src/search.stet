@@ -23,7 +23,7 @@ const negligible = 1e-3
 
 // Returns the highest point of a function between two limits.
 pub fn maximize(search: Search, f: fn(F64) -> F64) -> Peak {
-  bracket = narrow(surround(search, f), search.noise, f)
+  bracket = narrow(surround(search, f), search.noise, false, f)
   best = bracket.best
   is_settled =
     best.value.is_finite() and bracket.headroom() <= negligible + noise_at(best.value, search.noise)
@@ -63,15 +63,19 @@ fn Plateau.stretched(self, start: F64, units: F64) -> F64 {
   if left >= 1.0 { start + units * @unit } else { @knee - @unit * max(left, F64.epsilon()).ln() }
 }
 
+// A place to try, and the rounding error in the values near it.
+pub data Stop { at: F64, noise: F64 }
+
 // Searches a function that may have several peaks. It tries the stops, which are in order, and
-// closes in on each that's higher than those beside it. Returns those peaks, in order too.
-pub fn peaks_among(stops: [F64], noise: F64, f: fn(F64) -> F64) -> List<Probe> {
-  probes = stops.map(at => probe(at, f))
+// closes in on each that's higher than those beside it. Returns those peaks, in order too. With
+// `is_whole`, it only tries whole numbers.
+pub fn peaks_among(stops: [Stop], is_whole: Bool, f: fn(F64) -> F64) -> List<Probe> {
+  probes = stops.map(stop => probe(stop.at, f))
   var peaks = List<Probe>()
   for at, best in probes {
     (left, right) = (probes[max(at - 1, 0)], probes[min(at + 1, probes.size - 1)])
     if (at == 0 or best.value > left.value) and best.value >= right.value {
-      peaks.push(narrow(Bracket { left, best, right }, noise, f).best)
+      peaks.push(narrow(Bracket { left, best, right }, stops[at].noise, is_whole, f).best)
     }
   }
 
@@ -82,7 +86,7 @@ pub fn peaks_among(stops: [F64], noise: F64, f: fn(F64) -> F64) -> List<Probe> {
 pub fn maximize_among(take stops: List<F64>, search: Search, f: fn(F64) -> F64) -> Peak {
   stops.push(search.start)
   stops.sort()
-  peaks = peaks_among(stops, search.noise, f)
+  peaks = peaks_among(stops.map(at => Stop { at, noise: search.noise }), false, f)
   best = peaks.max_by(peak => peak.value) else panic("some stop is the highest")
   maximize(Search { ..search, start: best.at }, f)
 }
@@ -130,7 +134,7 @@ fn stride(first: F64, taken: Int) -> F64 { first.ldexp(taken + taken * taken / 4
 
 // Brent's method: it tries the top of a parabola through the three best points, and cuts the
 // bracket's wider side by the golden ratio whenever that's doing badly.
-fn narrow(start: Bracket, least_noise: F64, f: fn(F64) -> F64) -> Bracket {
+fn narrow(start: Bracket, least_noise: F64, is_whole: Bool, f: fn(F64) -> F64) -> Bracket {
   var bracket = start
   var (second, third) = higher_first(start.left, start.right)
   var last_move = F64.infinity(), earlier_move = F64.infinity()
@@ -140,11 +144,16 @@ fn narrow(start: Bracket, least_noise: F64, f: fn(F64) -> F64) -> Bracket {
   for _ in 0..300 {
     best = bracket.best
     noise = noise_at(best.value, least_noise)
-    if not best.value.is_finite() or bracket.headroom() <= noise { break }
+    if not best.value.is_finite() { break }
+
+    // A whole number may well tie with a limit, with the peak between them.
+    if bracket.headroom() <= noise and not (is_whole and bracket.is_at_limit()) { break }
 
     var at = parabola_guess(bracket, second, third, noise)
+    if is_whole { at = at.round() }
     if not (bracket.is_untried(at) and (at - best.at).abs() < earlier_move / 2.0) {
       at = best.at * 0.618 + bracket.farther_end() * 0.382
+      if is_whole { at = at.round() }
     }
 
     if not bracket.is_untried(at) { break }

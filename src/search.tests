@@ -60,6 +60,12 @@ test "a low peak is found at the edge of a plateau, and so is the lack of one" {
 }
 
 test "each peak is found, whether it's between two stops or on the last" {
-  peaks = peaks_among(List.filled_by(14, at => F64(at)), 1e-13, x => x.sin())
+  peaks =
+    peaks_among(List.filled_by(14, at => Stop { at: F64(at), noise: 1e-13 }), false, x => x.sin())
   expect peaks.map(peak => peak.at.round_to(4)) == [1.5708, 7.854, 13.0]
+}
+
+test "the highest whole number is found" {
+  (stops, top) = ([0.0, 20.0, 32.0].map(at => Stop { at, noise: 1e-13 }), F64(each(0..=96)) / 3.0)
+  expect peaks_among(stops, true, x => -(x - top).cosh()).map(peak => peak.at) == [top.round()]
 }

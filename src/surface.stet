@@ -161,6 +161,11 @@ pub fn Surface.noise(self) -> F64 {
   4.0 * F64.epsilon() * @sample.size * (2.0 + @width.ln().abs() + ln_magnitude)
 }
 
+// The further error in a height where a moved curve is narrow beside its distance from its start.
+pub fn Surface.blur(self) -> F64 {
+  F64.epsilon() * @sample.size / F64(@sample.spans.size).sqrt() * (1.0 + @center.abs()) / @width
+}
+
 pub data Summit { place: Place, height: F64, is_settled: Bool }
 
 // Returns the highest place that has this value of one coordinate, searching from a place nearby.
