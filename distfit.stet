@@ -5,14 +5,16 @@ pub module
 
 import ./src/criterion
 import ./src/distribution
-import ./src/estimate { estimate }
+import ./src/estimate { Estimate, NoEstimate, estimate }
 import ./src/family
+import ./src/free_minimum
 import ./src/input
 import ./src/intervals
 import ./src/likelihood { log_likelihood }
 import ./src/minimum
 import ./src/observation { can_produce }
 import ./src/plots
+import ./src/profile { Profile }
 import ./src/report
 import ./src/sample { Sample }
 import ./src/stretch
@@ -56,8 +58,8 @@ pub data Options {
   plot_points: PointCount = 200,
   // How many bars a histogram aims for.
   histogram_bars: BarCount = 20,
-  // The lowest value that can occur. Each family is moved to start at a known one, or cut off
-  // there.
+  // The lowest value that can occur. Each family that starts at 0 is moved to start there. The
+  // others are cut off at a known minimum, and left alone by an estimated one.
   minimum: Minimum = :absent,
 }
 
@@ -153,7 +155,8 @@ pub fn fit(
   claim if succeeds {
     every each in result.excluded {
       if each.reason is :too_few_observations {
-        options.criterion == :aicc and result.observation_count < each.family.parameter_count + 2
+        options.criterion == :aicc
+          and result.observation_count < options.minimum.parameter_count(each.family) + 2
       }
     }
   }
@@ -209,11 +212,17 @@ spec fn is_scored_on(
   count: Int,
 ) -> Bool {
   fitted.distribution.family() == fitted.family
-    and fitted.distribution.minimum() == options.minimum.given()
+    and has_minimum(fitted.distribution, options.minimum)
     and produces_all(fitted.family, observations, options.minimum.given())
     and identical(fitted.log_likelihood, log_likelihood(fitted.distribution, observations))
-    and criterion.penalty(options.criterion, fitted.family.parameter_count, count) is some(penalty)
+    and criterion.penalty(options.criterion, options.minimum.parameter_count(fitted.family), count)
+      is some(penalty)
     and fitted.score == (2.0 - 2.0 * fitted.log_likelihood) + (penalty - 2.0)
+}
+
+spec fn has_minimum(fitted: Distribution, asked: Minimum) -> Bool {
+  if asked.is_estimated_for(fitted.family()) { return fitted is :moved(_, _) }
+  fitted.minimum() == asked.given()
 }
 
 // If the family can't produce some observation, the reason names the first, and otherwise it names
@@ -251,7 +260,7 @@ fn Study.judge(self, candidate: Family) -> Verdict {
   }
 
   claim if result is :excluded(:too_few_observations) {
-    @options.criterion == :aicc and @count < candidate.parameter_count + 2
+    @options.criterion == :aicc and @count < @options.minimum.parameter_count(candidate) + 2
   }
 
   known = @options.minimum.given()
@@ -261,11 +270,13 @@ fn Study.judge(self, candidate: Family) -> Verdict {
     return :excluded(:cannot_produce(index, @observations[index].value))
   }
 
-  penalty = criterion.penalty(@options.criterion, candidate.parameter_count, @count)
-    else return :excluded(:too_few_observations)
+  penalty = criterion.penalty(
+    @options.criterion,
+    @options.minimum.parameter_count(candidate),
+    @count,
+  ) else return :excluded(:too_few_observations)
 
-  surface = Surface.new(candidate, @sample, known)
-  found = estimate(surface) catch e {
+  (found, parameters) = @most_likely(candidate) catch e {
     return :excluded(match e {
       :no_maximum => :no_maximum
       :beyond_precision => :beyond_precision
@@ -283,7 +294,7 @@ fn Study.judge(self, candidate: Family) -> Verdict {
   :fitted(Fit {
     family: candidate,
     distribution: found.distribution,
-    parameters: intervals.parameters_of(surface, found, @options.confidence),
+    parameters,
     log_likelihood: ln_likelihood,
     score,
     worst_stretch: comparison.worst_stretch(),
@@ -291,4 +302,21 @@ fn Study.judge(self, candidate: Family) -> Verdict {
       found.distribution, @observed, comparison, @options.plot_points, @options.histogram_bars,
     ),
   })
+}
+
+fn Study.most_likely(self, candidate: Family) -> (Estimate, List<Parameter>) fails NoEstimate {
+  claim if succeeds {
+    result.0.distribution.family() == candidate
+      and has_minimum(result.0.distribution, @options.minimum)
+  }
+
+  if @options.minimum.is_estimated_for(candidate) {
+    var minimums = Profile.new(candidate, @sample)
+    moved = estimate(Surface.new(candidate, @sample, minimums.most_likely()))
+    return (moved, free_minimum.parameters_of(edit minimums, moved, @options.confidence))
+  }
+
+  surface = Surface.new(candidate, @sample, @options.minimum.given())
+  found = estimate(surface)
+  (found, intervals.parameters_of(surface, found, @options.confidence))
 }

@@ -186,9 +186,19 @@ test "a histogram may aim for 10,000 bars, and no more" {
 }
 
 test "a fit finishes with any options that are in range" (chosen: Options) {
-  options = Options { ..chosen, minimum: each(Minimum.absent, Minimum.known(0.5)) }
-  drawn = fit(exact([1.0, 2.0, 4.0]), [:exponential], options).ranking[0].plots
+  options = Options {
+    ..chosen,
+    minimum: each(Minimum.absent, Minimum.known(0.5), Minimum.estimated),
+  }
+
+  // AICc needs a fourth observation for an estimated minimum.
+  extra = Int(options.minimum == :estimated)
+  drawn = fit(
+    exact([1.0, 2.0, 4.0]) + [seen(:exact(4.0), extra)],
+    [:exponential],
+    options,
+  ).ranking[0].plots
   expect drawn.cumulative.size == min(options.plot_points, 3)
   expect drawn.histogram.size == options.histogram_bars
-  expect drawn.histogram.sum(bar => bar.observed) == 3.0
+  expect drawn.histogram.sum(bar => bar.observed) == F64(3 + extra)
 }

@@ -10,8 +10,8 @@ pub table Criterion | label: Str {
 // Returns what's added to -2 × the log-likelihood to make a score, where lower is better. Returns
 // none if there are too few observations for the criterion to be defined.
 pub fn penalty(criterion: Criterion, parameter_count: Size, observation_count: Int) -> F64? {
-  // No family has more than two parameters.
-  claim if parameter_count <= 2 {
+  // No family has more than two parameters and a minimum.
+  claim if parameter_count <= 3 {
     (result is none) == (criterion == :aicc and observation_count < parameter_count + 2)
   }
 

@@ -1,6 +1,7 @@
 // Confidence intervals by profile likelihood. A value is inside a parameter's interval if, with the
 // other parameter free, it fits nearly as well as the estimate does. Unlike a standard error, that
 // follows a lopsided likelihood, and never leaves the values that the parameter can have.
+import arrays
 import ./distribution { Share }
 import ./estimate { Estimate, exponential_limit }
 import ./family { Family }
@@ -13,31 +14,47 @@ import ./surface { Coordinate, Summit, Surface }
 pub data Parameter { name: Text, estimate: F64, low: F64, high: F64 }
 
 pub fn parameters_of(surface: Surface, found: Estimate, confidence: Share) -> List<Parameter> {
-  z = -normal_quantile((1.0 - confidence) / 2.0)
+  z = z_for(confidence)
   coordinates = surface.coordinates()
   var parameters = List<Parameter>()
   for at, (name, estimate) in found.distribution.parameters() {
     // A parameter may fall as its coordinate rises.
-    a = interval_end(surface, found.summit, coordinates[at], z, direction: -1.0)
-    b = interval_end(surface, found.summit, coordinates[at], z, direction: 1.0)
+    [a, b] = arrays.map([-1.0, 1.0], direction => {
+      end = find_end(surface, found.summit, coordinates[at], z, direction)
+      end.value(surface, coordinates[at], direction)
+    })
+
     parameters.push(Parameter { name, estimate, low: min(a, b), high: max(a, b) })
   }
 
   parameters
 }
 
-// Returns the parameter's value where the best log-likelihood has dropped by z² / 2.
-fn interval_end(
+pub fn z_for(confidence: Share) -> F64 { -normal_quantile((1.0 - confidence) / 2.0) }
+
+// Where the search along a coordinate stopped. It's open if the data isn't what stopped it.
+pub data End { at: F64, is_open: Bool }
+
+// Returns the parameter's value at an end that's in this direction.
+pub fn End.value(self, surface: Surface, coordinate: Coordinate, direction: F64) -> F64 {
+  if not @is_open { return surface.parameter(coordinate, @at) }
+
+  stops_at_zero = direction < 0.0 and surface.search(coordinate, @at).low == 0.0
+  surface.parameter(coordinate, if stops_at_zero { 0.0 } else { direction * F64.infinity() })
+}
+
+// Finds where the best log-likelihood has dropped by z² / 2.
+pub fn find_end(
   surface: Surface,
   top: Summit,
   coordinate: Coordinate,
   z: F64,
   direction: F64,
-) -> F64 {
+) -> End {
   if leads_to_exponential(surface.family, coordinate, direction)
       and exponential_limit(surface) is some(last)
       and top.height - last.height <= z * z / 2.0 {
-    return direction * F64.infinity()
+    return End { at: direction * F64.infinity(), is_open: true }
   }
 
   // The surface's noise is a generous bound, and an end can usually be placed much more closely.
@@ -60,13 +77,10 @@ fn interval_end(
     beyond
   })
 
-  // If the other parameter has run out of floats, that's what made the drop, and not the data.
-  if crossing is some(at)
-      and not surface.is_at_float_limit(surface.highest_with(coordinate, at, near).place) {
-    return surface.parameter(coordinate, at)
-  }
+  at = crossing else return End { at: limit, is_open: true }
 
-  surface.parameter(coordinate, if limit == 0.0 { limit } else { direction * F64.infinity() })
+  // If the other parameter has run out of floats, that's what made the drop, and not the data.
+  End { at, is_open: surface.is_at_float_limit(surface.highest_with(coordinate, at, near).place) }
 }
 
 // Says whether this is the way to a cut-off family's exponential limit.

@@ -30,6 +30,13 @@ fn standing(report: Report, at: Int) -> Text {
 }
 
 fn parameter_text(parameter: Parameter) -> Text {
+  // A minimum is a place among the caller's values, and is often on an end of its interval.
+  if parameter.name == "minimum" {
+    Parameter { estimate, low, high, .. } = parameter
+    width = high - low
+    return "minimum {end_text(estimate, width)} ({end_text(low, width)} to {end_text(high, width)})"
+  }
+
   (under, over) = (parameter.estimate - parameter.low, parameter.high - parameter.estimate)
   low = shortened(parameter.low, min(under, parameter.low.abs()))
   high = shortened(parameter.high, min(over, parameter.high.abs()))

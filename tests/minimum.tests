@@ -109,3 +109,76 @@ test "a report states a known minimum, and marks the families that are cut off" 
        fits worst above 32 and below 37: 1 observed, 2.5 expected
     """
 }
+
+// Returns a parameter's estimate and interval, each to three places.
+fn interval(fit: Fit, name: Str) -> (F64, F64, F64) {
+  found = fit.parameters.first_where(each => each.name == name) else panic("there's no {name}")
+  (found.estimate.round_to(3), found.low.round_to(3), found.high.round_to(3))
+}
+
+test "an estimated minimum stops at the ceiling, and is a parameter" {
+  exponential = fit_one(:exponential, jobs, :estimated)
+  expect numbers(exponential) == [4.1, 30.9, 28.11]
+  expect interval(exponential, "mean") == (4.1, 1.908, 11.433)
+  expect interval(exponential, "minimum") == (30.9, 28.98, 30.9)
+  expect numbers(fit_one(:gamma, jobs, :estimated)) == [0.747, 5.49, 30.9, 29.795]
+}
+
+test "an estimated minimum leaves alone the families that don't start at 0" {
+  expect fit_one(:normal, jobs, :estimated).score.round_to(3) == 31.09
+  family = each(Family.normal, :logistic, :gumbel)
+  expect fit_one(family, jobs, :estimated) == fit_one(family, jobs, :absent)
+}
+
+test "AICc needs one more observation for an estimated minimum" {
+  options = Options { criterion: :aicc, minimum: :estimated }
+  report = distfit.fit(jobs[..4], [:exponential, :gamma, :normal], options)
+  expect report.excluded.map(each => (each.family, each.reason))
+    == [(:gamma, :too_few_observations)]
+  expect report.ranking.map(fit => (fit.score + 2.0 * fit.log_likelihood).round_to(9))
+    == [16.0, 16.0]
+}
+
+test "an estimated minimum may be inside the first bin" {
+  edges = [30.0, 32.0, 34.0, 36.0, 40.0, 45.0, 50.0, infinity]
+  fit = fit_one(:weibull, distfit.histogram(edges, [10, 32, 38, 60, 40, 14, 6]), :estimated)
+  expect interval(fit, "shape") == (1.47, 1.221, 1.817) and interval(fit, "scale").0 == 8.014
+  expect fit.score.round_to(3) == 699.342
+
+  (minimum, low, high) = interval(fit, "minimum")
+  expect (minimum.round_to(2), low.round_to(2), high) == (30.94, 29.84, 31.525)
+  expect fit.plots.histogram[0].low == fit.distribution.minimum()
+}
+
+test "a minimum of 0 gives the usual estimates, and is still charged for" {
+  values = distfit.exact([4.0, 7.0, 8.0, 9.0, 9.5, 10.0])
+  (moved, usual) = (fit_one(:gamma, values, :estimated), fit_one(:gamma, values, :absent))
+  expect numbers(moved) == [12.113, 0.654, 0.0, 32.552]
+  expect moved.parameters[1].estimate.round_to(4) == 0.6536
+  expect moved.distribution == :moved(usual.distribution, 0.0)
+  expect moved.score.is_near(usual.score + 2.0, 1e-13)
+}
+
+test "a discrete minimum and its interval are whole numbers" {
+  counts = [16, 17, 17, 18, 18, 19, 19, 20, 21, 25].map(n => seen(:exact(F64(n)), 3))
+  fit = fit_one(:poisson, counts, :estimated)
+  expect numbers(fit) == [5.0, 14.0, 138.055] and interval(fit, "minimum") == (14.0, 11.0, 16.0)
+}
+
+test "an estimated minimum doesn't change which values a family can produce" {
+  values = jobs + [seen(:exact(each(0.0, -1.0, 2.5)))]
+  kind = each(Kind.all)
+  expect fit_all(kind, values, :estimated).excluded == fit_all(kind, values, :absent).excluded
+}
+
+test "coarse bins can leave the minimum free up to the ceiling, and other ends open" {
+  fit = fit_one(:weibull, distfit.histogram([30.0, 32.0, 34.0, infinity], [60, 10, 30]), :estimated)
+  expect fit.parameters[2].estimate == 30.0 and fit.parameters[2].high == 32.0
+  expect fit.parameters[0].low == 0.0 and fit.parameters[0].high < 1.0
+}
+
+test "a report prints enough of a minimum to place it among the values" {
+  values = distfit.exact([31.0, 32.0, 34.0, 37.0, 41.0].map(x => x + 1e6))
+  report = distfit.fit(values, [:exponential], Options { minimum: :estimated })
+  expect "{report}".lines()[3] == "   minimum 1000030.9 (1000028.9797 to 1000030.9)"
+}
