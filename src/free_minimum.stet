@@ -80,11 +80,16 @@ fn Region.border(self, edit profile: Profile, inside: F64, outside: F64) -> F64 
     return @border(edit profile, near, far)
   }
 
-  (low, high) = (min(inside, outside), max(inside, outside))
-  search = Search { start: inside, step: high - low, low, high, noise: 1e-7 }
-  find_crossing(search, @spent(edit profile, inside).sqrt() - @z, outside, minimum => {
-    @spent(edit profile, minimum).sqrt() - @z
-  }) else panic("the far end is past the crossing")
+  // This aims just inside. But a drop can be so steep that it's crossed between two floats.
+  (low, high, noise) = (min(inside, outside), max(inside, outside), 1e-7 * @z)
+  search = Search { start: inside, step: high - low, low, high, noise }
+  goal = @z - noise
+  crossing = find_crossing(search, @spent(edit profile, inside).sqrt() - @z, outside, minimum => {
+    @spent(edit profile, minimum).sqrt() - goal
+  })
+
+  found = crossing else panic("the far end is past the crossing")
+  if @has(edit profile, found) { found } else { found.nextafter(inside) }
 }
 
 // Returns one end of the interval of the parameter that a coordinate stands for.
@@ -105,9 +110,7 @@ fn Region.farthest(
   reach = (own.at - start).abs() + profile.surface(@minimum).search(coordinate, start).step
   tries = stops.map(at => Stop { at, noise: reach * (1e-6 + profile.trial(at).noise) })
   peaks = peaks_among(tries, profile.is_whole(), minimum => {
-    // A border may be a hair outside.
-    is_border = minimum == stops[0] or minimum == stops[stops.size - 1]
-    if not (is_border or @has(edit profile, minimum)) { return -F64.infinity() }
+    if not @has(edit profile, minimum) { return -F64.infinity() }
     direction * @end_with(edit profile, minimum, coordinate, direction).at
   })
 

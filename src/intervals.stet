@@ -51,14 +51,20 @@ pub fn find_end(
   z: F64,
   direction: F64,
 ) -> End {
-  if leads_to_exponential(surface.family, coordinate, direction)
-      and exponential_limit(surface) is some(last)
-      and top.height - last.height <= z * z / 2.0 {
-    return End { at: direction * F64.infinity(), is_open: true }
+  // An interval takes in a cut-off family's limit if that's within the drop, even across a dip.
+  var start = top.place.get(coordinate)
+  if exponential_limit(surface) is some(last) and top.height - last.height <= z * z / 2.0 {
+    if leads_to_exponential(surface.family, coordinate, direction) {
+      return End { at: direction * F64.infinity(), is_open: true }
+    }
+
+    // A logistic's or a Gumbel's scale becomes the exponential's mean.
+    is_scale = coordinate == :spread and surface.family != :normal
+    if is_scale and (last.place.position - start) * direction > 0.0 { start = last.place.position }
   }
 
   // The surface's noise is a generous bound, and an end can usually be placed much more closely.
-  base = surface.search(coordinate, top.place.get(coordinate))
+  base = surface.search(coordinate, start)
   search = Search { ..base, noise: 1e-7 + base.noise / 100.0 }
   limit = if direction < 0.0 { search.low } else { search.high }
 

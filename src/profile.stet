@@ -129,7 +129,10 @@ fn Profile.best(edit self) -> Trial {
 pub fn Profile.most_likely(edit self) -> Finite fails NoEstimate {
   best = @best()
   last = @ceiling.highest()
-  if @ceiling.is_open and 0.0 < best.minimum and best.minimum == last { fail :no_maximum }
   if estimate.spreads_without_end(@surface(last), best.summit) { fail :no_maximum }
-  best.minimum
+  if not (@ceiling.is_open and 0.0 < best.minimum and best.minimum == last) { return best.minimum }
+
+  // A bounded range that's clear of the ceiling does turn it in the end, but within the last float.
+  has_peak = @sample.spans.any(span => @ceiling.top < span.low and span.high.is_finite())
+  fail if has_peak { NoEstimate.beyond_precision } else { NoEstimate.no_maximum }
 }

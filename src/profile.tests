@@ -60,3 +60,13 @@ test "rounding error doesn't pull the minimum away from 0" {
   values = exactly([4.0, 7.0, 8.0, 9.0, 9.5, 10.0].map(x => x + 1e9))
   expect most_likely(each(curves), values) == 0.0
 }
+
+test "a peak that's less than a float from the ceiling is refused" {
+  bins = [
+    seen(:bin(0.0, 5.0), 3),
+    seen(:bin(5.0, 6.0), 21),
+    seen(:bin(6.0, 8.0)),
+    seen(:at_least(8.0), 59),
+  ]
+  expect most_likely(:lognormal, bins) fails :beyond_precision
+}

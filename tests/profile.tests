@@ -4,7 +4,7 @@ import ../src/helpers { seen }
 import ./samples { Form, few_points }
 import ./textbook { model_of, number_for }
 
-data Point { at: F64, value: F64 }
+pub data Point { at: F64, value: F64 }
 
 // Finds a peak. It walks out from `start` until it's well past one on each side, and then tries
 // ever shorter steps from the best point.
@@ -33,7 +33,7 @@ fn climb(start: F64, f: fn(F64) -> F64) -> Point {
 }
 
 // Holds one parameter at this number, and finds the best number for the other.
-fn best_other(fit: Fit, observations: [Observation], at: Int, number: F64) -> Point {
+pub fn best_other(fit: Fit, observations: [Observation], at: Int, number: F64) -> Point {
   fitted = model_of(fit.distribution)
   held = fitted.changed(at, number)
   if fit.parameters.size == 1 {
@@ -65,7 +65,7 @@ fn drop(fit: Fit, observations: [Observation], at: Int, number: F64) -> F64 {
 }
 
 // Levels of confidence, each with half of the chi-squared quantile for one degree of freedom.
-const levels = [
+pub const levels = [
   (0.5, 0.2274682115597864),
   (0.8, 0.8211872075749082),
   (0.95, 1.920729410347062),
@@ -89,6 +89,7 @@ fn expect_profile(fit: Fit, observations: [Observation], cutoff: F64) {
         lost = drop(fit, observations, at, number)
         expect lost > -1e-6
         expect lost < cutoff
+          or is_dip_before_limit(fit, observations, at, number, cutoff)
           or (not end.is_finite() and ends_beyond_floats(fit, observations, at, number, cutoff))
       }
     }
@@ -111,6 +112,22 @@ fn ends_beyond_floats(
   }
 
   best_other(fit, observations, at, inside).at.abs() > 690.0
+}
+
+// A cut-off logistic or Gumbel can have a second peak at its exponential limit. Says whether that's
+// within the drop, and this number is on the way there.
+fn is_dip_before_limit(
+  fit: Fit,
+  observations: [Observation],
+  at: Int,
+  number: F64,
+  cutoff: F64,
+) -> Bool {
+  :cut_off(:logistic(_, _) | :gumbel(_, _), minimum) = fit.distribution else return false
+  limit = distfit.fit(observations, [:exponential], Options { minimum: :known(minimum) }).ranking[0]
+  goal = [-infinity, limit.parameters[0].estimate.ln()][at]
+  fit.log_likelihood - limit.log_likelihood < cutoff
+    and (number < goal) != (number < model_of(fit.distribution).numbers[at])
 }
 
 fn on_the_way(estimate: F64, end: F64, direction: F64) -> List<F64> {
@@ -206,4 +223,13 @@ test "an end isn't lost by stepping past it, to where the best curve is endlessl
   fit = distfit.fit(limits, [:weibull], Options { confidence: levels[0].0 }).ranking[0]
   expect fit.parameters[1].high.is_finite()
   expect_profile(fit, limits, levels[0].1)
+}
+
+test "an interval takes in both peaks of a cut-off family" {
+  bins = distfit.histogram([0.0, 2.0, 3.0, 4.0, 28.0, infinity], [2, 3, 96, 41, 3])
+  options = Options { confidence: levels[1].0, minimum: :known(1.98465) }
+  [limit, fit] = distfit.fit(bins, [:exponential, :gumbel], options).ranking else panic("both fit")
+  expect fit.parameters[0].low == -infinity
+    and fit.parameters[1].high > limit.parameters[0].estimate
+  expect_profile(fit, bins, levels[1].1)
 }

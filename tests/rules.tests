@@ -1,6 +1,6 @@
 // Tries the package's rules on generated data, both realistic and wild.
 import random
-import ../distfit { Distribution, Fit, Kind, Observation, Options, Report, Value }
+import ../distfit { Distribution, Fit, Kind, Minimum, Observation, Options, Report, Value }
 import ../src/helpers { seen, typical }
 import ../src/likelihood { log_likelihood }
 import ./samples { Drawn, Form, few_points }
@@ -207,7 +207,8 @@ test "on wild data with a wild minimum, each family is excluded or gets a sound 
   if observations.all(each => each.count == 0) { return }
 
   usable = wild_numbers.filter(x => kind.can_start_at(x))
-  options = Options { ..few_points, minimum: :known(usable[rng.below(usable.size)]) }
+  minimum = each(Minimum.known(usable[rng.below(usable.size)]), Minimum.estimated)
+  options = Options { ..few_points, minimum }
   expect_sound(distfit.fit(observations, kind.families(), options), observations)
 }
 

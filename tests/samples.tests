@@ -110,3 +110,25 @@ pub fn minimum_under(observations: [Observation], kind: Kind, seed: u32) -> F64 
   minimum = min(tops.min() else 0.0, 50.0) - 0.01 * F64(1000).pow(rng.float())
   if kind == :discrete { max(minimum.floor(), 0.0) } else { minimum }
 }
+
+pub fn shifted(observations: [Observation], by: F64) -> List<Observation> {
+  observations.map(each => Observation {
+    ..each,
+    value: match each.value {
+      :exact(x) => :exact(x + by)
+      :rounded(x, step) => :rounded(x + by, step)
+      :between(low, high) => :between(low + by, high + by)
+      :bin(low, high) => :bin(low + by, high + by)
+      :at_least(x) => :at_least(x + by)
+      :at_most(x) => :at_most(x + by)
+    },
+  })
+}
+
+// Makes ranges around values that crowd toward a minimum of 30, so that many share their low parts.
+pub fn overlapping(edit rng: random.Rng) -> List<Observation> {
+  truth = Distribution.moved(:weibull(0.3 + rng.float(), 3.0), 30.0)
+  draw(truth, 3 + rng.below([10, 10, 10, 100][rng.below(4)]), edit rng).map(x => {
+    seen(:between(x - 2.0 * rng.float(), x + 1.0 + rng.float()), 1 + rng.below(5))
+  })
+}

@@ -71,8 +71,11 @@ test "no stretch is worse than the worst, and each bar has its own counts" (seed
   set_time_limit(120s)
   drawn = samples.generate(form, seed)
   kind = drawn.truth.family().kind()
-  minimum =
-    each(Minimum.absent, Minimum.known(samples.minimum_under(drawn.observations, kind, seed)))
+  minimum = each(
+    Minimum.absent,
+    Minimum.estimated,
+    Minimum.known(samples.minimum_under(drawn.observations, kind, seed)),
+  )
   report = distfit.fit(drawn.observations, kind.families(), Options { ..few_points, minimum })
   for fit in report.ranking {
     expect_worst(fit, drawn.observations)

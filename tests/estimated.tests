@@ -1,0 +1,190 @@
+// Checks an estimated minimum against fits with many known ones.
+import random
+import ../distfit { Family, Fit, Kind, Observation, Options }
+import ../src/helpers { seen }
+import ./profile { best_other, levels }
+import ./samples { Form, few_points }
+import ./textbook { ends_of, model_of, number_for }
+
+const infinity = F64.infinity()
+
+// A family, and the observations to fit it to.
+data Case { family: Family, observations: List<Observation> }
+
+fn generate(form: Form, seed: u32) -> Case {
+  drawn = samples.generate(form, seed)
+  var rng = random.new(Int(seed) + 1)
+  families = drawn.truth.family().kind().families().filter(each => each.support != :any_number)
+  Case {
+    family: families[rng.below(families.size)],
+    observations: samples.shifted(drawn.observations, [0.0, 3.0, 30.0][rng.below(3)]),
+  }
+}
+
+fn Case.ranges(self) -> List<(F64, F64)> {
+  @observations.filter(each => each.count > 0).map(each => ends_of(each.value, @family.kind()))
+}
+
+fn Case.lowest_top(self) -> F64 {
+  @ranges().map(range => range.1).min() else panic("there's an observation")
+}
+
+// This follows the owner's words, and shares nothing with the package.
+fn Case.ceiling(self) -> F64 {
+  ranges = @ranges()
+  top = @lowest_top()
+  if @family.kind() == :discrete { return top.ceil() - 1.0 }
+
+  exact = ranges.filter(range => range.0 == range.1).map(range => range.0).min() else return top
+  ends = ranges.flat_map(range => [range.0, range.1])
+  next = ends.filter(end => exact + 1e-12 < end < infinity).min() else return 0.0
+  min(top, max(exact - (next - exact) / 10.0, 0.0))
+}
+
+// Lists minimums that are evenly spaced, ever nearer to the ceiling, and on each range's low end.
+fn Case.minimums(self) -> List<F64> {
+  ceiling = @ceiling()
+  all = List.filled_by(31, at => ceiling * (F64(at) / 30.0))
+    + List.filled_by(40, at => ceiling * (1.0 - F64(0.75).powi(at + at * at / 20)))
+    + @ranges().map(range => range.0).filter(low => 0.0 < low < ceiling)
+  var minimums = all.map(x => if @family.kind() == :discrete { x.ceil() } else { x }).sorted()
+  minimums.dedup()
+  minimums
+}
+
+fn Case.known(self, minimum: F64) -> Fit? {
+  options = Options { ..few_points, confidence: 0.01, minimum: :known(minimum) }
+  distfit.fit(@observations, [@family], options).best()
+}
+
+// Returns how much less likely a known minimum is than the estimated one.
+fn Case.drop(self, fit: Fit, minimum: F64) -> F64 {
+  fit.log_likelihood - (@known(minimum)?.log_likelihood else -infinity)
+}
+
+fn Case.expect_minimum(self, fit: Fit, cutoff: F64) {
+  expect fit.parameters.size == @family.parameter_count + 1
+  expected = model_of(fit.distribution).log_likelihood(@observations)
+  expect fit.score.is_near(2.0 * F64(fit.parameters.size) - 2.0 * expected, 1e-7)
+
+  found = fit.parameters[fit.parameters.size - 1]
+  expect found.name == "minimum" and found.estimate == fit.distribution.minimum()
+  expect 0.0 <= found.low <= found.estimate <= found.high <= @ceiling()
+  for minimum in @minimums() {
+    drop = @drop(fit, minimum)
+    expect drop > -1e-8
+    expect drop > cutoff - 1e-6 or found.low <= minimum <= found.high
+  }
+
+  for (end, direction) in [(found.low, -1.0), (found.high, 1.0)] {
+    // An end may be where the family has no fit of its own, such as on a range's top.
+    if @known(end) is none { continue }
+
+    // Very near a range's top, even one float's step makes a difference.
+    (inside, outside) = match @family.kind() {
+      :discrete => (end, end + direction)
+      :continuous => (end.nextafter(found.estimate), end.nextafter(direction * infinity))
+    }
+
+    expect @drop(fit, inside) < cutoff + 1e-4
+    expect end == 0.0 or end == @ceiling() or @drop(fit, outside) > cutoff - 1e-4
+  }
+}
+
+// Returns the best log-likelihood with this minimum, and one parameter held at this number.
+fn Case.height(self, minimum: F64, at: Int, number: F64) -> F64 {
+  best_other(@known(minimum) else return -infinity, @observations, at, number).value
+}
+
+// The same, with the minimum free. It tries ever shorter steps from the best of many.
+fn Case.best_height(self, at: Int, number: F64) -> F64 {
+  var minimum = @minimums().max_by(each => @height(each, at, number)) else panic("0 is one")
+  var best = @height(minimum, at, number)
+  for round in 0..25 {
+    var step = (@lowest_top() - minimum) * F64(0.6).powi(round - 2)
+    if @family.kind() == :discrete { step = step.ceil() }
+    for other in [minimum - step, minimum + step].filter(each => 0.0 <= each <= @ceiling()) {
+      height = @height(other, at, number)
+      if height > best { (minimum, best) = (other, height) }
+    }
+  }
+
+  best
+}
+
+// A value that's bounded and clear of the lowest top rules out each endless way to a better fit.
+fn Case.has_a_peak(self) -> Bool {
+  ranges = @ranges()
+  ranges.any(((low, high)) => high < infinity and ranges.any(((_, top)) => top + 1e-6 < low))
+}
+
+fn Case.estimated(self, confidence: F64) -> Fit? {
+  options = Options { ..few_points, confidence, minimum: :estimated }
+  report = distfit.fit(@observations, [@family], options)
+  if report.excluded.any(each => each.reason is not :cannot_produce(_, _)) and @has_a_peak() {
+    // Then the peak has to be less than a float from the ceiling.
+    expect report.excluded[0].reason == :beyond_precision
+    nearest = @known(@ceiling().nextafter(0.0)) else panic("the last float has no fit")
+    expect @minimums().all(minimum => @drop(nearest, minimum) > -1e-8)
+  }
+
+  report.best()
+}
+
+test "no known minimum is more likely than the estimated one, and its interval has those that come near" (
+  seed: u32,
+  form: Form,
+) {
+  set_time_limit(120s)
+  case = generate(form, seed)
+  (confidence, cutoff) = levels[Int(seed) % levels.size]
+  if case.estimated(confidence) is some(fit) { case.expect_minimum(fit, cutoff) }
+}
+
+test "the same holds when many ranges begin below the ceiling" (seed: u32) {
+  set_time_limit(120s)
+  var rng = random.new(seed)
+  family = [Family.gamma, :weibull, :loglogistic, :lognormal, :exponential][rng.below(5)]
+  case = Case { family, observations: samples.overlapping(edit rng) }
+  if case.estimated(levels[2].0) is some(fit) { case.expect_minimum(fit, levels[2].1) }
+}
+
+test "the other parameters' intervals leave the minimum free" (seed: u32, form: Form) {
+  set_time_limit(120s)
+  case = generate(form, seed)
+
+  // The search here starts from a known minimum's fit, so each minimum has to have one.
+  if not case.has_a_peak() { return }
+
+  (confidence, cutoff) = levels[Int(seed) % levels.size]
+  fit = case.estimated(confidence) else return
+  at = Int(seed) / 4 % case.family.parameter_count
+  end = [fit.parameters[at].low, fit.parameters[at].high][Int(seed) / 8 % 2]
+  number = number_for(case.family, at, end)
+  if number.is_finite() {
+    expect (fit.log_likelihood - case.best_height(at, number)).is_near(cutoff, 1e-4)
+  }
+}
+
+test "a family that does no better than a simpler one has its minimum, and ties with it" {
+  (simple, wider) = each(
+    (Family.exponential, Family.gamma),
+    (Family.exponential, Family.weibull),
+    (Family.geometric, Family.negative_binomial),
+  )
+
+  // Half of what's left goes at each step from 31.
+  bins = distfit.histogram([30.0, 32.0, 33.0, 34.0, 35.0, infinity], [80, 40, 20, 10, 10])
+  report = distfit.fit(bins, [simple, wider], Options { minimum: :estimated })
+  expect report.indistinguishable() == [simple, wider]
+  expect report.ranking[0].distribution.minimum() == report.ranking[1].distribution.minimum()
+}
+
+test "a minimum that's one float past a cliff doesn't widen the other intervals" {
+  bins = distfit.histogram([30.0, 31.0, 45.0, 46.0, infinity], [95, 3, 1, 100])
+  case = Case { family: :gamma, observations: bins }
+  fit = case.estimated(levels[1].0) else panic("it has a peak")
+  expect fit.parameters[2].low == 30.0
+  drop = fit.log_likelihood - case.best_height(0, fit.parameters[0].high.ln())
+  expect drop.is_near(levels[1].1, 1e-4)
+}
