@@ -73,13 +73,27 @@ pub fn peaks_among(stops: [Stop], is_whole: Bool, f: fn(F64) -> F64) -> List<Pro
   probes = stops.map(stop => probe(stop.at, f))
   var peaks = List<Probe>()
   for at, best in probes {
-    (left, right) = (probes[max(at - 1, 0)], probes[min(at + 1, probes.size - 1)])
-    if (at == 0 or best.value > left.value) and best.value >= right.value {
-      peaks.push(narrow(Bracket { left, best, right }, stops[at].noise, is_whole, f).best)
+    if at > 0 and probes[at - 1].value >= best.value { continue }
+    if bracket_around(probes, at, stops[at].noise) is some(bracket) {
+      peaks.push(narrow(bracket, stops[at].noise, is_whole, f).best)
     }
   }
 
   peaks
+}
+
+// Returns none unless this probe is a peak. Two probes may be so close that the slope between them
+// is only noise, so the bracket reaches past ties, and a tie at either end takes the probe's place.
+fn bracket_around(probes: [Probe], at: Int, noise: F64) -> Bracket? {
+  value = probes[at].value
+  first = probes[..at].find_last_where(each => each.value < value - noise) else 0
+  last =
+    at + (probes[at..].find_where(each => each.value < value - noise) else (probes.size - 1 - at))
+  if probes[first..last + 1].any(each => each.value > value) { return none }
+
+  (left, right) = (probes[first], probes[last])
+  best = [left, right].first_where(end => end.value >= value - noise) else probes[at]
+  Bracket { left, best, right }
 }
 
 // Searches from the highest peak that's beside the start or one of the stops.

@@ -69,3 +69,10 @@ test "the highest whole number is found" {
   (stops, top) = ([0.0, 20.0, 32.0].map(at => Stop { at, noise: 1e-13 }), F64(each(0..=96)) / 3.0)
   expect peaks_among(stops, true, x => -(x - top).cosh()).map(peak => peak.at) == [top.round()]
 }
+
+test "two stops that are a hair apart don't hide a peak beside them" {
+  stops = each([1.0, 1.0 + 1e-15, 4.0][..], [-2.0, 1.0, 1.0 + 1e-15, 4.0][..])
+  peaks =
+    peaks_among(stops.map(at => Stop { at, noise: 1e-13 }), false, x => lopsided(x - 1.5) + 100.0)
+  expect peaks.map(peak => peak.at.round_to(4)) == [1.5]
+}

@@ -182,7 +182,7 @@ pub fn Surface.highest_with(self, fixed: Coordinate, value: F64, near: Place) ->
 
   // A cut can give the spread two peaks: a narrow curve that loses little, and a wide one.
   if @is_cut_off() {
-    stops = List.filled_by(16, at => near.spread + (F64(at) - 7.5) / 4.0)
+    stops = List.filled_by(28, at => near.spread + ((F64(at) - 11.5) / 4.0).sinh())
     peak =
       maximize_among(stops, @search(:spread, near.spread), at => @height(place.moved(:spread, at)))
     return summit_at(peak, :spread, place)

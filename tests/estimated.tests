@@ -46,6 +46,7 @@ fn Case.minimums(self) -> List<F64> {
   ceiling = @ceiling()
   all = List.filled_by(31, at => ceiling * (F64(at) / 30.0))
     + List.filled_by(40, at => ceiling * (1.0 - F64(0.75).powi(at + at * at / 20)))
+    + List.filled_by(4, at => max(ceiling - F64(at + 1) * (ceiling - ceiling.nextafter(0.0)), 0.0))
     + @ranges().map(range => range.0).filter(low => 0.0 < low < ceiling)
   var minimums = all.map(x => if @family.kind() == :discrete { x.ceil() } else { x }).sorted()
   minimums.dedup()
@@ -187,4 +188,12 @@ test "a minimum that's one float past a cliff doesn't widen the other intervals"
   expect fit.parameters[2].low == 30.0
   drop = fit.log_likelihood - case.best_height(0, fit.parameters[0].high.ln())
   expect drop.is_near(levels[1].1, 1e-4)
+}
+
+test "an end is found just past the corner that the estimate is on" {
+  bins = distfit.histogram([30.0, 33.0, 56.0, 57.0, 63.0, 87.0], [63, 43, 2, 2, 21])
+  case = Case { family: :loglogistic, observations: bins }
+  fit = case.estimated(levels[2].0) else panic("it has a peak")
+  drop = fit.log_likelihood - case.best_height(0, fit.parameters[0].low.ln())
+  expect drop.is_near(levels[2].1, 1e-4)
 }

@@ -208,8 +208,12 @@ test "an interval doesn't end just because the other parameter has nearly run ou
 }
 
 test "a cut-off location's interval follows whichever peak of the scale is higher" {
-  bins = distfit.histogram([0.0, 1.0, 2.0, 3.0, infinity], [1, 2, 6, 27])
-  options = Options { confidence: levels[0].0, minimum: :known(0.80464) }
+  (bins, minimum) = each(
+    (distfit.histogram([0.0, 1.0, 2.0, 3.0, infinity], [1, 2, 6, 27]), 0.80464),
+    (distfit.histogram([0.0, 2.0, 5.0, infinity], [2, 3, 85]), -3.08),
+  )
+
+  options = Options { confidence: levels[0].0, minimum: :known(minimum) }
   expect_profile(distfit.fit(bins, [:logistic], options).ranking[0], bins, levels[0].1)
 }
 
