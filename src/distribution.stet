@@ -101,6 +101,8 @@ pub fn Distribution.parameters(self) -> List<(Text, F64)> {
 
 // Returns the height of the density curve at x, or for a discrete family, the probability of x.
 pub fn Distribution.density(self, x: Finite) -> F64 {
+  require @has_usable_minimum()
+
   claim if @minimum() is some(minimum) and x < minimum { result == 0.0 }
 
   if @starts_above(x) { return 0.0 }
@@ -110,6 +112,8 @@ pub fn Distribution.density(self, x: Finite) -> F64 {
 
 // Returns the probability of a value that's at most x.
 pub fn Distribution.cumulative(self, x: Finite) -> F64 {
+  require @has_usable_minimum()
+
   claim if @minimum() is some(minimum) and x < minimum { result == 0.0 }
 
   if @starts_above(x) { return 0.0 }
@@ -117,10 +121,17 @@ pub fn Distribution.cumulative(self, x: Finite) -> F64 {
   formula_of(self).tails(end).ln_below.exp()
 }
 
+fn Distribution.has_usable_minimum(self) -> Bool {
+  minimum = @minimum() else return true
+  @family().kind().can_start_at(minimum)
+}
+
 fn Distribution.starts_above(self, x: F64) -> Bool { @minimum() is some(minimum) and x < minimum }
 
 // Returns the smallest value that has at least this share of the distribution at or below it.
 pub fn Distribution.quantile(self, share: Share) -> F64 {
+  require @has_usable_minimum()
+
   claim if @minimum() is some(minimum) { not (result < minimum) }
 
   formula = formula_of(self)
@@ -147,9 +158,6 @@ pub data Formula { form: Form, origin: F64 }
 pub type Form = placed(Placed) | gamma(shape: F64, mean: F64) | counting(Counting) | cut_off(CutOff)
 
 pub fn formula_of(distribution: Distribution) -> Formula {
-  require if distribution is :moved(base, minimum) { base.family().kind().can_start_at(minimum) },
-    "A discrete distribution's minimum has to be a whole number from 0 up."
-
   origin = if distribution is :moved(_, minimum) { minimum } else { 0.0 }
   Formula { form: form_of(distribution), origin }
 }
@@ -214,8 +222,11 @@ fn has_below(tails: Tails, share: Share) -> Bool {
 
 // Finds where a test turns from false to true, by halving the floats from `low` to infinity.
 fn first_above(low: Finite, has_passed: fn(F64) -> Bool) -> F64 {
+  claim not (result < low)
+
   var before = low.ordered_bits(), after = F64.infinity().ordered_bits()
   while after - before > 1 {
+    invariant low.ordered_bits() <= before < after
     decreases after - before
 
     middle = before + (after - before) / 2

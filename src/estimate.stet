@@ -95,7 +95,8 @@ fn maximize_outer(surface: Surface, search: Search, f: fn(F64) -> F64) -> Peak {
 // most likely of those, or none if the family isn't cut off.
 pub fn exponential_limit(surface: Surface) -> Summit? {
   if not surface.is_cut_off() { return none }
-  climb(Surface.new(:exponential, surface.sample, surface.minimum))
+  limit = Surface.new(:exponential, surface.sample, surface.minimum)
+  limit.highest_along(:position, limit.start())
 }
 
 // A real peak has to beat that limit.

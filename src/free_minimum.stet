@@ -73,11 +73,15 @@ fn Region.stops(self, edit profile: Profile) -> List<F64> {
 // Returns the region's last minimum on the way from one to the other.
 fn Region.border(self, edit profile: Profile, inside: F64, outside: F64) -> F64 {
   if profile.is_whole() {
-    if (outside - inside).abs() <= 1.0 { return inside }
+    var near = Int(inside), far = Int(outside)
+    while (far - near).abs() > 1 {
+      decreases (far - near).abs()
 
-    middle = inside + ((outside - inside) / 2.0).trunc()
-    (near, far) = if @has(edit profile, middle) { (middle, outside) } else { (inside, middle) }
-    return @border(edit profile, near, far)
+      middle = near + (far - near) / 2
+      if @has(edit profile, F64(middle)) { near = middle } else { far = middle }
+    }
+
+    return F64(near)
   }
 
   // This aims just inside. But a drop can be so steep that it's crossed between two floats.

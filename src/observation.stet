@@ -77,8 +77,11 @@ fn range_of(value: Value) -> Range {
 }
 
 // Returns the lowest count that isn't below the range or the minimum. It may be above the range.
-fn Range.first_count(self, minimum: F64 = 0.0) -> F64 {
-  if @low > minimum { @low.ceil() } else { minimum }
+fn Range.first_count(self, minimum: Finite = 0.0) -> F64 {
+  claim result >= minimum
+
+  prove if not @low.is_nan() { @low.ceil() >= @low }
+  if @low > minimum { @low.ceil() } else { minimum.ceil() }
 }
 
 fn Range.last_whole_number(self) -> F64 {
@@ -110,8 +113,6 @@ spec fn stands_for(value: Value, x: F64) -> Bool {
 
 // Says whether the family gives the value any probability, or for an exact one, any density.
 pub fn can_produce(family: Family, value: Value, minimum: Finite? = none) -> Bool {
-  require if minimum is some(start) { family.kind().can_start_at(start) }
-
   claim if value is :exact(x) and x.is_finite() { result == is_possible(family, x, minimum) }
 
   // A continuous family can produce a range unless the range is wholly below its values.
@@ -143,6 +144,8 @@ pub fn can_produce(family: Family, value: Value, minimum: Finite? = none) -> Boo
   range = range_of(value)
   bottom = minimum else 0.0
 
+  proof if value is :rounded(x, step) { rounding_keeps_value(x, step) }
+
   // If any count is in the range, the lowest one that isn't below it is.
   spec lowest = range.first_count(bottom)
   prove if family.kind() == :discrete and flaw_of(Observation { value }) is none {
@@ -158,12 +161,17 @@ pub fn can_produce(family: Family, value: Value, minimum: Finite? = none) -> Boo
   match family.support {
     :any_number if minimum is none => true
     :above_zero => range.high > bottom
-    :any_number | :zero_or_above => range.high > bottom or range.low == bottom
+    :any_number | :zero_or_above =>
+      range.high > bottom or range.low == bottom or (value is :rounded(x, _) and x == bottom)
     :counts => {
       first = range.first_count(bottom)
       first < range.high or (first == range.high and range.includes_high)
     }
   }
+}
+
+proof fn rounding_keeps_value(x: F64, step: F64) {
+  claim if x.is_finite() and step > 0.0 { x - step / 2.0 <= x <= x + step / 2.0 }
 }
 
 // An observation as the calculations see it. It's an exact point if its ends are equal, and

@@ -86,3 +86,6 @@ test flaw_of {
 // 15 rounds up to 20, and 25 to 30.
 expect span_of(Observation { value: :rounded(20.0, 10.0) }, :discrete)
   == Span { low: 15.0, high: 25.0, count: 1.0 }
+
+// Only the top of this range rounds to the value, which is the minimum.
+expect can_produce(:exponential, :rounded(1.0, 1.5e-16), 1.0)

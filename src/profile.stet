@@ -114,9 +114,13 @@ fn Profile.best(edit self) -> Trial {
   var favorites: List<F64> = [0.0]
   for family in @family.special_cases() {
     var simpler = survey(family, @sample, @ceiling)
-    favorites.push(simpler.best().minimum)
+    favorites.push(simpler.best_preferring([0.0]).minimum)
   }
 
+  @best_preferring(favorites)
+}
+
+fn Profile.best_preferring(edit self, favorites: [F64]) -> Trial {
   @add_stops(favorites)
   trials = (favorites + @stops).map(stop => @trial(stop))
   height = trials.map(trial => trial.summit.height).max() else panic("0 was tried")

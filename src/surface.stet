@@ -193,7 +193,12 @@ pub fn Surface.highest_with(self, fixed: Coordinate, value: F64, near: Place) ->
   @highest_along(:spread, Place { position: value, spread })
 }
 
-fn Surface.highest_along(self, free: Coordinate, start: Place, least_step: F64 = 0.0) -> Summit {
+pub fn Surface.highest_along(
+  self,
+  free: Coordinate,
+  start: Place,
+  least_step: F64 = 0.0,
+) -> Summit {
   var search = @search(free, start.get(free))
   search.step = max(search.step, least_step)
   peak = maximize(search, at => @height(start.moved(free, at)))

@@ -101,7 +101,7 @@ fn Case.height(self, minimum: F64, at: Int, number: F64) -> F64 {
 fn Case.best_height(self, at: Int, number: F64) -> F64 {
   var minimum = @minimums().max_by(each => @height(each, at, number)) else panic("0 is one")
   var best = @height(minimum, at, number)
-  for round in 0..25 {
+  for round in 0..35 {
     var step = (@lowest_top() - minimum) * F64(0.6).powi(round - 2)
     if @family.kind() == :discrete { step = step.ceil() }
     for other in [minimum - step, minimum + step].filter(each => 0.0 <= each <= @ceiling()) {
