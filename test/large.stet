@@ -1,6 +1,6 @@
 // Fits large samples, and checks that the family and parameters that made each one come back.
-// It also checks that many bins are all kept whole in a plot.
-import distfit { Distribution, Observation, Options }
+// It also checks that many bins are all kept whole in a plot, and that a minimum is found.
+import distfit { Distribution, Kind, Observation, Options }
 import random
 
 fn draw(truth: Distribution, size: Size) -> List<F64> {
@@ -27,6 +27,18 @@ fn keeps_whole(bin_count: Size) -> Bool {
   report.ranking[0].plots.cumulative.map(point => point.value) == edges[1..]
 }
 
+fn finds_minimum(truth: Distribution, size: Size) -> Bool {
+  options = Options { confidence: 0.999, minimum: :estimated }
+  report = distfit.fit(distfit.exact(draw(truth, size)), Kind.continuous.families(), options)
+  Console.print("{report}\n")
+
+  best = report.best() else return false
+  minimum = truth.minimum() else return false
+  report.ranking.size == 8
+    and best.family == truth.family()
+    and best.parameters[2].low <= minimum <= best.parameters[2].high
+}
+
 fn main() -> u8 {
   weibull = Distribution.weibull(1.5, 20.0)
   counts = Distribution.negative_binomial(12.0, 0.3)
@@ -34,6 +46,7 @@ fn main() -> u8 {
     and recovers(weibull, distfit.exact(draw(weibull, 30_000)))
     and recovers(counts, distfit.exact(draw(counts, 30_000)))
     and keeps_whole(30_000)
+    and finds_minimum(:moved(weibull, 30.0), 5000)
 
   if passed { 0 } else { 1 }
 }

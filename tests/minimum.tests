@@ -182,3 +182,32 @@ test "a report prints enough of a minimum to place it among the values" {
   report = distfit.fit(values, [:exponential], Options { minimum: :estimated })
   expect "{report}".lines()[3] == "   minimum 1000030.9 (1000028.9797 to 1000030.9)"
 }
+
+test "a fit with a minimum is the same in any unit" {
+  (unit, is_known) = (each(1e-250, 1e-3, 1e250), each(true, false))
+  [plain, scaled] = [1.0, unit].map(each => {
+    values = distfit.exact([31.0, 33.0, 34.0, 35.0, 37.0, 41.0].map(x => x * each))
+    fit_all(:continuous, values, if is_known { :known(30.0 * each) } else { :estimated })
+  }) else panic("there are two units")
+
+  expect scaled.ranking.size == 8
+  for at, fit in scaled.ranking {
+    expected = plain.ranking[at].distribution
+    expect fit.family == expected.family()
+    expect (fit.distribution.quantile(0.1) / unit).is_near(expected.quantile(0.1), 1e-3)
+  }
+}
+
+test "a discrete minimum among large counts is the best whole number" {
+  counts = [
+    seen(:exact(1e9 + 16.0), 3),
+    seen(:exact(1e9 + 17.0), 6),
+    seen(:exact(1e9 + 18.0), 6),
+    seen(:exact(1e9 + 19.0), 6),
+    seen(:exact(1e9 + 20.0), 3),
+    seen(:exact(1e9 + 21.0), 3),
+    seen(:exact(1e9 + 25.0), 3),
+  ]
+  expect interval(fit_one(:poisson, counts, :estimated), "minimum")
+    == (1e9 + 14.0, 1e9 + 11.0, 1e9 + 16.0)
+}

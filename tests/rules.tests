@@ -146,6 +146,31 @@ test "however many values are censored, the true parameters are no more likely t
   }
 }
 
+test "the same goes for a family that's cut off or moved" (seed: u32) {
+  set_time_limit(120s)
+  minimum = Minimum.known(4.0)
+  for truth in [
+    Distribution.cut_off(typical[Int(seed) % 3], 4.0),
+    Distribution.moved(typical[3 + Int(seed) % 5], 4.0),
+  ] {
+    observations = samples.heavily_censored(truth, seed)
+    report =
+      distfit.fit(observations, [truth.family(), :exponential], Options { ..few_points, minimum })
+
+    // A cut-off family that has no peak is no better than the exponential.
+    expect report.excluded.all(
+      each => each.family.support == :any_number and each.reason == :no_maximum
+    )
+    fit = report.ranking.first_where(each => each.family == truth.family()) else report.ranking[0]
+
+    // A family has to beat the exponential clearly, or it's taken to tie with it.
+    is_tied = report.ranking.all(each => each.log_likelihood == fit.log_likelihood)
+    rounding = min((if is_tied { 3e-12 } else { 1e-13 }) * F64(report.observation_count), 0.1)
+    expect log_likelihood(truth, observations) <= fit.log_likelihood + rounding
+    expect_sound(report, observations)
+  }
+}
+
 const wild_numbers = [
   0.0,
   -0.0,
