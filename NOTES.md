@@ -1,5 +1,10 @@
 # Notes
 
+## Open questions
+- With an estimated minimum, the likelihood can keep rising as a family collapses or spreads without
+  end, as a Poisson does when every count is 5. That family is excluded as `:no_maximum`, although it
+  has a fit with a lower known minimum. Would you rather have one of those fits?
+
 ## Rules that must always hold
 1. A family that can't produce one of my observations is never ranked, and I'm told which
    observation it was. No other family is excluded for that reason.
@@ -30,7 +35,7 @@
   discrete family, a rounded count stands for exactly the counts within half a step.
 - AICc excludes a family unless there are two more observations than it has parameters.
 - A family with no most likely parameters is excluded as `:no_maximum`, as a normal is when every
-  value is the same, and every discrete family is when all counts are 0.
+  value is the same, and every discrete family is when all counts are 0, or its minimum.
 - A family is excluded as `:beyond_precision` if rounding could move its log-likelihood by 0.1. That
   takes trillions of observations, or a score above about 2e14.
 - It's also excluded as `:beyond_precision` if floats can't locate its peak, as with a lognormal for
@@ -57,7 +62,16 @@
   number, a continuous family's histogram is one bar with no width.
 - If all that's below a point and all that's above it miss equally, the worst stretch is the side
   with fewer values.
-- A known minimum moves each family that starts at 0, and cuts off the normal, logistic and Gumbel. It
-  isn't a parameter. It has to be finite, and for discrete candidates a whole number from 0 up.
-- An estimated minimum moves each family that starts at 0 to its own most likely one, from 0 up to a
-  ceiling, and is charged as a parameter. If none does better than 0, it's 0.
+- A known minimum is compared with a value's ends as floats have them. So a `:rounded(0.1, 0.1)`, whose
+  top is 0.15000000000000002, straddles a minimum of 0.15.
+- A moved family that only produces values above its minimum draws at least the next float.
+- Where a cut-off family or an estimated minimum has two peaks within the drop, an interval takes in
+  both, and the dip between them.
+- In finding the ceiling and the most likely minimum, a range's end that differs only by rounding from
+  the smallest exact value, or from the lowest top, is taken to be on it.
+- Of equally likely minimums, the estimate is 0, or else a simpler family's, or else the lowest that
+  was tried. If 0 ties with a simpler family's other minimum, the two fits differ, and rounding can
+  put their scores just over 2 apart.
+- If the ceiling is a continuous range's top, the estimate is below it, but its interval may end on
+  it. A family whose peak is within a float of that top is excluded as `:beyond_precision`.
+- No bar of a histogram, and no stretch of counts, begins below a fit's minimum.

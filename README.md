@@ -69,8 +69,9 @@ The candidates have to be all continuous or all discrete. `Kind.continuous.famil
 | `confidence` | 0.95 | the level of the parameters' intervals |
 | `plot_points` | 200 | the most points in a plot |
 | `histogram_bars` | 20 | how many bars a histogram aims for, from 1 to 10,000 |
+| `minimum` | `:absent` | the lowest value that can occur: `:known(x)` or `:estimated` (see below) |
 
-`fit` fails with a `Problem` if there are no candidates or observations, the candidates are of both kinds, the counts overflow, or an observation makes no sense, such as a NaN or a backward range.
+`fit` fails with a `Problem` if there are no candidates or observations, the candidates are of both kinds, the counts overflow, or an observation makes no sense, such as a NaN or a backward range. After those, it fails with `:bad_minimum` if a known minimum isn't finite, or for discrete candidates isn't a whole number from 0 up.
 
 ## What you get
 A `Report` has a `ranking` of fits, best first, and the families that were `excluded`, each with a reason. `best()` is none if all were excluded. `indistinguishable()` lists the best family and those within the margin of it. Each fit has:
@@ -84,6 +85,59 @@ A ranking only compares the candidates, so look at the best one's plots before y
 
 Time grows with the number of different observations. All eight continuous families take about 2 seconds for a million rounded values, 7 for 100,000 different exact ones and 90 for a million. Ranges that all differ take about six times as long as exact values.
 
+## Values that have a minimum
+A job may take at least its 30 minutes of setup, and a batch holds at least one item. Give that minimum, or have it estimated. A fit's distribution, worst stretch and plots stay in your own units.
+
+```stet
+import distfit { Distribution, Options }
+
+fn main() {
+  minutes = distfit.exact([31.0, 32.0, 34.0, 37.0, 41.0])
+  known = distfit.fit(minutes, [:exponential, :normal], Options { minimum: :known(30.0) })
+  estimated = distfit.fit(minutes, [:exponential], Options { minimum: :estimated })
+  Console.print("{known}\n{estimated}")
+
+  job = Distribution.moved(:gamma(1.7, 3.0), 30.0)
+  Console.print("Half take under {job.quantile(0.5).to_fixed(1)}")
+}
+```
+```text
+5 observations, ranked by AIC, with a known minimum of 30
+1. exponential: 28.09
+   mean 5 (2.33 to 13.94)
+   fits worst from 31 to 41: 5 observed, 3.5 expected
+2. normal (cut off): 29.46, 1.36 behind, indistinguishable from the best (margin 2)
+   mean 31.32 (-Infinity to 38.12)
+   sd 5.62 (2.38 to Infinity)
+   fits worst above 32 and below 37: 1 observed, 2.5 expected
+5 observations, ranked by AIC
+1. exponential: 28.11
+   mean 4.1 (1.91 to 11.43)
+   minimum 30.9 (28.9797 to 30.9)
+   fits worst above 31 and below 37: 2 observed, 3.8 expected
+Half take under 34.1
+```
+
+**A known minimum** isn't a parameter, and adds no penalty.
+- Each family that starts at 0 is moved to start there, as in `:moved(:gamma(shape, scale), 30.0)`. Its parameters describe the part above the minimum. The exponential and the discrete families produce the minimum itself, and the others only values above it.
+- The normal, logistic and Gumbel are cut off there, as in `:cut_off(:normal(mean, sd), 30.0)`, and what's left is scaled up to a total of 1. Their parameters describe the uncut curve.
+- A cut-off curve turns into an exponential as its mean or location falls. If it never beats that, it's excluded as `:no_maximum`, and if it only just does, its intervals have open ends.
+- An observation that a family now can't produce excludes it. A range that straddles the minimum counts for its upper part.
+
+**An estimated minimum** is each family's own most likely one, from 0 up to a ceiling. The normal, logistic and Gumbel get none, and are fitted as usual.
+- The ceiling is the lowest top of any observation, which for a discrete family is the last count that it holds. For a continuous family, it also stays below the smallest exact value, by a tenth of the distance to the next higher exact value or finite end of a range. If there's none, or that falls below 0, the ceiling is 0.
+- It's the fit's last parameter, named "minimum", and is a whole number for a discrete family. Every criterion charges for it, even when it's 0, as it is if no other does better.
+- Its interval stops at 0 and at the ceiling. The other parameters' intervals leave it free to move.
+
+You can build a `:moved` or `:cut_off` distribution yourself, from a base of the right family that has no minimum yet. `minimum()` returns its minimum, and `parameters()` just its base's.
+
+All eight continuous families take about 6 seconds with an estimated minimum on 5,000 different exact values, and a minute on 50,000, or on 5,000 different ranges. A known minimum takes two or three times as long as none.
+
+An estimated minimum has limits:
+- The tenth is a convention. A likelihood can grow without end as the minimum nears an exact value, so when the estimate is on the ceiling, the tenth decides its score.
+- Intervals near the ceiling are rough, and may not hold the true value as often as your confidence says.
+- Coarse bins say little about the minimum. Its interval may then run all the way from 0 to the ceiling.
+
 ## Ranges in the plots
 The observed shares in the cumulative and Q-Q plots are Turnbull's estimate from all of your observations. They come from your data alone, and are the same for every ranked family. The data can't say where a range's values lie inside it, so the plots follow this rule:
 - An observation *cuts* a range if it covers some of that range but not all. For a continuous family, an exact value on a range's end doesn't cut it, nor does a range that only touches it, even if their ends differ by rounding. For a discrete family, a range is the counts that it holds, and its top is the last of them. A range of one count is an exact value.
@@ -96,11 +150,14 @@ Any other range's count goes to the finer observations inside it, so exact value
 ## What's proved
 `exact`, `rounded` and `histogram` make one observation of each value or bin, in order, and a histogram's bins leave out their tops.
 
+A distribution that has a minimum has no quantile below it, and its density and cumulative share are 0 below it.
+
 `fit` fails just when your request has one of the problems that are listed above. For every call that returns:
 - Each candidate comes back exactly once, ranked or excluded.
-- A family that can't produce some observation is excluded, naming the first such observation, and no other family is given that reason. Which values a family can produce is proved for every form of value, where a rounded value's ends are as floats round them.
-- A family is only excluded for too few observations under AICc, with fewer than two more than it has parameters. Whether it has no peak, or one beyond floats, is only tested.
+- A family that can't produce some observation is excluded, naming the first such observation, and no other family is given that reason. Which values a family can produce is proved for every form of value, with or without a known minimum, where a rounded value's ends are as floats round them.
+- A family is only excluded for too few observations under AICc, with fewer than two more than it has parameters, counting an estimated minimum. Whether it has no peak, or one beyond floats, is only tested.
 - Each ranked family's score is its penalty less twice its log-likelihood, and the function that works that out is given your whole list. That it counts each observation, with the right range and probability, is only tested, and so is the penalty.
+- Each ranked distribution has the minimum that you gave, or none if you asked for none. With an estimated one, just the families that start at 0 are moved. Finding that minimum is only tested.
 - Discrete and continuous families are never ranked together.
 - The ranking is in order of score, and equal scores are in your order. `indistinguishable()` has exactly the families within your margin of the best.
 - The search for the worst stretch looks at every observation's finite ends, however many there are. Listing those ends, counting the values below them and making the stretch from the two that it picks are only tested.
@@ -115,12 +172,16 @@ Generated samples have up to a few hundred values: mixed records, histograms of 
 - No stretch is worse than the worst one, and it and each histogram bar have the right counts.
 - A family that can produce the values is ranked, if two of them are apart and one is positive and bounded on both sides.
 
+Scores, estimates, intervals and stretches with a minimum are judged in the same way.
+- No known minimum, of up to a hundred or so from 0 to the ceiling, is more likely than the estimated one, and those within the drop are in its interval. The package itself tries a few dozen and closes in on each peak, so it could miss a very narrow one.
+- Nothing on a wide grid beats a cut-off fit, or beats the exponential if the cut-off family is excluded.
+
 Other tests check that:
 - Intervals hold the true value about as often as they should.
 - With up to 100 billion values past a limit, the true continuous family is ranked, and its estimate is at least as likely as the truth.
 - A negative binomial's intervals are right when nearly all values are in one bin.
 - The Poisson's and the normal's means and their intervals match their formulas for counts up to a trillion. Past that they either match or are excluded as `:beyond_precision`.
-- A family that includes a simpler one is never more than 2 behind it by AIC.
+- A family that includes a simpler one is never more than 2 behind it by AIC. With an estimated minimum, that's tried on one histogram, and NOTES.md has an exception.
 - Values on a grid get one histogram bar for each step, whatever the unit.
 - A small fit finishes with any options that are in range.
 - A pile is found among thousands of values, and the true family among up to a million.
@@ -128,4 +189,4 @@ Other tests check that:
 - The true family plots close to a histogram that has a few exact values too.
 - Extreme numbers and counts give an exclusion, or a fit whose numbers are in range, and no panic. How accurate such a fit is isn't tested, apart from the cases above.
 
-An option that's out of range, a `histogram` without one more edge than counts, or a bad argument to a distribution is checked at run time, and panics. A distribution that you build yourself may give NaN if the product or the reciprocal of its parameters is beyond floats, as with `:gamma(1e-300, 1e-100)`.
+An option that's out of range, a `histogram` without one more edge than counts, or a bad argument to a distribution, such as a discrete one's minimum of 1.5, is checked at run time, and panics. A distribution that you build yourself may give NaN if the product or the reciprocal of its parameters is beyond floats, as with `:gamma(1e-300, 1e-100)`.
