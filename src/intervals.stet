@@ -1,7 +1,6 @@
 // Confidence intervals by profile likelihood. A value is inside a parameter's interval if, with the
 // other parameter free, it fits nearly as well as the estimate does. Unlike a standard error, that
 // follows a lopsided likelihood, and never leaves the values that the parameter can have.
-import arrays
 import ./distribution { Share }
 import ./estimate { Estimate, exponential_limit }
 import ./family { Family }
@@ -19,11 +18,9 @@ pub fn parameters_of(surface: Surface, found: Estimate, confidence: Share) -> Li
   var parameters = List<Parameter>()
   for at, (name, estimate) in found.distribution.parameters() {
     // A parameter may fall as its coordinate rises.
-    [a, b] = arrays.map([-1.0, 1.0], direction => {
-      end = find_end(surface, found.summit, coordinates[at], z, direction)
-      end.value(surface, coordinates[at], direction)
-    })
-
+    along = coordinates[at]
+    a = find_end(surface, found.summit, along, z, direction: -1.0).value(surface, along, -1.0)
+    b = find_end(surface, found.summit, along, z, direction: 1.0).value(surface, along, 1.0)
     parameters.push(Parameter { name, estimate, low: min(a, b), high: max(a, b) })
   }
 
