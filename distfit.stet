@@ -221,8 +221,11 @@ spec fn is_scored_on(
 }
 
 spec fn has_minimum(fitted: Distribution, asked: Minimum) -> Bool {
-  if asked.is_estimated_for(fitted.family()) { return fitted is :moved(_, _) }
-  fitted.minimum() == asked.given()
+  match (asked, fitted) {
+    (:known(value), :moved(_, start) | :cut_off(_, start)) => start == value
+    (:known(_), _) | (_, :cut_off(_, _)) => false
+    else => (fitted is :moved(_, _)) == asked.is_estimated_for(fitted.family())
+  }
 }
 
 // If the family can't produce some observation, the reason names the first, and otherwise it names
@@ -253,6 +256,8 @@ data Study {
 type Verdict = fitted(Fit) | excluded(Reason)
 
 fn Study.judge(self, candidate: Family) -> Verdict {
+  proved require input.suits(@options.minimum, candidate.kind())
+
   claim match result {
     :fitted(fitted) =>
       fitted.family == candidate and is_scored_on(@observations, fitted, @options, @count)
@@ -305,6 +310,8 @@ fn Study.judge(self, candidate: Family) -> Verdict {
 }
 
 fn Study.most_likely(self, candidate: Family) -> (Estimate, List<Parameter>) fails NoEstimate {
+  proved require input.suits(@options.minimum, candidate.kind())
+
   claim if succeeds {
     result.0.distribution.family() == candidate
       and has_minimum(result.0.distribution, @options.minimum)
