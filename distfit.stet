@@ -178,6 +178,7 @@ pub fn fit(
       each.family.kind() == kind and is_scored_on(observations, each, options, count)
     }
 
+    // Each fit so far was named before this candidate, so a new one keeps them in order.
     invariant every each in fits { turn(candidates, each.family) < at }
     invariant every j in 0..fits.size {
       every i in 0..j {
