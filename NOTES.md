@@ -1,9 +1,13 @@
 # Notes
 
 ## Open questions
-- With an estimated minimum, the likelihood can keep rising as a family collapses or spreads without
-  end, as a Poisson does when every count is 5. That family is excluded as `:no_maximum`, although it
-  has a fit with a lower known minimum. Would you rather have one of those fits?
+- The nearest multiple can be below a minimum, as 30 is for a quantile of 31.2, a step of 5 and a
+  minimum of 31. Rule 10 outranks the ticket, so that draw is the next multiple, 35, which raises the
+  draws' mean. Should a rounded draw be allowed below the minimum instead?
+- A normal's or a lognormal's quantile can fall in its last digits as the share rises, so its nearest
+  multiple can fall by a whole step. The quantile has to keep its answers, so on just those shares
+  rule 13 wins, and the draw is that of a share beside it, even if the step is too fine to round by.
+  May the quantile's last digits change instead?
 
 ## Rules that must always hold
 1. A family that can't produce one of my observations is never ranked, and I'm told which
@@ -19,10 +23,12 @@
 8. No point of a cumulative or Q-Q plot lies inside a range that's kept whole, short of its top.
 9. The observed side of those plots comes from my data alone, and is the same for every ranked
    family.
-10. A distribution that has a minimum never draws a value below it, and gives such values no
-    probability.
+10. A distribution that has a minimum never draws a value below it, rounded or not, and gives such
+    values no probability.
 11. No minimum from 0 to the ceiling, given as known, makes a moved family more likely than its
     estimated one does.
+12. A rounded draw is a multiple of my step, wherever floats allow it.
+13. With the same distribution and step, a larger share never gives a smaller rounded draw.
 
 ## Other rules
 - An observation with a count of 0, such as an empty bin, excludes no family and changes no fit.
@@ -36,6 +42,8 @@
 - AICc excludes a family unless there are two more observations than it has parameters.
 - A family with no most likely parameters is excluded as `:no_maximum`, as a normal is when every
   value is the same, and every discrete family is when all counts are 0, or its minimum.
+- A family whose likelihood keeps rising with its minimum free is excluded in the same way, and gets
+  no other fit in its place, even if it has one with a known minimum.
 - A family is excluded as `:beyond_precision` if rounding could move its log-likelihood by 0.1. That
   takes trillions of observations, or a score above about 2e14.
 - It's also excluded as `:beyond_precision` if floats can't locate its peak, as with a lognormal for
@@ -64,7 +72,12 @@
   with fewer values.
 - A known minimum is compared with a value's ends as floats have them. So a `:rounded(0.1, 0.1)`, whose
   top is 0.15000000000000002, straddles a minimum of 0.15.
-- A moved family that only produces values above its minimum draws at least the next float.
+- A moved family that only produces values above its minimum draws at least the next float. Its
+  rounded draw may be the minimum itself, just as a lognormal's may be 0.
+- A rounded draw goes by the multiples as floats have them. With a step of 0.1, a quantile of 0.25 is
+  nearer to 0.2 than to 0.30000000000000004. With a step of 0.3, a minimum of 0.9 rules out the
+  multiple 0.8999999999999999.
+- A step is too fine for a quantile if adding it to the quantile's absolute value changes nothing.
 - Where a cut-off family or an estimated minimum has two peaks within the drop, an interval takes in
   both, and the dip between them.
 - In finding the ceiling and the most likely minimum, a range's end that differs only by rounding from
