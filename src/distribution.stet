@@ -4,6 +4,7 @@ import ./cut_off { CutOff }
 import ./family { Family }
 import ./special { Tails }
 import ./standard { Axis, Curve, Placed }
+import ./ticks
 
 pub type Finite = F64 where it.is_finite()
 pub type Positive = F64 where 0.0 < it <= F64.max_value()
@@ -149,6 +150,15 @@ pub fn Distribution.quantile(self, share: Share) -> F64 {
     // Differing from `cumulative` in a last digit would put the answer off by a whole count.
     :counting(_) => first_above(lowest, x => @cumulative(x) >= share).floor()
   }
+}
+
+// Returns the multiple of `step` that's nearest to the quantile, where a half goes up. If floats
+// can't hold that multiple, or the step is too fine to change the quantile, it isn't rounded.
+pub fn Distribution.rounded_quantile(self, share: Share, step: Positive) -> F64 {
+  require @family().kind() == :continuous or step == step.floor(),
+    "A discrete distribution's step has to be a whole number."
+
+  ticks.nearest_multiple(@quantile(share), step)
 }
 
 // How a distribution's probabilities are worked out. The form measures values from `origin`.

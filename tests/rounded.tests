@@ -1,0 +1,70 @@
+// The owner's worked examples of a rounded draw, and the rules that it has to keep.
+import sim
+import tasks
+import ../distfit { Distribution, Family, Minimum, Options }
+import ../src/helpers { typical }
+
+const waits = Distribution.exponential(5.0)
+const orders = Distribution.poisson(10.0)
+
+fn draws(distribution: Distribution, shares: [F64], step: F64) -> List<F64> {
+  shares.map(share => distribution.rounded_quantile(share, step))
+}
+
+fn fit_jobs(family: Family, minimum: Minimum) -> Distribution {
+  jobs = distfit.exact([31.0, 32.0, 34.0, 37.0, 41.0])
+  distfit.fit(jobs, [family], Options { minimum }).ranking[0].distribution
+}
+
+test "a rounded draw is the nearest multiple of the step" {
+  expect [0.25, 1.0, 2.5, 5.0, 10.0].map(step => waits.rounded_quantile(0.5, step))
+    == [3.5, 3.0, 2.5, 5.0, 0.0]
+}
+
+test "a half goes up, and a zero isn't negative" {
+  expect Distribution.logistic(2.5, 1.0).rounded_quantile(0.5, 1.0) == 3.0
+  expect Distribution.logistic(-2.5, 1.0).rounded_quantile(0.5, 1.0) == -2.0
+  expect Distribution.logistic(-0.2, 1.0).rounded_quantile(0.5, 1.0).bits() == 0
+}
+
+test "a very short job is drawn as 0" {
+  expect draws(:lognormal(0.0, 1.0), [0.1, 0.9], 1.0) == [0.0, 4.0]
+}
+
+test "counts are drawn in whole packs" {
+  expect draws(orders, [0.1, 0.5, 0.9], 1.0) == [6.0, 10.0, 14.0]
+  expect draws(orders, [0.1, 0.5, 0.9], 6.0) == [6.0, 12.0, 12.0]
+  expect draws(orders, [0.1, 0.5, 0.9], 4.0) == [8.0, 12.0, 16.0]
+}
+
+test "a fit with a minimum is drawn in ticks" {
+  expect draws(fit_jobs(:exponential, :known(30.0)), [0.01, 0.5, 0.95], 5.0) == [30.0, 35.0, 45.0]
+  expect draws(fit_jobs(:normal, :known(30.0)), [0.01, 0.5, 0.95], 5.0) == [30.0, 35.0, 40.0]
+}
+
+test "a draw that floats can't round is the quantile" {
+  expect waits.rounded_quantile(0.5, each(1e-20, 5e-324)) == waits.quantile(0.5)
+  expect Distribution.logistic(1.6e308, 1.0).rounded_quantile(0.5, 1e308) == 1.6e308
+  expect Distribution.lognormal(800.0, 1.0).rounded_quantile(0.3, 1.0) == F64.infinity()
+}
+
+fn is_refused(distribution: Distribution, share: F64, step: F64) -> Bool {
+  _ = tasks.isolated(() => distribution.rounded_quantile(share, step)) catch _ { return true }
+  false
+}
+
+test "a bad step is refused, as a bad share is" {
+  sim.allow_panics(8)
+  distribution = each(typical)
+  expect not is_refused(distribution, 0.5, 2.0)
+  for bad in [0.0, -1.0, F64.infinity(), F64.nan()] {
+    expect is_refused(distribution, 0.5, bad) and is_refused(distribution, bad, 2.0)
+  }
+}
+
+test "only a discrete distribution needs a whole step" {
+  sim.allow_panics(1)
+  distribution = each(typical + [orders, :moved(orders, 1.0), :moved(waits, 1.0)])
+  expect is_refused(distribution, 0.5, each(2.5, 1e-20))
+    == (distribution.family().kind() == :discrete)
+}
