@@ -154,11 +154,12 @@ pub fn Distribution.quantile(self, share: Share) -> F64 {
 
 // Returns the multiple of `step` that's nearest to the quantile, where a half goes up. If floats
 // can't hold that multiple, or the step is too fine to change the quantile, it isn't rounded.
+// A multiple that's below the distribution's minimum gives way to the next one.
 pub fn Distribution.rounded_quantile(self, share: Share, step: Positive) -> F64 {
   require @family().kind() == :continuous or step == step.floor(),
     "A discrete distribution's step has to be a whole number."
 
-  ticks.nearest_multiple(@quantile(share), step)
+  ticks.nearest_multiple(@quantile(share), step, @minimum())
 }
 
 // How a distribution's probabilities are worked out. The form measures values from `origin`.

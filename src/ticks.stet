@@ -1,14 +1,15 @@
 // Rounds a number to a multiple of a step, which is a whole number times the step, as floats
 // multiply them.
-import ./distribution { Positive }
+import ./distribution { Finite, Positive }
 
-// A half goes up. Returns x itself if the step is too fine to change it, or floats can't hold the
-// multiple.
-pub fn nearest_multiple(x: F64, step: Positive) -> F64 {
+// A half goes up, and so does a number that would otherwise go below the minimum. Returns x itself
+// if the step is too fine to change it, or floats can't hold the multiple.
+pub fn nearest_multiple(x: F64, step: Positive, minimum: Finite? = none) -> F64 {
   if not (x.abs() + step > x.abs()) { return x }
 
   (below, above) = multiples_around(x, step)
-  nearest = if is_nearer_below(x, step, below, above) { below } else { above }
+  is_too_low = minimum is some(lowest) and below.is_finite() and below < lowest
+  nearest = if is_nearer_below(x, step, below, above) and not is_too_low { below } else { above }
   if not nearest.is_finite() { x } else if nearest == 0.0 { 0.0 } else { nearest }
 }
 

@@ -1,4 +1,5 @@
 // The owner's worked examples of a rounded draw, and the rules that it has to keep.
+import random
 import sim
 import tasks
 import ../distfit { Distribution, Family, Minimum, Options }
@@ -67,4 +68,42 @@ test "only a discrete distribution needs a whole step" {
   distribution = each(typical + [orders, :moved(orders, 1.0), :moved(waits, 1.0)])
   expect is_refused(distribution, 0.5, each(2.5, 1e-20))
     == (distribution.family().kind() == :discrete)
+}
+
+test "a multiple that's below the minimum gives way to the next one" {
+  expect draws(:moved(waits, 31.0), [0.01, 0.5, 0.95], 5.0) == [35.0, 35.0, 45.0]
+  expect draws(:moved(:poisson(2.0), 1.0), [0.01, 0.9999], 6.0) == [6.0, 12.0]
+  expect draws(fit_jobs(:exponential, :estimated), [0.01], 5.0) == [35.0]
+  expect draws(:moved(waits, 0.9), [0.001], 0.3) == [1.2]
+  expect Distribution.cut_off(:normal(0.0, 9.0), -4.0).rounded_quantile(0.01, 5.0).bits() == 0
+}
+
+test "a rounded draw may be a minimum that the family is always above" {
+  expect draws(:moved(:lognormal(0.0, 1.0), 30.0), [1e-300, 0.1], 5.0) == [30.0, 30.0]
+}
+
+test "with a minimum too, a draw whose multiple overflows is the quantile" {
+  minimum = each(1.2e308, -1.6e308)
+  expect draws(:moved(waits, minimum), [0.3], 1e308) == [minimum]
+}
+
+fn with_minimum(base: Distribution, minimum: F64) -> Distribution {
+  if base.family().support == :any_number { :cut_off(base, minimum) } else { :moved(base, minimum) }
+}
+
+test "a rounded draw is the nearest multiple that the minimum allows" (seed: u64) {
+  var rng = random.new(seed)
+  for base in typical {
+    (unit, lowest) = if base.family().kind() == :discrete { (1.0, 0) } else { (0.1, -20) }
+    (minimum, step) = (F64(lowest + rng.below(40)) * unit, F64(1 + rng.below(30)) * unit)
+    (distribution, share) = (with_minimum(base, minimum), rng.float())
+    quantile = distribution.quantile(share)
+
+    // They're listed from the top, so that a tie goes up.
+    allowed = List
+      .filled_by(100, at => ((quantile / step).floor() + F64(50 - at)) * step)
+      .filter(multiple => multiple >= minimum)
+    expect distribution.rounded_quantile(share, step)
+      == allowed.min_by(multiple => (multiple - quantile).abs())
+  }
 }
