@@ -154,11 +154,38 @@ pub fn Distribution.quantile(self, share: Share) -> F64 {
 
 // Returns the multiple of `step` that's nearest to the quantile, where a half goes up. If floats
 // can't hold that multiple, or the step is too fine to change the quantile, it isn't rounded.
-// A multiple that's below the distribution's minimum gives way to the next one.
+// A multiple that's below the distribution's minimum gives way to the next one, and a larger share
+// never gives a smaller answer.
 pub fn Distribution.rounded_quantile(self, share: Share, step: Positive) -> F64 {
   require @family().kind() == :continuous or step == step.floor(),
     "A discrete distribution's step has to be a whole number."
 
+  // A quantile's last digits can fall as the share rises, and rounding could make that a whole
+  // step. So this halves a fixed block of shares, and keeps each draw between those on its two
+  // sides. The block's ends nearly always agree, which settles it at once.
+  place = share.bits()
+  var low = place - place % share_block, high = low + share_block
+  var least = @rounded_at(low, step), most = @rounded_at(high, step)
+  while low < place and least != most {
+    invariant low <= place < high
+    decreases high - low
+
+    middle = low + (high - low) / 2
+    drawn = @rounded_at(middle, step).clamp(least, most)
+    if middle <= place { (low, least) = (middle, drawn) } else { (high, most) = (middle, drawn) }
+  }
+
+  least
+}
+
+// Shares that are this many floats apart differ by a part in 1e10, which is far more than a
+// quantile's rounding error can undo.
+const share_block: u64 = 1 << 20
+
+// `place` is a share's bits. The outermost blocks end at 0 and 1, which take the nearest share's
+// draw.
+fn Distribution.rounded_at(self, place: u64, step: Positive) -> F64 {
+  share = F64.from_bits(place).clamp(5e-324, F64(1).nextafter(0.0))
   ticks.nearest_multiple(@quantile(share), step, @minimum())
 }
 

@@ -1,3 +1,4 @@
+import random
 import ./helpers { agrees, typical }
 
 const continuous: List<Distribution> = [
@@ -153,5 +154,19 @@ test "a curve that's cut off far below its values is unchanged" {
     x = base.quantile(share)
     expect agrees(cut.quantile(share), x, 1e-12) and agrees(cut.cumulative(x), share, 1e-12)
     expect cut.density(x) == base.density(x)
+  }
+}
+
+// `rounded_quantile` relies on this to keep the draws of different blocks in order.
+test "quantiles are in order from one block of shares to the next" (seed: u64) {
+  var rng = random.new(seed)
+  cut = continuous[..3].map(base => Distribution.cut_off(base, 1.0))
+  for distribution in continuous + discrete + cut {
+    for share in [rng.float(), rng.float().ldexp(-rng.below(1060)), 1.0 - rng.float() * 1e-8, 0.5] {
+      block = max(share.bits() / share_block, 1)
+      ends =
+        [block - 1, block, block + 1].filter_map(at => Share.of(F64.from_bits(at * share_block)))
+      expect ends.map(end => distribution.quantile(end)).is_sorted()
+    }
   }
 }

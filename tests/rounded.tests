@@ -107,3 +107,52 @@ test "a rounded draw is the nearest multiple that the minimum allows" (seed: u64
       == allowed.min_by(multiple => (multiple - quantile).abs())
   }
 }
+
+test "a rounded draw doesn't fall where the quantile's last digit does" {
+  standard = Distribution.normal(0.0, 1.0)
+  shares = [3.7325642988777485e-36, 3.732564298877749e-36]
+  expect shares.map(share => standard.quantile(share)) == [-12.5, -12.500000000000002]
+  expect draws(standard, shares, each(1.0, 1e-20)).is_sorted()
+}
+
+// Lists the shares among the floats on either side of this one.
+fn shares_around(middle: F64, reach: u8) -> List<F64> {
+  first = middle.ordered_bits() - reach
+  List
+    .filled_by(2 * Int(reach) + 1, at => F64.from_ordered_bits(first + u64(at)))
+    .filter(share => 0.0 < share < 1.0)
+}
+
+test "neighboring shares draw in order across a halfway point" (seed: u64) {
+  var rng = random.new(seed)
+  for distribution in typical + typical.map(base => with_minimum(base, 3.0)) {
+    share = rng.float().powi(1 + rng.below(8))
+    step = 2.0 * distribution.quantile(share).abs()
+    if step > 0.0 {
+      expect draws(distribution, shares_around(share, 3), step).is_sorted()
+    }
+  }
+}
+
+test "a draw only leaves the quantile where quantiles are out of order" (seed: u64) {
+  var rng = random.new(seed)
+  distribution = each(Distribution.normal(0.0, 1.0), Distribution.lognormal(0.0, 3.0))
+  shares = shares_around(rng.float(), 40)
+  quantiles = shares.map(share => distribution.quantile(share))
+  drawn = draws(distribution, shares, 5e-324)
+  expect drawn.is_sorted()
+  for at in 20..shares.size - 20 {
+    own = quantiles[at]
+    clashes = quantiles[..at].filter(x => x > own) + quantiles[at..].filter(x => x < own)
+    expect drawn[at] == own or clashes.has(drawn[at])
+  }
+}
+
+test "draws are in order at the extreme shares, and at round ones" {
+  distribution = each(typical)
+  shares = [0.0, F64.smallest_normal(), F64(1).ldexp(-500), 0.25, 0.375, 0.5, 0.75, 1.0].flat_map(
+    middle => shares_around(middle, 4)
+  )
+  step = if distribution.family().kind() == :discrete { 1.0 } else { each(1.0, 1e-15, 5e-324) }
+  expect draws(distribution, shares, step).is_sorted()
+}
