@@ -160,6 +160,9 @@ pub fn Distribution.rounded_quantile(self, share: Share, step: Positive) -> F64 
   require @family().kind() == :continuous or step == step.floor(),
     "A discrete distribution's step has to be a whole number."
 
+  claim if @minimum() is some(minimum) { not (result < minimum) }
+  claim not identical(result, -0.0)
+
   // A quantile's last digits can fall as the share rises, and rounding could make that a whole
   // step. So this halves a fixed block of shares, and keeps each draw between those on its two
   // sides. The block's ends nearly always agree, which settles it at once.
@@ -168,6 +171,8 @@ pub fn Distribution.rounded_quantile(self, share: Share, step: Positive) -> F64 
   var least = @rounded_at(low, step), most = @rounded_at(high, step)
   while low < place and least != most {
     invariant low <= place < high
+    invariant if @minimum() is some(minimum) { not (least < minimum or most < minimum) }
+    invariant not (identical(least, -0.0) or identical(most, -0.0))
     decreases high - low
 
     middle = low + (high - low) / 2
@@ -185,6 +190,9 @@ const share_block: u64 = 1 << 20
 // `place` is a share's bits. The outermost blocks end at 0 and 1, which take the nearest share's
 // draw.
 fn Distribution.rounded_at(self, place: u64, step: Positive) -> F64 {
+  claim if @minimum() is some(minimum) { not (result < minimum) }
+  claim not identical(result, -0.0)
+
   share = F64.from_bits(place).clamp(5e-324, F64(1).nextafter(0.0))
   ticks.nearest_multiple(@quantile(share), step, @minimum())
 }

@@ -5,25 +5,39 @@ import ./distribution { Finite, Positive }
 // A half goes up, and so does a number that would otherwise go below the minimum. Returns x itself
 // if the step is too fine to change it, or floats can't hold the multiple.
 pub fn nearest_multiple(x: F64, step: Positive, minimum: Finite? = none) -> F64 {
+  proved require if minimum is some(lowest) { not (x < lowest) }
+
+  claim if minimum is some(lowest) { not (result < lowest) }
+  claim not identical(result, -0.0)
+  claim identical(result, x) or any whole: F64 { whole == whole.floor() and result == whole * step }
+
   if not (x.abs() + step > x.abs()) { return x }
 
-  (below, above) = multiples_around(x, step)
-  is_too_low = minimum is some(lowest) and below.is_finite() and below < lowest
-  nearest = if is_nearer_below(x, step, below, above) and not is_too_low { below } else { above }
-  if not nearest.is_finite() { x } else if nearest == 0.0 { 0.0 } else { nearest }
-}
+  var count = nearest_count(x, step)
+  while minimum is some(lowest) and -F64.infinity() < count * step < lowest {
+    invariant count == count.floor()
 
-// The quotient is rounded, so it only finds one of the two, and can't tell which is nearer.
-fn multiples_around(x: F64, step: Positive) -> (F64, F64) {
-  count = (x / step).round()
-
-  // Past 2^53, the next whole number that floats have is more than 1 away.
-  if count * step <= x {
-    (count * step, count.nextafter(F64.infinity()).ceil() * step)
-  } else {
-    (count.nextafter(-F64.infinity()).floor() * step, count * step)
+    count = whole_after(count)
   }
+
+  rounded = if (count * step).is_finite() { count * step } else { x }
+  if rounded == 0.0 { 0.0 } else { rounded }
 }
+
+fn nearest_count(x: F64, step: Positive) -> F64 {
+  // The quotient is rounded, so it finds a multiple beside x, but not always the nearer one.
+  guess = (x / step).round()
+  (fewer, more) = if guess * step <= x {
+    (guess, whole_after(guess))
+  } else {
+    (-whole_after(-guess), guess)
+  }
+
+  if is_nearer_below(x, step, fewer * step, more * step) { fewer } else { more }
+}
+
+// Past 2^53, the next whole number that floats have is more than 1 away.
+fn whole_after(count: F64) -> F64 { count.nextafter(F64.infinity()).ceil() }
 
 // A multiple that has overflowed is still only a step from the other one.
 fn is_nearer_below(x: F64, step: Positive, below: F64, above: F64) -> Bool {
