@@ -169,6 +169,7 @@ pub fn fit(
 
   var fits = List<Fit>(), excluded = List<Exclusion>()
   for at, candidate in candidates {
+    // Each family that's been named so far has come back once.
     invariant every asked: Family {
       fits.count(each => each.family == asked) + excluded.count(each => each.family == asked)
         == if candidates[..at].has(asked) { 1 } else { 0 }

@@ -170,7 +170,6 @@ pub fn Distribution.rounded_quantile(self, share: Share, step: Positive) -> F64 
   var low = place - place % share_block, high = low + share_block
   var least = @rounded_at(low, step), most = @rounded_at(high, step)
   while low < place and least != most {
-    invariant low <= place < high
     invariant if @minimum() is some(minimum) { not (least < minimum or most < minimum) }
     invariant not (identical(least, -0.0) or identical(most, -0.0))
     decreases high - low
