@@ -1,11 +1,17 @@
 // Fits large samples, and checks that the family and parameters that made each one come back.
 // It also checks that many bins are all kept whole in a plot, and that a minimum is found.
-import distfit { Distribution, Kind, Observation, Options }
+// Rounded draws are fitted too, to check that drawing and fitting mean the same by a step.
+import distfit { Distribution, Kind, Observation, Options, Positive }
 import random
 
 fn draw(truth: Distribution, size: Size) -> List<F64> {
   var rng = random.new(1)
   List.filled_by(size, _ => truth.quantile(rng.float()))
+}
+
+fn draw_ticks(truth: Distribution, step: Positive, size: Size) -> List<Observation> {
+  var rng = random.new(1)
+  distfit.rounded(List.filled_by(size, _ => truth.rounded_quantile(rng.float(), step)), step)
 }
 
 fn recovers(truth: Distribution, observations: [Observation]) -> Bool {
@@ -45,6 +51,8 @@ fn main() -> u8 {
   passed = recovers(weibull, distfit.rounded(draw(weibull, 1_000_000).map(x => x.round_to(1)), 0.1))
     and recovers(weibull, distfit.exact(draw(weibull, 30_000)))
     and recovers(counts, distfit.exact(draw(counts, 30_000)))
+    and recovers(weibull, draw_ticks(weibull, 5.0, 1_000_000))
+    and recovers(counts, draw_ticks(counts, 6.0, 30_000))
     and keeps_whole(30_000)
     and finds_minimum(:moved(weibull, 30.0), 5000)
 
