@@ -76,7 +76,7 @@ The candidates have to be all continuous or all discrete. `Kind.continuous.famil
 ## What you get
 A `Report` has a `ranking` of fits, best first, and the families that were `excluded`, each with a reason. `best()` is none if all were excluded. `indistinguishable()` lists the best family and those within the margin of it. Each fit has:
 - `family`, `log_likelihood` and `score`, where a lower score is better.
-- `distribution`, such as `:gamma(shape, scale)`, with `density`, `cumulative` and `quantile`. To draw from it in a simulation, take the quantile of a uniform number that's above 0 and below 1. A discrete quantile is the first count at which `cumulative`, as floats compute it, reaches the share. So rounding can decide a tie: `:geometric(0.5)` at 7/8 gives 3, and not 2.
+- `distribution`, such as `:gamma(shape, scale)`, with `density`, `cumulative`, `quantile` and `rounded_quantile` (see below). To draw from it in a simulation, take the quantile of a uniform number that's above 0 and below 1. A discrete quantile is the first count at which `cumulative`, as floats compute it, reaches the share. So rounding can decide a tie: `:geometric(0.5)` at 7/8 gives 3, and not 2.
 - `parameters`, each with its `estimate` and a profile-likelihood interval from `low` to `high`.
 - `worst_stretch`, the range of values where the `observed` and `expected` counts differ the most. It describes the miss, and isn't a test of significance.
 - `plots`, with points for `cumulative` (or P-P), `quantiles` (Q-Q) and `histogram` plots.
@@ -138,6 +138,34 @@ An estimated minimum has limits:
 - Intervals near the ceiling are rough, and may not hold the true value as often as your confidence says.
 - Coarse bins say little about the minimum. Its interval may then run all the way from 0 to the ceiling.
 
+## Drawing in ticks or packs
+`rounded_quantile(share, step)` is the multiple of your step that's nearest to `quantile(share)`, for any distribution. A multiple is a whole number times the step, as floats multiply them, so ticks are counted from 0.
+
+```stet
+import distfit { Distribution }
+
+fn main() {
+  job = Distribution.moved(:exponential(5.0), 31.0)
+  for share in [0.1, 0.7, 0.95] {
+    minutes = job.rounded_quantile(share, step: 5.0)
+    Console.print("{job.quantile(share).to_fixed(1)} minutes is drawn as {minutes}")
+  }
+}
+```
+```text
+31.5 minutes is drawn as 35
+37.0 minutes is drawn as 35
+46.0 minutes is drawn as 45
+```
+- The step has to be finite and above 0, and for a discrete distribution a whole number.
+- A half goes up, as in a `:rounded` observation, so -2.5 gives -2 with a step of 1.
+- Nothing is drawn below a minimum. If the nearest multiple is below it, as 30 is here, you get the next one. That raises the draws' mean, unless your minimum is itself a multiple.
+- A draw may be 0, or the minimum itself, even for a lognormal. It's never a negative zero.
+- If floats can't hold the multiple, or the step is too fine to change a number of that size, you get the quantile.
+- A larger share never gives a smaller draw. A normal's or a lognormal's quantile can fall in its last digits as the share rises, and where that would put two draws out of order, one takes the other's value.
+
+A rounded draw costs two quantiles, or up to about twenty if the step is under a billionth of the distribution's spread.
+
 ## Ranges in the plots
 The observed shares in the cumulative and Q-Q plots are Turnbull's estimate from all of your observations. They come from your data alone, and are the same for every ranked family. The data can't say where a range's values lie inside it, so the plots follow this rule:
 - An observation *cuts* a range if it covers some of that range but not all. For a continuous family, an exact value on a range's end doesn't cut it, nor does a range that only touches it, even if their ends differ by rounding. For a discrete family, a range is the counts that it holds, and its top is the last of them. A range of one count is an exact value.
@@ -151,6 +179,8 @@ Any other range's count goes to the finer observations inside it, so exact value
 `exact`, `rounded` and `histogram` make one observation of each value or bin, in order, and a histogram's bins leave out their tops.
 
 A distribution that has a minimum has no quantile below it, and its density and cumulative share are 0 below it.
+
+A rounded draw is never below the distribution's minimum, and never a negative zero. The function that rounds it either gives a multiple of the step or leaves the number as it is. That it only leaves one when floats force it to, that the multiple is the nearest, and that draws are in order are only tested.
 
 `fit` fails just when your request has one of the problems that are listed above. For every call that returns:
 - Each candidate comes back exactly once, ranked or excluded.
@@ -183,10 +213,11 @@ Other tests check that:
 - The Poisson's and the normal's means and their intervals match their formulas for counts up to a trillion. Past that they either match or are excluded as `:beyond_precision`.
 - A family that includes a simpler one is never more than 2 behind it by AIC. With an estimated minimum, that's tried on one histogram, and NOTES.md has an exception.
 - Values on a grid get one histogram bar for each step, whatever the unit.
+- Rounding to a step agrees with a search of the multiples, for tiny and huge steps. Rounded draws stay in order for neighboring shares, and fitting up to a million of them as `:rounded` values gives their distribution back.
 - A small fit finishes with any options that are in range.
 - A pile is found among thousands of values, and the true family among up to a million.
 - The cumulative and quantile plots match examples, the Kaplan-Meier estimate, and a slow model of which ranges are kept whole. Their observed side is the same for every family.
 - The true family plots close to a histogram that has a few exact values too.
 - Extreme numbers and counts give an exclusion, or a fit whose numbers are in range, and no panic. How accurate such a fit is isn't tested, apart from the cases above.
 
-An option that's out of range, a `histogram` without one more edge than counts, or a bad argument to a distribution, such as a discrete one's minimum of 1.5, is checked at run time, and panics. A distribution that you build yourself may give NaN if the product or the reciprocal of its parameters is beyond floats, as with `:gamma(1e-300, 1e-100)`.
+An option that's out of range, a `histogram` without one more edge than counts, or a bad argument to a distribution, such as a discrete one's minimum or step of 1.5, is checked at run time, and panics. A distribution that you build yourself may give NaN if the product or the reciprocal of its parameters is beyond floats, as with `:gamma(1e-300, 1e-100)`.
