@@ -176,21 +176,30 @@ The observed shares in the cumulative and Q-Q plots are Turnbull's estimate from
 Any other range's count goes to the finer observations inside it, so exact values with lower limits give the Kaplan-Meier estimate. That's also the rule's limit: a few values inside an open-ended range still stand for all of its count, which can make a good fit look bad there.
 
 ## What's proved
+These rules are proved for every call that finishes. That a call finishes, and doesn't panic, is only tested.
+
 `exact`, `rounded` and `histogram` make one observation of each value or bin, in order, and a histogram's bins leave out their tops.
 
-A distribution that has a minimum has no quantile below it, and its density and cumulative share are 0 below it.
+A distribution that has a minimum has no quantile or rounded draw below it, and its density and cumulative share are 0 below it.
 
-A rounded draw is never below the distribution's minimum, and never a negative zero. The function that rounds it either gives a multiple of the step or leaves the number as it is. That it only leaves one when floats force it to, that the multiple is the nearest, and that draws are in order are only tested.
+A rounded draw is never a negative zero. That it's a multiple of your step, that it's the nearest one, and that a larger share never gives a smaller draw are only tested.
 
-`fit` fails just when your request has one of the problems that are listed above. For every call that returns:
+`fit` fails just when your request has one of the problems under "What you pass". Which problem it names is only tested. In every report:
 - Each candidate comes back exactly once, ranked or excluded.
-- A family that can't produce some observation is excluded, naming the first such observation, and no other family is given that reason. Which values a family can produce is proved for every form of value, with or without a known minimum, where a rounded value's ends are as floats round them.
-- A family is only excluded for too few observations under AICc, with fewer than two more than it has parameters, counting an estimated minimum. Whether it has no peak, or one beyond floats, is only tested.
-- Each ranked family's score is its penalty less twice its log-likelihood, and the function that works that out is given your whole list. That it counts each observation, with the right range and probability, is only tested, and so is the penalty.
-- Each ranked distribution has the minimum that you gave, or none if you asked for none. With an estimated one, just the families that start at 0 are moved. Finding that minimum is only tested.
+- A family that can't produce some observation is excluded, naming the first such observation, and no other family is given that reason. That holds for every form of value, with or without a known minimum. A rounded value's ends are taken as floats compute them.
+- `:too_few_observations` is only given under AICc, to a family that doesn't have two more observations than parameters.
+- Each ranked family's score is its penalty less twice its log-likelihood, and the function that works out that likelihood is given your whole list.
+- Each ranked distribution has the minimum that you gave, or none if you asked for none. With an estimated one, just the families that start at 0 are moved.
 - Discrete and continuous families are never ranked together.
 - The ranking is in order of score, and equal scores are in your order. `indistinguishable()` has exactly the families within your margin of the best.
-- The search for the worst stretch looks at every observation's finite ends, however many there are. Listing those ends, counting the values below them and making the stretch from the two that it picks are only tested.
+- The search for the worst stretch skips none of the places that it's given, however many there are.
+
+The rest of a report is only tested. That includes:
+- that the parameters and an estimated minimum are the most likely ones, and that their intervals are right
+- that the log-likelihood counts each observation, with the right range and probability
+- the penalty, and that an estimated minimum counts as a parameter, both there and for `:too_few_observations`
+- that a family that could be fitted isn't excluded as `:no_maximum` or `:beyond_precision`
+- that the stretch that you get is really the worst, and that its counts and the plots are right.
 
 ## What's only tested
 Each family's probabilities, estimates and intervals are compared on fixed samples with values that were worked out separately at high precision.
