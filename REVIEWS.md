@@ -42,3 +42,42 @@ All of it went through a caller that isn't committed.
 - On those samples, histograms added up, and no bar missed by more than the worst stretch. On 1,500 of them, plots were in order and had the same observed side for every family. Reversing 500 changed nothing.
 - All values alike, one failure among limits, a far outlier, timestamps, and the time for the same data as exact and as rounded, with and without an estimated minimum.
 - Not tried: a million values, and the plots against a separate Turnbull estimate.
+
+## 2027-01-08, a second look, at f81b2b3
+The code is the same as above, so those two bugs stand. This review looked where that one didn't, and found one more slow fit. It found no panic or wrong number, but values that are a hair off can mislead, as "For the owner to decide" shows.
+
+### Bug
+**1,000 long-tailed durations in whole seconds take over a minute with an estimated minimum.** It's like bug 1 above, but these values are few and widely spread, so a fix for that one should be tried here too.
+```stet
+import distfit { Distribution, Kind, Options }
+
+fn main() {
+  job = Distribution.moved(:lognormal(5.0, 2.0), 30.0)
+  seconds = List.filled_by(1000, i => job.rounded_quantile((F64(i) + 0.5) / 1000.0, 1.0))
+  options = Options { minimum: :estimated }
+  report = distfit.fit(distfit.rounded(seconds, 1.0), Kind.continuous.families(), options)
+  Console.print("{report}")
+}
+```
+- Right: about 8 s. There are 641 different ranges, and README.md gives a minute for 5,000. The same values as `exact` take 0.9 s, and the ranges with no minimum take 1.2 s.
+- Seen: 81 s, built by `stet build`. Without the gamma it's 36 s. With 10,000 draws, which are 2,680 ranges, it's 2 minutes.
+
+### For the owner to decide
+README.md or NOTES.md allows each of these, but each misleads with no warning.
+
+1. **With an estimated minimum, the last digit of one exact value can pick the winner.** Fit all continuous families to 3.1, 3.1, 3.3, 3.4, 3.5, 3.6, 3.7, 3.8, 3.9, 4, 4.2 and 4.5. The exponential is best, at 15.54. Now get the first two from a clock, as `11.2 - 8.1` and `12.3 - 9.2`, which differ by 2e-15. The ceiling's tenth is taken of that gap, and a gamma with a shape of 0.138 wins at -68.04. It puts 70% of its values below 3.3, where the data has 17%. Among 200 such differences, a gamma won by 38 where the Weibull should have. Should exact values that differ only by rounding count as one for the ceiling, as a range's end does?
+2. **Ticks that were saved to four decimals can do the same.** Take 30, 35, 40, 45, 50 and 55 minutes, with the counts 26, 47, 17, 6, 3 and 1, in hours, as `:rounded` with a step of 1/12. With an estimated minimum the exponential is best, at 270.48. Write them as 0.5, 0.5833, 0.6667, 0.75, 0.8333 and 0.9167, and a gamma with a shape of 0.078 wins by 25. The first two ranges now overlap by an eighth of a second, and the gamma puts 48% of its values in that overlap. Should a rounded value that's very near a multiple of its step be taken as that multiple, or should README.md say to round it again first?
+3. **Such slivers also make a good fit plot as a bad one, with no minimum.** Turnbull's estimate moves both neighbors' counts into their overlap. The answer to 2 would settle this too.
+   - Fit the lognormal to 0.3333, 0.4167, 0.5, 0.5833, 0.6667 and 0.75, with a step of 1/12 and the counts 10, 30, 30, 20, 7 and 3. At 0.458 the cumulative plot shows 58% observed against 39% fitted, where the data has 40%.
+   - Float subtraction is enough. For k from 1 to 5, with 10, 30, 30, 20 and 10 values of i from 0, take `F64(160 + i + k) / 10.0 - F64(160 + i) / 10.0`, rounded to 0.1. Each is within 3e-15 of a tenth. The normal's plot shows 82% at 0.35, where the data has 70%, and has no point at 0.45. README.md says that ranges only touch "even if their ends differ by rounding". Only NOTES.md limits that to a few parts in 1e15 of the end.
+
+Two small things: a known minimum inside an overlap that's a few floats wide can beat the estimated one, by 7 in log-likelihood in one sample, so rule 11 has an exception that it doesn't name. And a change of unit moved a histogram's edges in 52 of 2,000 samples. In the five that were looked at, one or two edges differed, and the counts followed them.
+
+### What was tried
+All of it went through a caller that isn't committed, which got the package by `stet add`.
+- The cumulative plots of 2,000 mixes of exact values, ranges and limits, of both kinds, against a separate Turnbull estimate. The five that differed by over 0.001 agreed once the checker ran longer.
+- `density`, `cumulative` and `quantile` of about 4,000 distributions, moved and cut off too, against 60-digit arithmetic, out to the shares 2^-53 and 1 - 2^-53.
+- 2,000 samples, each also scaled by a factor from 1e-9 to 1e6. Exclusions, log-likelihoods, intervals, worst misses and observed shares agreed.
+- 1,500 samples such as life tables, detection limits, mixed steps and top-coded counts, at five levels of confidence. The intervals were nested, and none of 20 known minimums beat an estimated one. The 13 small samples that excluded a family as `:no_maximum`, with no point common to all their values, looked fair by hand.
+- Times. A million exact values took 75 s and a million rounded ones 2 s, as README.md says. 20,000 censored values, a known minimum on 100,000 values and 10,000 bars each took under 12 s. The slowest quantile took half a millisecond.
+- Printed reports for tiny, negative, zero-heavy and two-bin samples, and for a single value.
