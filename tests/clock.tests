@@ -1,5 +1,7 @@
 // Durations that are end times less start times, so that equal ones differ in their last digits.
+import random
 import ../distfit { Family, Kind, Observation, Options, Report, exact }
+import ../src/helpers { seen }
 import ./samples { few_points }
 
 fn estimated(observations: [Observation], candidates: [Family]) -> Report {
@@ -28,4 +30,34 @@ test "values that are close, but really differ, still set the ceiling" {
   late =
     estimated(exact([31.0, 32.0, 34.0, 37.0, 41.0].map(x => x + 1e9)), [:exponential]).ranking[0]
   expect late.parameters[1].estimate == 1_000_000_030.9 and late.score.round_to(3) == 28.11
+}
+
+// Makes records in tenths of a unit, where many have a number in common with the smallest exact
+// value. Each number is off by up to this part of itself.
+fn records(seed: u32, error: F64) -> List<Observation> {
+  var rng = random.new(seed)
+  (unit, lowest) = (F64(10).powi(rng.below(13) - 7), 3 + rng.below(50))
+  List.filled_by(3 + rng.below(10), at => {
+    tenths = lowest + ([0, 7].get(at) else rng.below(3))
+    [below, x, above] = [tenths - 2, tenths, tenths + 2].map(
+      n => F64(n) * unit * (1.0 + error * (2.0 * rng.float() - 1.0))
+    ) else panic("there are three")
+
+    seen(match if at < 2 { 0 } else { rng.below(6) } {
+      0 | 1 => :exact(x)
+      2 => :at_least(x)
+      3 => :at_most(x)
+      4 => :between(x, above)
+      else => :bin(below, x)
+    })
+  })
+}
+
+test "numbers that are a hair off get the score that the true ones do" (seed: u32) {
+  set_time_limit(120s)
+  family = [Family.gamma, :weibull, :loglogistic, :lognormal, :exponential][Int(seed) % 5]
+  error = F64(10).powi(-9 - Int(seed) / 5 % 7)
+  typed = estimated(records(seed, 0.0), [family]).ranking[0]
+  measured = estimated(records(seed, error), [family]).ranking[0]
+  expect measured.score.is_near(typed.score, 1e-4)
 }

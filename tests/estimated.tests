@@ -37,7 +37,9 @@ fn Case.ceiling(self) -> F64 {
 
   exact = ranges.filter(range => range.0 == range.1).map(range => range.0).min() else return top
   ends = ranges.flat_map(range => [range.0, range.1])
-  next = ends.filter(end => exact + 1e-12 < end < infinity).min() else return 0.0
+  above = ends.filter(end => exact + 1e-12 < end < infinity)
+  millionth = min(exact, (above.max() else exact) - exact) / 1e6
+  next = above.filter(end => not (end - exact < millionth)).min() else return 0.0
   min(top, max(exact - (next - exact) / 10.0, 0.0))
 }
 
