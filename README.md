@@ -126,6 +126,7 @@ Half take under 34.1
 
 **An estimated minimum** is each family's own most likely one, from 0 up to a ceiling. The normal, logistic and Gumbel get none, and are fitted as usual.
 - The ceiling is the lowest top of any observation, which for a discrete family is the last count that it holds. For a continuous family, it also stays below the smallest exact value, by a tenth of the distance to the next higher exact value or finite end of a range. If there's none, or that falls below 0, the ceiling is 0.
+- So that a clock's last digit can't set the ceiling, it passes over any value or end that's above the smallest exact value by less than a millionth of the smaller of these: that smallest value, and its distance to the highest finite value or end. The values are still scored as you gave them.
 - It's the fit's last parameter, named "minimum", and is a whole number for a discrete family. Every criterion charges for it, even when it's 0, as it is if no other does better.
 - Its interval stops at 0 and at the ceiling. The other parameters' intervals leave it free to move.
 

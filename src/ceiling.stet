@@ -29,6 +29,10 @@ fn below_exact_values(sample: Sample) -> F64 {
     [span.low, span.high].filter(end => end.is_finite() and end - slack(span, end) > smallest)
   })
 
-  next = ends.min() else return 0.0
+  // A duration has the rounding error of the clock times that it came from, which is far more than
+  // its own. A gap that small would let the minimum all but touch the smallest value.
+  highest = ends.max() else return 0.0
+  least_gap = min(smallest, highest - smallest) / 1e6
+  next = ends.filter(end => end - smallest >= least_gap).min() else panic("the highest is one")
   max(min(smallest - (next - smallest) / 10.0, smallest.nextafter(0.0)), 0.0)
 }

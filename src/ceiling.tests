@@ -25,3 +25,16 @@ test "the ceiling is the lowest top, and stays below an exact value" {
 
 // The rounded value's top is 0.15000000000000002, which was meant to be the exact value.
 expect highest(:continuous, [:exact(0.15), :rounded(0.1, 0.1), :exact(0.25)]).is_near(0.14, 1e-15)
+
+test "the ceiling passes over what's within a millionth of the smallest value, or of the spread" {
+  for (smallest, near, far, ceiling) in [
+    (1e6, 0.5, 3e6, 7e5),
+    (1e6, 1.0, 3e6, 1e6 - 0.1),
+    (3e6, 0.5, 1e6, 2.9e6),
+    (3e6, 1.0, 1e6, 3e6 - 0.1),
+  ] {
+    (second, last) = (smallest + near, smallest + far)
+    expect highest(:continuous, [:exact(smallest), :exact(second), :exact(last)]) == ceiling
+    expect highest(:continuous, [:exact(smallest), :at_most(second), :at_least(last)]) == ceiling
+  }
+}
