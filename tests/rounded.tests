@@ -3,12 +3,16 @@ import random
 import sim
 import tasks
 import ../distfit { Distribution, Family, Minimum, Options }
-import ../src/helpers { typical }
+import ../src/helpers { seen, typical }
 
 const waits = Distribution.exponential(5.0)
 const orders = Distribution.poisson(10.0)
 
 fn draws(distribution: Distribution, shares: [F64], step: F64) -> List<F64> {
+  shares.map(share => distribution.rounded_quantile(share, step))
+}
+
+fn recorded(distribution: Distribution, shares: [F64], step: F64) -> List<F64> {
   shares.map(share => distribution.rounded_quantile(share, step))
 }
 
@@ -155,4 +159,21 @@ test "draws are in order at the extreme shares, and at round ones" {
   )
   step = if distribution.family().kind() == :discrete { 1.0 } else { each(1.0, 1e-15, 5e-324) }
   expect draws(distribution, shares, step).is_sorted()
+}
+
+// The counts are for the ticks from `first` steps up.
+fn fit_ticks(family: Family, first: Int, step: F64, counts: [Int]) -> Distribution {
+  ticks =
+    List.filled_by(counts.size, at => seen(:rounded(F64(first + at) * step, step), counts[at]))
+  distfit.fit(ticks, [family], Options { minimum: :estimated }).ranking[0].distribution
+}
+
+test "a draw as it would be recorded may be below the minimum" {
+  jobs = fit_ticks(:exponential, 6, 5.0, [26, 47, 17, 6, 3, 1])
+  expect jobs.parameters()[0].1.round_to(3) == 4.922 and jobs.minimum()?.round_to(3) == 31.018
+  expect draws(jobs, [0.1, 0.25, 0.27, 0.9], 5.0) == [35.0, 35.0, 35.0, 40.0]
+  expect recorded(jobs, [0.1, 0.25, 0.27, 0.9], 5.0) == [30.0, 30.0, 35.0, 40.0]
+
+  batches = Distribution.moved(:geometric(0.5), 1.0)
+  expect draws(batches, [0.1], 6.0) == [6.0] and recorded(batches, [0.1], 6.0) == [0.0]
 }
