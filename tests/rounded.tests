@@ -4,6 +4,7 @@ import sim
 import tasks
 import ../distfit { Distribution, Family, Minimum, Options }
 import ../src/helpers { seen, typical }
+import ./textbook
 
 const waits = Distribution.exponential(5.0)
 const orders = Distribution.poisson(10.0)
@@ -176,4 +177,20 @@ test "a draw as it would be recorded may be below the minimum" {
 
   batches = Distribution.moved(:geometric(0.5), 1.0)
   expect draws(batches, [0.1], 6.0) == [6.0] and recorded(batches, [0.1], 6.0) == [0.0]
+}
+
+test "each observed tick is drawn as recorded, at just the shares that the fit gives it" (
+  seed: u32,
+) {
+  var rng = random.new(seed)
+  (family, unit) = each((Family.exponential, 1.0 / 60.0), (Family.geometric, 2.0))
+  (first, step) = (1 + rng.below(30), F64(1 + rng.below(10)) * unit)
+  counts = List.filled_by(3 + rng.below(3), _ => 10 + rng.below(50))
+  fitted = fit_ticks(family, first, step, counts)
+  model = textbook.model_of(fitted)
+  for at in 0..counts.size {
+    tick = F64(first + at) * step
+    (below, own) = (model.share(0.0, tick - step / 2.0), model.chance(:rounded(tick, step)))
+    expect recorded(fitted, [below + 0.001 * own, below + 0.999 * own], step) == [tick, tick]
+  }
 }
