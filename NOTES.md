@@ -1,9 +1,6 @@
 # Notes
 
 ## Open questions
-- The nearest multiple can be below a minimum, as 30 is for a quantile of 31.2, a step of 5 and a
-  minimum of 31. Rule 10 outranks the ticket, so that draw is the next multiple, 35, which raises the
-  draws' mean. Should a rounded draw be allowed below the minimum instead?
 - A normal's or a lognormal's quantile can fall in its last digits as the share rises, so its nearest
   multiple can fall by a whole step. The quantile has to keep its answers, so on just those shares
   rule 13 wins, and the draw is that of a share beside it, even if the step is too fine to round by.
@@ -23,12 +20,13 @@
 8. No point of a cumulative or Q-Q plot lies inside a range that's kept whole, short of its top.
 9. The observed side of those plots comes from my data alone, and is the same for every ranked
    family.
-10. A distribution that has a minimum never draws a value below it, rounded or not, and gives such
-    values no probability.
+10. A distribution that has a minimum never draws a value below it, rounded or not, unless I ask for
+    the draw as it would be recorded. It gives such values no probability.
 11. No minimum from 0 to the ceiling, given as known, makes a moved family more likely than its
     estimated one does.
 12. A rounded draw is a multiple of my step, wherever floats allow it.
-13. With the same distribution and step, a larger share never gives a smaller rounded draw.
+13. With the same distribution and step, a larger share never gives a smaller rounded draw, in
+    either way of rounding.
 
 ## Other rules
 - An observation with a count of 0, such as an empty bin, excludes no family and changes no fit.

@@ -76,7 +76,7 @@ The candidates have to be all continuous or all discrete. `Kind.continuous.famil
 ## What you get
 A `Report` has a `ranking` of fits, best first, and the families that were `excluded`, each with a reason. `best()` is none if all were excluded. `indistinguishable()` lists the best family and those within the margin of it. Each fit has:
 - `family`, `log_likelihood` and `score`, where a lower score is better.
-- `distribution`, such as `:gamma(shape, scale)`, with `density`, `cumulative`, `quantile` and `rounded_quantile` (see below). To draw from it in a simulation, take the quantile of a uniform number that's above 0 and below 1. A discrete quantile is the first count at which `cumulative`, as floats compute it, reaches the share. So rounding can decide a tie: `:geometric(0.5)` at 7/8 gives 3, and not 2.
+- `distribution`, such as `:gamma(shape, scale)`, with `density`, `cumulative`, `quantile`, `rounded_quantile` and `recorded_quantile` (see below). To draw from it in a simulation, take the quantile of a uniform number that's above 0 and below 1. A discrete quantile is the first count at which `cumulative`, as floats compute it, reaches the share. So rounding can decide a tie: `:geometric(0.5)` at 7/8 gives 3, and not 2.
 - `parameters`, each with its `estimate` and a profile-likelihood interval from `low` to `high`.
 - `worst_stretch`, the range of values where the `observed` and `expected` counts differ the most. It describes the miss, and isn't a test of significance.
 - `plots`, with points for `cumulative` (or P-P), `quantiles` (Q-Q) and `histogram` plots.
@@ -142,6 +142,10 @@ An estimated minimum has limits:
 ## Drawing in ticks or packs
 `rounded_quantile(share, step)` is the multiple of your step that's nearest to `quantile(share)`, for any distribution. A multiple is a whole number times the step, as floats multiply them, so ticks are counted from 0.
 
+`recorded_quantile(share, step)` is the same draw as it would be recorded. The two only differ where the nearest multiple is below the distribution's minimum.
+- Use `rounded_quantile` when the minimum is a limit that your simulation relies on, such as a batch of at least one item. It never draws below it.
+- Use `recorded_quantile` when the draws should look like your records, above all after you fit `:rounded` values with an estimated minimum. That minimum is often above your lowest tick, which `rounded_quantile` would then never draw.
+
 ```stet
 import distfit { Distribution }
 
@@ -149,18 +153,19 @@ fn main() {
   job = Distribution.moved(:exponential(5.0), 31.0)
   for share in [0.1, 0.7, 0.95] {
     minutes = job.rounded_quantile(share, step: 5.0)
-    Console.print("{job.quantile(share).to_fixed(1)} minutes is drawn as {minutes}")
+    recorded = job.recorded_quantile(share, step: 5.0)
+    Console.print("{job.quantile(share).to_fixed(1)} is drawn as {minutes}, or recorded as {recorded}")
   }
 }
 ```
 ```text
-31.5 minutes is drawn as 35
-37.0 minutes is drawn as 35
-46.0 minutes is drawn as 45
+31.5 is drawn as 35, or recorded as 30
+37.0 is drawn as 35, or recorded as 35
+46.0 is drawn as 45, or recorded as 45
 ```
 - The step has to be finite and above 0, and for a discrete distribution a whole number.
 - A half goes up, as in a `:rounded` observation, so -2.5 gives -2 with a step of 1.
-- Nothing is drawn below a minimum. If the nearest multiple is below it, as 30 is here, you get the next one. That raises the draws' mean, unless your minimum is itself a multiple.
+- If the nearest multiple is below the minimum, as 30 is here, `rounded_quantile` gives the next one. That raises the draws' mean, unless your minimum is itself a multiple.
 - A draw may be 0, or the minimum itself, even for a lognormal. It's never a negative zero.
 - If floats can't hold the multiple, or the step is too fine to change a number of that size, you get the quantile.
 - A larger share never gives a smaller draw. A normal's or a lognormal's quantile can fall in its last digits as the share rises, and where that would put two draws out of order, one takes the other's value.
@@ -181,9 +186,9 @@ These rules are proved for every call that finishes. That a call finishes, and d
 
 `exact`, `rounded` and `histogram` make one observation of each value or bin, in order, and a histogram's bins leave out their tops.
 
-A distribution that has a minimum has no quantile or rounded draw below it, and its density and cumulative share are 0 below it.
+A distribution that has a minimum has no `quantile` or `rounded_quantile` below it, and its density and cumulative share are 0 below it.
 
-A rounded draw is never a negative zero. That it's a multiple of your step, that it's the nearest one, and that a larger share never gives a smaller draw are only tested.
+A rounded draw is never a negative zero, in either way of rounding. That it's a multiple of your step, that it's the nearest one, and that a larger share never gives a smaller draw are only tested.
 
 `fit` fails just when your request has one of the problems under "What you pass". Which problem it names is only tested. In every report:
 - Each candidate comes back exactly once, ranked or excluded.

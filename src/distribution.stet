@@ -157,10 +157,31 @@ pub fn Distribution.quantile(self, share: Share) -> F64 {
 // A multiple that's below the distribution's minimum gives way to the next one, and a larger share
 // never gives a smaller answer.
 pub fn Distribution.rounded_quantile(self, share: Share, step: Positive) -> F64 {
-  require @family().kind() == :continuous or step == step.floor(),
-    "A discrete distribution's step has to be a whole number."
+  require @can_step_by(step), "A discrete distribution's step has to be a whole number."
 
   claim if @minimum() is some(minimum) { not (result < minimum) }
+  claim not identical(result, -0.0)
+
+  @rounded_in_order(share, step, lowest: @minimum())
+}
+
+// The same, as it would be recorded: the nearest multiple, even if that's below the minimum.
+pub fn Distribution.recorded_quantile(self, share: Share, step: Positive) -> F64 {
+  require @can_step_by(step), "A discrete distribution's step has to be a whole number."
+
+  claim not identical(result, -0.0)
+
+  @rounded_in_order(share, step, lowest: none)
+}
+
+fn Distribution.can_step_by(self, step: Positive) -> Bool {
+  @family().kind() == :continuous or step == step.floor()
+}
+
+fn Distribution.rounded_in_order(self, share: Share, step: Positive, lowest: Finite?) -> F64 {
+  proved require lowest is none or lowest == @minimum()
+
+  claim if lowest is some(minimum) { not (result < minimum) }
   claim not identical(result, -0.0)
 
   // A quantile's last digits can fall as the share rises, and rounding could make that a whole
@@ -168,14 +189,14 @@ pub fn Distribution.rounded_quantile(self, share: Share, step: Positive) -> F64 
   // sides. The block's ends nearly always agree, which settles it at once.
   place = share.bits()
   var low = place - place % share_block, high = low + share_block
-  var least = @rounded_at(low, step), most = @rounded_at(high, step)
+  var least = @rounded_at(low, step, lowest), most = @rounded_at(high, step, lowest)
   while low < place and least != most {
-    invariant if @minimum() is some(minimum) { not (least < minimum or most < minimum) }
+    invariant if lowest is some(minimum) { not (least < minimum or most < minimum) }
     invariant not (identical(least, -0.0) or identical(most, -0.0))
     decreases high - low
 
     middle = low + (high - low) / 2
-    drawn = @rounded_at(middle, step).clamp(least, most)
+    drawn = @rounded_at(middle, step, lowest).clamp(least, most)
     if middle <= place { (low, least) = (middle, drawn) } else { (high, most) = (middle, drawn) }
   }
 
@@ -188,12 +209,14 @@ const share_block: u64 = 1 << 20
 
 // `place` is a share's bits. The outermost blocks end at 0 and 1, which take the nearest share's
 // draw.
-fn Distribution.rounded_at(self, place: u64, step: Positive) -> F64 {
-  claim if @minimum() is some(minimum) { not (result < minimum) }
+fn Distribution.rounded_at(self, place: u64, step: Positive, lowest: Finite?) -> F64 {
+  proved require lowest is none or lowest == @minimum()
+
+  claim if lowest is some(minimum) { not (result < minimum) }
   claim not identical(result, -0.0)
 
   share = F64.from_bits(place).clamp(5e-324, F64(1).nextafter(0.0))
-  ticks.nearest_multiple(@quantile(share), step, @minimum())
+  ticks.nearest_multiple(@quantile(share), step, lowest)
 }
 
 // How a distribution's probabilities are worked out. The form measures values from `origin`.

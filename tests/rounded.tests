@@ -14,7 +14,11 @@ fn draws(distribution: Distribution, shares: [F64], step: F64) -> List<F64> {
 }
 
 fn recorded(distribution: Distribution, shares: [F64], step: F64) -> List<F64> {
-  shares.map(share => distribution.rounded_quantile(share, step))
+  shares.map(share => distribution.recorded_quantile(share, step))
+}
+
+fn are_in_order(distribution: Distribution, shares: [F64], step: F64) -> Bool {
+  draws(distribution, shares, step).is_sorted() and recorded(distribution, shares, step).is_sorted()
 }
 
 fn fit_jobs(family: Family, minimum: Minimum) -> Distribution {
@@ -105,9 +109,11 @@ test "a rounded draw is the nearest multiple that the minimum allows" (seed: u64
     quantile = distribution.quantile(share)
 
     // They're listed from the top, so that a tie goes up.
-    allowed = List
-      .filled_by(100, at => ((quantile / step).floor() + F64(50 - at)) * step)
-      .filter(multiple => multiple >= minimum)
+    multiples = List.filled_by(100, at => ((quantile / step).floor() + F64(50 - at)) * step)
+    expect distribution.recorded_quantile(share, step)
+      == multiples.min_by(multiple => (multiple - quantile).abs())
+
+    allowed = multiples.filter(multiple => multiple >= minimum)
     expect distribution.rounded_quantile(share, step)
       == allowed.min_by(multiple => (multiple - quantile).abs())
   }
@@ -117,7 +123,7 @@ test "a rounded draw doesn't fall where the quantile's last digit does" {
   standard = Distribution.normal(0.0, 1.0)
   shares = [3.7325642988777485e-36, 3.732564298877749e-36]
   expect shares.map(share => standard.quantile(share)) == [-12.5, -12.500000000000002]
-  expect draws(standard, shares, each(1.0, 1e-20)).is_sorted()
+  expect are_in_order(standard, shares, each(1.0, 1e-20))
 }
 
 // Lists the shares among the floats on either side of this one.
@@ -134,7 +140,7 @@ test "neighboring shares draw in order across a halfway point" (seed: u64) {
     share = rng.float().powi(1 + rng.below(8))
     step = 2.0 * distribution.quantile(share).abs()
     if step > 0.0 {
-      expect draws(distribution, shares_around(share, 3), step).is_sorted()
+      expect are_in_order(distribution, shares_around(share, 3), step)
     }
   }
 }
@@ -159,7 +165,7 @@ test "draws are in order at the extreme shares, and at round ones" {
     middle => shares_around(middle, 4)
   )
   step = if distribution.family().kind() == :discrete { 1.0 } else { each(1.0, 1e-15, 5e-324) }
-  expect draws(distribution, shares, step).is_sorted()
+  expect are_in_order(distribution, shares, step)
 }
 
 // The counts are for the ticks from `first` steps up.
@@ -193,4 +199,18 @@ test "each observed tick is drawn as recorded, at just the shares that the fit g
     (below, own) = (model.share(0.0, tick - step / 2.0), model.chance(:rounded(tick, step)))
     expect recorded(fitted, [below + 0.001 * own, below + 0.999 * own], step) == [tick, tick]
   }
+}
+
+test "a draw as recorded keeps the other rules of a rounded draw" {
+  expect recorded(:logistic(-2.5, 1.0), [0.5], 1.0) == [-2.0]
+  expect Distribution.moved(waits, -1.0).recorded_quantile(0.01, 5.0).bits() == 0
+  expect recorded(:moved(waits, 31.0), [0.5], 1e-20) == [31.0 + waits.quantile(0.5)]
+  expect recorded(:moved(waits, 1.6e308), [0.3], 1e308) == [1.6e308]
+}
+
+test "a draw as recorded refuses a bad step too" {
+  sim.allow_panics(1)
+  (distribution, step) = each((orders, 2.5), (waits, 0.0), (waits, 2.5))
+  drawn: F64? = tasks.isolated(() => distribution.recorded_quantile(0.5, step)) catch _ { none }
+  expect (drawn is not none) == (distribution == waits and step == 2.5)
 }
