@@ -1,0 +1,54 @@
+// Rounded values that are a little off their ticks, as when they were saved to a few decimals.
+import ../distfit { Kind, Observation, Options, rounded }
+import ../src/helpers { seen }
+import ./plots { cumulative, expect_points }
+
+fn tally(values: [F64], step: F64, counts: [Int]) -> List<Observation> {
+  List.filled_by(values.size, at => seen(:rounded(values[at], step), counts[at]))
+}
+
+test "ticks that were saved to four decimals get the right winner" {
+  hours = tally([0.5, 0.5833, 0.6667, 0.75, 0.8333, 0.9167], 1.0 / 12.0, [26, 47, 17, 6, 3, 1])
+  report = distfit.fit(hours, Kind.continuous.families(), Options { minimum: :estimated })
+  best = report.ranking[0]
+  expect best.family == :exponential and best.score.round_to(3) == 270.478
+  expect best.parameters.map(each => each.estimate.round_to(5)) == [0.08203, 0.51697]
+  expect report.ranking.first_where(each => each.family == :gamma)?.score.round_to(3) == 272.442
+}
+
+test "ticks that were saved to four decimals have a point each" {
+  hours = tally([0.3333, 0.4167, 0.5, 0.5833, 0.6667, 0.75], 1.0 / 12.0, [10, 30, 30, 20, 7, 3])
+  points = distfit.fit(hours, [:lognormal]).ranking[0].plots.cumulative
+  expect points.map(point => point.observed) == [0.1, 0.4, 0.7, 0.9, 0.97, 1.0]
+  expect points[1].value.round_to(4) == 0.4583 and points[1].fitted.round_to(4) == 0.3868
+}
+
+test "ticks that came from subtracting have a point each" {
+  var values = List<F64>()
+  for at, count in [10, 30, 30, 20, 10] {
+    for i in 0..count { values.push(F64(161 + i + at) / 10.0 - F64(160 + i) / 10.0) }
+  }
+
+  plots = distfit.fit(rounded(values, 0.1), [:normal]).ranking[0].plots
+  expect_points(cumulative(plots), [
+    (0.15, 0.1),
+    (0.25, 0.4),
+    (0.35, 0.7),
+    (0.45, 0.9),
+    (0.55, 1.0),
+  ])
+}
+
+test "a value near a tick is fitted as the tick, and named as it was passed" {
+  near = tally([1.009, 2.009, 3.009], 1.0, [10, 30, 10])
+  fit = distfit.fit(near, [:normal]).ranking[0]
+  expect fit.parameters.map(each => each.estimate.round_to(4)) == [2.0, 0.5613]
+
+  report = distfit.fit(near, [:normal], Options { minimum: :known(1.5) })
+  expect report.excluded.map(each => each.reason) == [:cannot_produce(0, :rounded(1.009, 1.0))]
+}
+
+test "a value that's further off stays as given" {
+  far = tally([1.02, 2.02, 3.02], 1.0, [10, 30, 10])
+  expect distfit.fit(far, [:normal]).ranking[0].parameters[0].estimate.round_to(3) == 2.02
+}
