@@ -1,5 +1,6 @@
 // Rounded values that are a little off their ticks, as when they were saved to a few decimals.
-import ../distfit { Kind, Observation, Options, rounded }
+import random
+import ../distfit { Kind, Minimum, Observation, Options, rounded }
 import ../src/helpers { seen }
 import ./plots { cumulative, expect_points }
 
@@ -51,4 +52,24 @@ test "a value near a tick is fitted as the tick, and named as it was passed" {
 test "a value that's further off stays as given" {
   far = tally([1.02, 2.02, 3.02], 1.0, [10, 30, 10])
   expect distfit.fit(far, [:normal]).ranking[0].parameters[0].estimate.round_to(3) == 2.02
+}
+
+test "values within a hundredth of a step of their ticks get the ticks' own fits and plots" (
+  seed: u32,
+) {
+  set_time_limit(120s)
+  var rng = random.new(seed)
+  step = F64(10).powi(rng.below(13) - 6) / F64(1 + rng.below(60))
+  first = rng.below([5, 100, 100_000][rng.below(3)]) - 2
+  ticks = List.filled_by(2 + rng.below(6), at => F64(first + at) * step)
+  counts = ticks.map(_ => 1 + rng.below(40))
+  saved =
+    ticks.map(tick => tick + step * 0.0099 * (2.0 * rng.float() - 1.0).powi([1, 15][rng.below(2)]))
+
+  // A known minimum is on the lowest tick's top, or a little to either side.
+  known = ticks[0] + step * [0.0, 0.495, 0.5, 0.505][rng.below(4)]
+  options = Options { minimum: [Minimum.absent, :known(known), :estimated][rng.below(3)] }
+  family = Kind.continuous.families()[rng.below(8)]
+  expect distfit.fit(tally(saved, step, counts), [family], options).ranking
+    == distfit.fit(tally(ticks, step, counts), [family], options).ranking
 }
