@@ -27,6 +27,8 @@
 12. A rounded draw is a multiple of my step, wherever floats allow it.
 13. With the same distribution and step, a larger share never gives a smaller rounded draw, in
     either way of rounding.
+14. Continuous rounded values that are each within a hundredth of a step of their ticks get the same
+    fits and plots as the ticks themselves.
 
 ## Other rules
 - An observation with a count of 0, such as an empty bin, excludes no family and changes no fit.
@@ -37,6 +39,8 @@
   value, and so is a `:rounded` whose step is too fine for a float of its size.
 - The ends of a `:rounded` are worked out in floats, but it always includes its own number. For a
   discrete family, a rounded count stands for exactly the counts within half a step.
+- A rounded value that's a hundredth of a step from its tick but for rounding is within it, as 1.01 is
+  with a step of 1, and 0.67 with a step of 1/3.
 - AICc excludes a family unless there are two more observations than it has parameters.
 - A family with no most likely parameters is excluded as `:no_maximum`, as a normal is when every
   value is the same, and every discrete family is when all counts are 0, or its minimum.
@@ -69,7 +73,8 @@
 - If all that's below a point and all that's above it miss equally, the worst stretch is the side
   with fewer values.
 - A known minimum is compared with a value's ends as floats have them. So a `:rounded(0.1, 0.1)`, whose
-  top is 0.15000000000000002, straddles a minimum of 0.15.
+  top is 0.15000000000000002, straddles a minimum of 0.15. A `:rounded(0.3, 0.1)` is taken as
+  3 × 0.1, which is 0.30000000000000004, and so straddles a minimum of 0.35.
 - A moved family that only produces values above its minimum draws at least the next float. Its
   rounded draw may be the minimum itself, just as a lognormal's may be 0.
 - A rounded draw goes by the multiples as floats have them. With a step of 0.1, a quantile of 0.25 is

@@ -47,6 +47,8 @@ An `Observation` is a `value` and a `count`, which is 1 by default. `exact(value
 | `:bin(low, high)` | from low up to, but not including, high |
 | `:at_least(x)`, `:at_most(x)` | x or beyond |
 
+For continuous families, a rounded value that's within a hundredth of a step of a multiple of its step is taken as that multiple, everywhere. So 0.5833 with a step of 1/12 is fitted and plotted as 7/12, though an exclusion still names it as you passed it. A value that's further off, or whose step is too fine for it, stays as given.
+
 The candidates have to be all continuous or all discrete. `Kind.continuous.families()` and `Kind.discrete.families()` list the catalog.
 
 | Family | Parameters | Produces |
@@ -192,7 +194,7 @@ A rounded draw is never a negative zero, in either way of rounding. That it's a 
 
 `fit` fails just when your request has one of the problems under "What you pass". Which problem it names is only tested. In every report:
 - Each candidate comes back exactly once, ranked or excluded.
-- A family that can't produce some observation is excluded, naming the first such observation, and no other family is given that reason. That holds for every form of value, with or without a known minimum. A rounded value's ends are taken as floats compute them.
+- A family that can't produce some observation is excluded, naming the first such observation, and no other family is given that reason. That holds for every form of value, with or without a known minimum. A rounded value's ends are taken as floats compute them. For a continuous family it's only ever moved to a multiple whose range holds it. That this happens just within a hundredth of a step is only tested.
 - `:too_few_observations` is only given under AICc, to a family that doesn't have two more observations than parameters.
 - Each ranked family's score is its penalty less twice its log-likelihood, and the function that works out that likelihood is given your whole list.
 - Each ranked distribution has the minimum that you gave, or none if you asked for none. With an estimated one, just the families that start at 0 are moved.

@@ -1,10 +1,12 @@
 // What a caller knows about the values that they observed, and which families can produce them.
 import ./distribution { Finite }
 import ./family { Family, Kind }
+import ./ticks
 
 pub type Value =
   | exact(F64)
   // The true value was nearer to this one than to those a step away, and a half was rounded up.
+  // Continuous families take a value within a hundredth of a step of a multiple as that multiple.
   | rounded(value: F64, step: F64)
   // This includes both ends.
   | between(low: F64, high: F64)
@@ -60,10 +62,14 @@ pub fn flaw_of(observation: Observation) -> Flaw? {
 // The numbers from `low` to `high`, where either may be infinite.
 data Range { low: F64, high: F64, includes_high: Bool = true }
 
-fn range_of(value: Value) -> Range {
+fn range_of(value: Value, kind: Kind) -> Range {
   match value {
     :exact(x) => Range { low: x, high: x }
-    :rounded(x, step) => {
+    :rounded(given, step) => {
+      // Ticks that are a hair off would overlap by a sliver, and a continuous curve could pile both
+      // of their counts into it.
+      x = if kind == :continuous { ticks.snapped(given, step) } else { given }
+
       // If the step is too fine for a float of this size, either end may round to x itself, which
       // has to stay inside.
       high = x + step / 2.0
@@ -79,6 +85,7 @@ fn range_of(value: Value) -> Range {
 // Returns the lowest count that isn't below the range or the minimum. It may be above the range.
 fn Range.first_count(self, minimum: Finite = 0.0) -> F64 {
   claim result >= minimum
+  claim not (result < @low)
 
   prove if not @low.is_nan() { @low.ceil() >= @low }
   if @low > minimum { @low.ceil() } else { minimum.ceil() }
@@ -99,7 +106,7 @@ spec fn is_possible(family: Family, x: F64, minimum: Finite?) -> Bool {
   }
 }
 
-// Says whether x could be the true number behind what was recorded.
+// Says whether x could be the true count behind what was recorded.
 spec fn stands_for(value: Value, x: F64) -> Bool {
   match value {
     :exact(seen) => x == seen
@@ -126,7 +133,7 @@ pub fn can_produce(family: Family, value: Value, minimum: Finite? = none) -> Boo
       :at_least(_) => result
       :between(x, high) if x == high and x.is_finite() => result == is_possible(family, x, minimum)
       :rounded(x, step) if x.is_finite() and step > 0.0 =>
-        result == (is_possible(family, x, minimum) or x + step / 2.0 > start)
+        result == (is_possible(family, x, minimum) or ticks.snapped(x, step) + step / 2.0 > start)
       else => true
     }
   }
@@ -141,7 +148,7 @@ pub fn can_produce(family: Family, value: Value, minimum: Finite? = none) -> Boo
     if is_possible(family, x, minimum) { result }
   }
 
-  range = range_of(value)
+  range = range_of(value, family.kind())
   bottom = minimum else 0.0
 
   proof if value is :rounded(x, step) { rounding_keeps_value(x, step) }
@@ -180,7 +187,7 @@ proof fn rounding_keeps_value(x: F64, step: F64) {
 pub data Span { low: F64, high: F64, count: F64 }
 
 pub fn span_of(observation: Observation, kind: Kind) -> Span {
-  range = range_of(observation.value)
+  range = range_of(observation.value, kind)
   count = F64(observation.count)
   match kind {
     :continuous => Span { low: range.low, high: range.high, count }

@@ -89,3 +89,10 @@ expect span_of(Observation { value: :rounded(20.0, 10.0) }, :discrete)
 
 // Only the top of this range rounds to the value, which is the minimum.
 expect can_produce(:exponential, :rounded(1.0, 1.5e-16), 1.0)
+
+test "only continuous families take a rounded value as its tick" {
+  near = Observation { value: :rounded(20.05, 10.0) }
+  expect span_of(near, :continuous) == Span { low: 15.0, high: 25.0, count: 1.0 }
+  expect span_of(near, :discrete) == Span { low: 16.0, high: 26.0, count: 1.0 }
+  expect can_produce(:poisson, near.value, 25.0) and not can_produce(:exponential, near.value, 25.0)
+}

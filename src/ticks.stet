@@ -1,6 +1,7 @@
 // Rounds a number to a multiple of a step, which is a whole number times the step, as floats
 // multiply them.
 import ./distribution { Finite, Positive }
+import ./sample { rounding_error }
 
 // A half goes up, and so does a number that would otherwise go below the minimum. Returns x itself
 // if the step is too fine to change it, or floats can't hold the multiple.
@@ -22,6 +23,22 @@ pub fn nearest_multiple(x: F64, step: Positive, minimum: Finite? = none) -> F64 
 
   rounded = if (count * step).is_finite() { count * step } else { x }
   if rounded == 0.0 { 0.0 } else { rounded }
+}
+
+// Returns the multiple that's within a hundredth of a step of x, or else x itself.
+pub fn snapped(x: F64, step: F64) -> F64 {
+  claim identical(result, x) or any whole: F64 { whole == whole.floor() and result == whole * step }
+
+  // The number that was passed is one that the multiple stands for.
+  claim identical(result, x) or result - step / 2.0 <= x < result + step / 2.0
+
+  // The step may be too fine for x, or the multiple too large for a float.
+  multiple = (x / step).round() * step
+  if not (multiple - step / 2.0 <= x < multiple + step / 2.0) { return x }
+
+  // 0.33 and 0.67 are just a hundredth of a step from their thirds, so rounding mustn't decide.
+  distance = (x - multiple).abs() - min(rounding_error(x), step / 1e6)
+  if 100.0 * distance <= step { multiple } else { x }
 }
 
 fn nearest_count(x: F64, step: Positive) -> F64 {

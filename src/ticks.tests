@@ -82,3 +82,23 @@ test "rounding keeps numbers in order, also where floats run out" (seed: u64) {
     }
   }
 }
+
+test "a number is only snapped from within a hundredth of a step, however that was rounded" {
+  for (x, step, taken) in [
+    (1.009, 1.0, 1.0),
+    (-0.991, 1.0, -1.0),
+    (0.04, 5.0, 0.0),
+    (0.3, 0.1, 0.30000000000000004),
+    (1.01, 1.0, 1.0),
+    (2.01, 1.0, 2.0),
+    (0.33, 1.0 / 3.0, 1.0 / 3.0),
+    (0.67, 1.0 / 3.0, 2.0 / 3.0),
+    (1.010000000001, 1.0, 1.010000000001),
+    (1e14 + 0.015625, 1.0, 1e14 + 0.015625),
+    (3.466, 3e-17, 3.466),
+    (3.466, 5e-324, 3.466),
+    (F64.max_value(), 0.899e308, F64.max_value()),
+  ] {
+    expect snapped(x, step) == taken
+  }
+}

@@ -42,7 +42,12 @@ pub fn ends_of(value: Value, kind: Kind) -> (F64, F64) {
   past = if kind == :discrete { 1.0 } else { 0.0 }
   match value {
     :exact(x) => (x, x + past)
-    :rounded(x, step) => (x - step / 2.0, x + step / 2.0)
+    :rounded(given, step) => {
+      ticks = (given / step + 0.5).floor()
+      is_on_tick = kind == :continuous and (given / step - ticks).abs().round_to(12) <= 0.01
+      x = if is_on_tick { ticks * step } else { given }
+      (x - step / 2.0, x + step / 2.0)
+    }
     :between(low, high) => (low, if past > 0.0 { high.floor() + past } else { high })
     :bin(low, high) => (low, high)
     :at_least(x) => (x, F64.infinity())
@@ -58,7 +63,10 @@ pub fn Model.chance(self, value: Value) -> F64 {
     :between(low, high) if is_discrete => @share(low, high.floor() + 1.0)
     :between(low, high) => if low == high { @density(low) } else { @share(low, high) }
     :bin(low, high) => @share(low, high)
-    :rounded(x, step) => @share(x - step / 2.0, x + step / 2.0)
+    :rounded(_, _) => {
+      (low, high) = ends_of(value, @family.kind())
+      @share(low, high)
+    }
     :at_least(x) => @share(x, F64.infinity())
     :at_most(x) => @chance(:between(-F64.infinity(), x))
   }
