@@ -1,0 +1,55 @@
+// A range's probability has to keep its digits, however narrow the range is. The searches allow
+// for little rounding error, and take many times as long if there's more.
+import math
+import random
+import ../distfit { Distribution }
+import ../src/helpers { seen, typical }
+import ../src/likelihood { log_likelihood }
+import ./textbook { Model, model_of }
+
+// Integrates the textbook's density, by Gauss's three-point rule on each of many slices.
+fn slow_share(model: Model, low: F64, high: F64) -> F64 {
+  (slice, offset) = ((high - low) / 400.0, F64(0.15).sqrt())
+  parts = List.filled_by(400, at => {
+    [(-offset, 5.0), (0.0, 8.0), (offset, 5.0)].sum(((shift, weight)) => {
+      weight / 18.0 * model.chance(:exact(low + (F64(at) + 0.5 + shift) * slice))
+    })
+  })
+
+  slice * math.exact_sum(parts)
+}
+
+test "a range of any width has the integral of its density, to 13 digits" (seed: u32) {
+  var rng = random.new(seed)
+  bases = typical + [Distribution.gamma(0.3, 2.0), :weibull(0.5, 3.0), :lognormal(1.0, 2.0)]
+  for base in bases.filter(each => each.family().kind() == :continuous) {
+    is_cut = base.family().support == :any_number and rng.below(2) == 0
+    distribution: Distribution = if is_cut {
+      :cut_off(base, base.quantile(rng.float()))
+    } else {
+      base
+    }
+
+    tail = F64(1e-6).pow(rng.float())
+    low = distribution.quantile([tail, 1.0 - tail][rng.below(2)])
+    widest = if base.family().support == :any_number { 1.0 } else { low / 2.0 }
+    high = low + widest * F64(1e-12).pow(rng.float().powi(3))
+
+    expected = slow_share(model_of(distribution), low, high).ln()
+    expect log_likelihood(distribution, [seen(:bin(low, high))]).is_near(expected, 1e-13)
+  }
+}
+
+test "a range of any number of counts has the sum of their probabilities" (seed: u32) {
+  var rng = random.new(seed)
+  mean = F64(1e7).pow(rng.float())
+  dispersion = [0.0, 1.0, 5.0 * F64(1e-7).pow(rng.float())][rng.below(3)]
+  distribution = Distribution.moved(:negative_binomial(mean, dispersion), F64(rng.below(40)))
+  low = distribution.quantile(rng.float())
+  width = Int(F64(3000).pow(rng.float()).ceil())
+
+  // Each count's own probability has an error that grows with the square root of the mean.
+  error = 1e-13 + 2e-15 * min(mean, 1.0 / dispersion).sqrt()
+  expected = math.exact_sum(List.filled_by(width, at => distribution.density(low + F64(at)))).ln()
+  expect log_likelihood(distribution, [seen(:bin(low, low + F64(width)))]).is_near(expected, error)
+}
