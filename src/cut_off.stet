@@ -46,6 +46,16 @@ pub fn CutOff.tails(self, x: F64) -> Tails {
   tails_from_below(ln_below + ln_complement(@sides.ln_below - ln_below) - @sides.ln_above)
 }
 
+pub fn CutOff.ln_narrow(self, low: F64, width: F64) -> F64? {
+  if low < @minimum { return none }
+  if @start <= 0.0 { return (try @whole.ln_narrow(low, width)) - @sides.ln_above }
+
+  reach = width / @whole.scale / 2.0
+  distance = @distance_to(low) + reach
+  height = try @whole.curve.mean_height(@start + distance, reach)
+  @whole.curve.ln_density_ratio(@start, distance) - @ln_mills + (2.0 * reach * height).ln()
+}
+
 fn CutOff.distance_to(self, x: F64) -> F64 { (x - @minimum) / @whole.scale }
 
 fn CutOff.tails_near_minimum(self, x: F64) -> Tails {

@@ -283,6 +283,18 @@ fn Form.tails(self, x: F64) -> Tails {
   }
 }
 
+// Returns the logarithm of the probability of a range, or none unless it's so narrow that the
+// density changes little across it.
+pub fn Form.ln_narrow(self, low: F64, width: F64) -> F64? {
+  match self {
+    :placed(placed) => placed.ln_narrow(low, width)
+    :gamma(shape, mean) if low > 0.0 => special.gamma_ln_narrow(shape, low, width, mean)
+    :gamma(_, _) => none
+    :counting(_) => none
+    :cut_off(curve) => curve.ln_narrow(low, width)
+  }
+}
+
 // This compares the smaller tail, which is the more accurate.
 fn has_below(tails: Tails, share: Share) -> Bool {
   if share <= 0.5 { tails.ln_below >= share.ln() } else { tails.ln_above <= (-share).log1p() }

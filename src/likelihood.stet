@@ -35,6 +35,12 @@ pub fn ln_probability(formula: Formula, low: F64, high: F64) -> F64 {
     return counting.ln_mass(low - formula.origin)
   }
 
+  // A narrow range's two tails share most of their digits. Their difference would have far more
+  // rounding error than the searches allow for, and they'd spend their time chasing it.
+  if formula.form.ln_narrow(low - formula.origin, high - low) is some(ln_narrow) {
+    return ln_narrow
+  }
+
   // The probability is the difference of two tails, and the smaller pair has more digits to give.
   (start, end) = (formula.tails(low), formula.tails(high))
   (outer, inner) = if end.ln_below < start.ln_above {
@@ -45,7 +51,8 @@ pub fn ln_probability(formula: Formula, low: F64, high: F64) -> F64 {
 
   if outer == ln_zero { return ln_zero }
   if outer - inner < 1e-4 {
-    // The tails share most of their digits, so the density does better, unless it's far from flat.
+    // Even a wide range's tails can share most of their digits, under a far wider curve. Then the
+    // density does better, unless it's far from flat.
     (ln_integral, tilt) = integrate(formula, low, high)
     if tilt < 0.01 or outer - inner < 1e-12 { return ln_integral }
   }

@@ -1,6 +1,7 @@
 // The special functions behind the distributions. They work in logarithms, so that an observation
 // far out in a tail gets a tiny probability, and isn't mistaken for one that can't happen.
 import math { tau }
+import ./arc { Arc }
 
 // The logarithms of the probabilities on the two sides of a point. Each is kept, because a tiny one
 // can't be recovered by subtracting the other from 1.
@@ -95,6 +96,17 @@ pub fn deviance(x: F64, y: F64) -> F64 { x / y - 1.0 - ln_ratio(x, y) }
 // a is large, so this uses Loader's form.
 pub fn gamma_ln_kernel(a: F64, x: F64, mean: F64) -> F64 {
   0.5 * a.ln() - ln_sqrt_tau - stirling_error(a) - a * deviance(x, mean)
+}
+
+// Returns the logarithm of the probability of a range above 0, or none unless it's narrow.
+pub fn gamma_ln_narrow(shape: F64, low: F64, width: F64, mean: F64) -> F64? {
+  middle = low + width / 2.0
+  (skew, ratio) = (width / middle / 2.0, middle / mean)
+  if skew < F64.smallest_normal() { return none }
+
+  slope = (shape * (1.0 - ratio) - 1.0) * skew
+  height = try Arc { slope, bend: shape * ratio * skew * skew, skew }.mean_height()
+  gamma_ln_kernel(shape, middle, mean) + (2.0 * skew * height).ln()
 }
 
 // Below this shape, a lower tail is so near 1 that its logarithm would be lost in rounding, and the

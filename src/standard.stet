@@ -1,5 +1,6 @@
 // Most continuous families are a standard curve that's shifted and stretched, either along the
 // values or along their logarithms.
+import ./arc { Arc }
 import ./special { Tails }
 
 pub type Curve = normal | logistic | largest_extreme | smallest_extreme
@@ -55,6 +56,39 @@ pub fn Curve.ln_mills_ratio(self, z: F64) -> F64 {
   }
 }
 
+// A range that's shorter than this on a standard curve is narrow.
+const narrow_length = 0.2
+
+// Returns the mean density within `reach` of z, divided by that at z. Returns none unless that
+// range is narrow, and the density changes little across it.
+pub fn Curve.mean_height(self, z: F64, reach: F64) -> F64? {
+  if not (F64.smallest_normal() < reach < narrow_length / 2.0) { return none }
+  match self {
+    :normal => Arc { slope: -z * reach, bend: reach * reach }.mean_height()
+    :logistic => {
+      (sinh, cosh_less_one) = hyperbolic(reach)
+      sinh / reach / (1.0 + cosh_less_one / (1.0 + z.cosh()))
+    }
+    :largest_extreme => smallest_extreme_mean_height(-z, reach)
+    :smallest_extreme => smallest_extreme_mean_height(z, reach)
+  }
+}
+
+fn smallest_extreme_mean_height(z: F64, reach: F64) -> F64? {
+  hazard = z.exp()
+  if not (F64.smallest_normal() < hazard * reach < 0.25) { return none }
+
+  (sinh, cosh_less_one) = hyperbolic(reach)
+  (-hazard * cosh_less_one).exp() * (hazard * sinh).sinh() / (hazard * reach)
+}
+
+// Returns sinh(x) and cosh(x) - 1, which keep their digits when x is tiny.
+fn hyperbolic(x: F64) -> (F64, F64) {
+  growth = x.expm1()
+  cosh_less_one = growth * growth / (2.0 * (growth + 1.0))
+  (growth - cosh_less_one, cosh_less_one)
+}
+
 fn Curve.quantile(self, share: F64) -> F64 {
   match self {
     :normal => special.normal_quantile(share)
@@ -78,6 +112,18 @@ pub fn Placed.ln_density(self, x: F64) -> F64 {
 pub fn Placed.tails(self, x: F64) -> Tails {
   if @axis == :linear { return @curve.tails((x - @location) / @scale) }
   if x <= 0.0 { special.all_above } else { @curve.tails((x.ln() - @location) / @scale) }
+}
+
+pub fn Placed.ln_narrow(self, low: F64, width: F64) -> F64? {
+  // This turns a wide range away before it has cost any logarithms.
+  is_linear = @axis == :linear
+  if not (width < narrow_length * @scale * (if is_linear { 1.0 } else { low })) { return none }
+
+  (start, length) = if is_linear { (low, width) } else { (low.ln(), (width / low).log1p()) }
+  reach = length / @scale / 2.0
+  z = (start - @location) / @scale + reach
+  height = try @curve.mean_height(z, reach)
+  @curve.ln_density(z) + (2.0 * reach * height).ln()
 }
 
 pub fn Placed.quantile(self, share: F64) -> F64 {
