@@ -290,7 +290,7 @@ pub fn Form.ln_narrow(self, low: F64, width: F64) -> F64? {
     :placed(placed) => placed.ln_narrow(low, width)
     :gamma(shape, mean) if low > 0.0 => special.gamma_ln_narrow(shape, low, width, mean)
     :gamma(_, _) => none
-    :counting(_) => none
+    :counting(counting) => counting.ln_narrow(low, width)
     :cut_off(curve) => curve.ln_narrow(low, width)
   }
 }

@@ -49,7 +49,11 @@ test "a range of any number of counts has the sum of their probabilities" (seed:
   width = Int(F64(3000).pow(rng.float()).ceil())
 
   // Each count's own probability has an error that grows with the square root of the mean.
-  error = 1e-13 + 2e-15 * min(mean, 1.0 / dispersion).sqrt()
+  var error = 1e-13 + 2e-15 * min(mean, 1.0 / dispersion).sqrt()
+
+  // A large Poisson's wide range comes from Temme's expansion, which is smooth but has 11 digits.
+  if dispersion == 0.0 and mean > 9500.0 and F64(width) > mean.sqrt() / 10.0 { error = 1e-11 }
+
   expected = math.exact_sum(List.filled_by(width, at => distribution.density(low + F64(at)))).ln()
   expect log_likelihood(distribution, [seen(:bin(low, low + F64(width)))]).is_near(expected, error)
 }
