@@ -214,3 +214,11 @@ test "a draw as recorded refuses a bad step too" {
   drawn: F64? = tasks.isolated(() => distribution.recorded_quantile(0.5, step)) catch _ { none }
   expect (drawn is not none) == (distribution == waits and step == 2.5)
 }
+
+test "writing minutes as hours doesn't lose the first tick" {
+  hours = Distribution.moved(:exponential(5.0 / 60.0), 25.0 / 60.0)
+  expect draws(hours, [0.1, 0.39, 0.4], 5.0 / 60.0) == [25.0 / 60.0, 25.0 / 60.0, 0.5]
+  expect draws(:moved(:exponential(0.3), 0.9), [0.1], 0.3) == [0.9]
+  expect recorded(:moved(:exponential(0.3), 0.9), [0.1], 0.3) == [0.8999999999999999]
+  expect draws(:moved(:exponential(0.3), 0.9001), [0.1], 0.3) == [1.2]
+}
