@@ -222,3 +222,21 @@ test "writing minutes as hours doesn't lose the first tick" {
   expect recorded(:moved(:exponential(0.3), 0.9), [0.1], 0.3) == [0.8999999999999999]
   expect draws(:moved(:exponential(0.3), 0.9001), [0.1], 0.3) == [1.2]
 }
+
+test "a change of unit draws the same ticks, and none below the minimum" (seed: u32) {
+  var rng = random.new(seed)
+  per_unit = [3.0, 7.0, 10.0, 60.0, 1000.0, 3600.0, 0.3048, 1e-9][rng.below(8)]
+  step = F64(1 + rng.below(30))
+  minimum = F64(rng.below(200) - 50) * step + [0.0, 0.0, 0.001][rng.below(3)]
+  shares = List.filled_by(10, _ => rng.float()).sorted()
+  choice = each(0..3)
+  [before, after] = [1.0, per_unit].map(divisor => {
+    (lowest, tick) = (minimum / divisor, step / divisor)
+    base = [Distribution.exponential(tick), :weibull(0.7, tick), :normal(lowest, tick)][choice]
+    drawn = draws(with_minimum(base, lowest), shares, tick)
+    expect drawn.is_sorted() and drawn[0] >= lowest
+    drawn.map(x => (x / tick).round_to(9))
+  }) else panic("there are two units")
+
+  expect after == before
+}
