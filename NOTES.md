@@ -24,7 +24,8 @@
     the draw as it would be recorded. It gives such values no probability.
 11. No minimum from 0 to the ceiling, given as known, makes a moved family more likely than its
     estimated one does.
-12. A rounded draw is a multiple of my step, wherever floats allow it.
+12. A rounded draw is a multiple of my step, wherever floats allow it. A continuous distribution's
+    minimum counts as one if a multiple is under it only by rounding.
 13. With the same distribution and step, a larger share never gives a smaller rounded draw, in
     either way of rounding.
 14. Continuous rounded values that are each within a hundredth of a step of their ticks get the same
@@ -78,8 +79,7 @@
 - A moved family that only produces values above its minimum draws at least the next float. Its
   rounded draw may be the minimum itself, just as a lognormal's may be 0.
 - A rounded draw goes by the multiples as floats have them. With a step of 0.1, a quantile of 0.25 is
-  nearer to 0.2 than to 0.30000000000000004. With a step of 0.3, a minimum of 0.9 rules out the
-  multiple 0.8999999999999999.
+  nearer to 0.2 than to 0.30000000000000004.
 - A step is too fine for a quantile if adding it to the quantile's absolute value changes nothing.
 - Where a cut-off family or an estimated minimum has two peaks within the drop, an interval takes in
   both, and the dip between them.

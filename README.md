@@ -168,6 +168,7 @@ fn main() {
 - The step has to be finite and above 0, and for a discrete distribution a whole number.
 - A half goes up, as in a `:rounded` observation, so -2.5 gives -2 with a step of 1.
 - If the nearest multiple is below the minimum, as 30 is here, `rounded_quantile` gives the next one. That raises the draws' mean, unless your minimum is itself a multiple.
+- If a multiple is under a continuous distribution's minimum only by rounding (a few parts in 1e15), `rounded_quantile` gives the minimum itself in its place. So with a step of 0.3, a minimum of 0.9 is drawn as 0.9, and recorded as 0.8999999999999999.
 - A draw may be 0, or the minimum itself, even for a lognormal. It's never a negative zero.
 - If floats can't hold the multiple, or the step is too fine to change a number of that size, you get the quantile.
 - A larger share never gives a smaller draw. A normal's or a lognormal's quantile can fall in its last digits as the share rises, and where that would put two draws out of order, one takes the other's value.

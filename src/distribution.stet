@@ -154,7 +154,8 @@ pub fn Distribution.quantile(self, share: Share) -> F64 {
 
 // Returns the multiple of `step` that's nearest to the quantile, where a half goes up. If floats
 // can't hold that multiple, or the step is too fine to change the quantile, it isn't rounded.
-// A multiple that's below the distribution's minimum gives way to the next one, and a larger share
+// A multiple that's below the distribution's minimum gives way to the next one, or to a
+// continuous distribution's minimum itself if they differ only by rounding. A larger share
 // never gives a smaller answer.
 pub fn Distribution.rounded_quantile(self, share: Share, step: Positive) -> F64 {
   require @can_step_by(step), "A discrete distribution's step has to be a whole number."
@@ -216,7 +217,7 @@ fn Distribution.rounded_at(self, place: u64, step: Positive, lowest: Finite?) ->
   claim not identical(result, -0.0)
 
   share = F64.from_bits(place).clamp(5e-324, F64(1).nextafter(0.0))
-  ticks.nearest_multiple(@quantile(share), step, lowest)
+  ticks.nearest_multiple(@quantile(share), step, lowest, @family().kind())
 }
 
 // How a distribution's probabilities are worked out. The form measures values from `origin`.

@@ -1,16 +1,29 @@
 // Rounds a number to a multiple of a step, which is a whole number times the step, as floats
 // multiply them.
 import ./distribution { Finite, Positive }
-import ./sample { rounding_error }
+import ./family { Kind }
+import ./sample { hair, rounding_error }
 
-// A half goes up, and so does a number that would otherwise go below the minimum. Returns x itself
-// if the step is too fine to change it, or floats can't hold the multiple.
-pub fn nearest_multiple(x: F64, step: Positive, minimum: Finite? = none) -> F64 {
+// A half goes up, and so does a number that would otherwise go below the minimum. But a multiple
+// that's only below it by rounding gives the minimum itself. Returns x if the step is too fine to
+// change it, or floats can't hold the multiple.
+pub fn nearest_multiple(
+  x: F64,
+  step: Positive,
+  minimum: Finite? = none,
+  kind: Kind = :continuous,
+) -> F64 {
   proved require if minimum is some(lowest) { not (x < lowest) }
 
   claim if minimum is some(lowest) { not (result < lowest) }
   claim not identical(result, -0.0)
-  claim identical(result, x) or any whole: F64 { whole == whole.floor() and result == whole * step }
+  claim identical(result, x) or any whole: F64 {
+    whole == whole.floor()
+      and (result == whole * step
+        or (result == minimum
+          and whole * step < result
+          and result - whole * step <= hair(kind, result)))
+  }
 
   if not (x.abs() + step > x.abs()) { return x }
 
@@ -18,6 +31,7 @@ pub fn nearest_multiple(x: F64, step: Positive, minimum: Finite? = none) -> F64 
   while minimum is some(lowest) and -F64.infinity() < count * step < lowest {
     invariant count == count.floor()
 
+    if lowest - count * step <= hair(kind, lowest) { return lowest }
     count = whole_after(count)
   }
 

@@ -83,7 +83,8 @@ test "a multiple that's below the minimum gives way to the next one" {
   expect draws(:moved(waits, 31.0), [0.01, 0.5, 0.95], 5.0) == [35.0, 35.0, 45.0]
   expect draws(:moved(:poisson(2.0), 1.0), [0.01, 0.9999], 6.0) == [6.0, 12.0]
   expect draws(fit_jobs(:exponential, :estimated), [0.01], 5.0) == [35.0]
-  expect draws(:moved(waits, 0.9), [0.001], 0.3) == [1.2]
+  expect draws(:moved(waits, 0.90000000000001), [0.001], 0.3) == [1.2]
+  expect draws(:moved(orders, 3e15 + 1.0), [1e-9], 6.0) == [3e15 + 6.0]
   expect Distribution.cut_off(:normal(0.0, 9.0), -4.0).rounded_quantile(0.01, 5.0).bits() == 0
 }
 
@@ -113,7 +114,10 @@ test "a rounded draw is the nearest multiple that the minimum allows" (seed: u64
     expect distribution.recorded_quantile(share, step)
       == multiples.min_by(multiple => (multiple - quantile).abs())
 
-    allowed = multiples.filter(multiple => multiple >= minimum)
+    // Any real gap here is at least a tenth.
+    allowed = multiples
+      .filter(multiple => multiple > minimum - 1e-9)
+      .map(multiple => max(multiple, minimum))
     expect distribution.rounded_quantile(share, step)
       == allowed.min_by(multiple => (multiple - quantile).abs())
   }
