@@ -14,12 +14,14 @@ pub fn Arc.is_gentle(self) -> Bool {
 pub fn Arc.mean_height(self) -> F64? {
   if not @is_gentle() { return none }
 
-  var odd = 0.0, even = 1.0, power = 0.0, total = 1.0
-  while odd.abs() + even.abs() > 1e-16 {
+  // The terms soon shrink tenfold each, so this many are more than enough.
+  var odd = 0.0, even = 1.0, total = 1.0
+  for terms in 0..40 by 2 {
+    power = F64(terms)
     odd = ((@slope - @skew * power) * even - @bend * odd) * (1.0 / (power + 1.0))
     even = ((@slope - @skew * (power + 1.0)) * odd - @bend * even) * (1.0 / (power + 2.0))
-    power += 2.0
-    total += even / (power + 1.0)
+    total += even / (power + 3.0)
+    if odd.abs() + even.abs() <= 1e-16 { break }
   }
 
   total

@@ -93,12 +93,14 @@ fn Counting.ln_mass_ratio(self, count: F64, distance: F64) -> F64 {
   start = count - 0.5
   (a, b) = (-distance / (start + 1.0 / @dispersion), -distance / (start + 1.0))
 
-  // `gap` is b^n - a^n, which would lose its digits if it were found by subtracting.
+  // `gap` is b^n - a^n, which would lose its digits if it were found by subtracting. It shrinks
+  // about tenfold each time, so this many terms are more than enough.
   first_gap = @curvature(start) * distance
-  var total = @growth_after(start).log1p(), gap = first_gap, b_power = b, n = 1.0
-  while (gap * distance).abs() > 1e-15 {
-    total += gap / (n * (n + 1.0))
-    (gap, b_power, n) = (a * gap + b_power * first_gap, b_power * b, n + 1.0)
+  var total = @growth_after(start).log1p(), gap = first_gap, b_power = b
+  for n in 1..40 {
+    if (gap * distance).abs() <= 1e-15 { break }
+    total += gap / F64(n * (n + 1))
+    (gap, b_power) = (a * gap + b_power * first_gap, b_power * b)
   }
 
   total * distance + (@curvature(start) - @curvature(start + distance)) / 24.0
