@@ -1,10 +1,10 @@
 # Notes
 
 ## Open questions
-- A normal's or a lognormal's quantile can fall in its last digits as the share rises, so its nearest
-  multiple can fall by a whole step. The quantile has to keep its answers, so on just those shares
-  rule 13 wins, and the draw is that of a share beside it, even if the step is too fine to round by.
-  May the quantile's last digits change instead?
+- A tick is a multiple as floats have it, so `:rounded(0.3, 0.1)` is taken as 0.30000000000000004, and
+  its top is a hair above 0.35. A known minimum of 0.35 then excludes no family, and can pick the
+  wrong winner. That follows from rule 14 and from comparing a known minimum in floats. Should a
+  tick's top that's above a known minimum only by rounding count as on it?
 
 ## Rules that must always hold
 1. A family that can't produce one of my observations is never ranked, and I'm told which
@@ -23,7 +23,7 @@
 10. A distribution that has a minimum never draws a value below it, rounded or not, unless I ask for
     the draw as it would be recorded. It gives such values no probability.
 11. No minimum from 0 to the ceiling, given as known, makes a moved family more likely than its
-    estimated one does.
+    estimated one does, unless it's within rounding of a range's end.
 12. A rounded draw is a multiple of my step, wherever floats allow it. A continuous distribution's
     minimum counts as one if a multiple is under it only by rounding.
 13. With the same distribution and step, a larger share never gives a smaller rounded draw, in
@@ -74,12 +74,13 @@
 - If all that's below a point and all that's above it miss equally, the worst stretch is the side
   with fewer values.
 - A known minimum is compared with a value's ends as floats have them. So a `:rounded(0.1, 0.1)`, whose
-  top is 0.15000000000000002, straddles a minimum of 0.15. A `:rounded(0.3, 0.1)` is taken as
-  3 × 0.1, which is 0.30000000000000004, and so straddles a minimum of 0.35.
+  top is 0.15000000000000002, straddles a minimum of 0.15.
 - A moved family that only produces values above its minimum draws at least the next float. Its
   rounded draw may be the minimum itself, just as a lognormal's may be 0.
 - A rounded draw goes by the multiples as floats have them. With a step of 0.1, a quantile of 0.25 is
   nearer to 0.2 than to 0.30000000000000004.
+- Where a quantile's last digits fall as the share rises, rule 13 gives a draw the value of a share
+  beside it, even if the step is too fine to round by. The plain quantile keeps its digits.
 - A step is too fine for a quantile if adding it to the quantile's absolute value changes nothing.
 - Where a cut-off family or an estimated minimum has two peaks within the drop, an interval takes in
   both, and the dip between them.

@@ -47,7 +47,7 @@ An `Observation` is a `value` and a `count`, which is 1 by default. `exact(value
 | `:bin(low, high)` | from low up to, but not including, high |
 | `:at_least(x)`, `:at_most(x)` | x or beyond |
 
-For continuous families, a rounded value that's within a hundredth of a step of a multiple of its step is taken as that multiple, everywhere. So 0.5833 with a step of 1/12 is fitted and plotted as 7/12, though an exclusion still names it as you passed it. A value that's further off, or whose step is too fine for it, stays as given.
+For continuous families, a rounded value that's within a hundredth of a step of a multiple of its step is taken as that multiple, everywhere. So 0.5833 with a step of 1/12 is fitted and plotted as 7/12, though an exclusion still names it as you passed it. A value that's further off, or whose step is too fine for it, stays as given. Values that are further off their ticks, such as 5-minute ticks in hours to two decimals, can still give the wrong winner and plots, so round them again first.
 
 The candidates have to be all continuous or all discrete. `Kind.continuous.families()` and `Kind.discrete.families()` list the catalog.
 
@@ -85,7 +85,7 @@ A `Report` has a `ranking` of fits, best first, and the families that were `excl
 
 A ranking only compares the candidates, so look at the best one's plots before you rely on it.
 
-Time grows with the number of different observations. All eight continuous families take about 2 seconds for a million rounded values, 7 for 100,000 different exact ones and 90 for a million. Ranges that all differ take about six times as long as exact values.
+Time grows with the number of different observations. All eight continuous families take about a second for a million values on a thousand ticks, 5 seconds for 100,000 different exact values, and a minute for a million. Ranges that all differ take two or three times as long as exact values if they're narrow, which is under about a tenth of the values' standard deviation, and six times if they're wide.
 
 ## Values that have a minimum
 A job may take at least its 30 minutes of setup, and a batch holds at least one item. Give that minimum, or have it estimated. A fit's distribution, worst stretch and plots stay in your own units.
@@ -134,17 +134,31 @@ Half take under 34.1
 
 You can build a `:moved` or `:cut_off` distribution yourself, from a base of the right family that has no minimum yet. `minimum()` returns its minimum, and `parameters()` just its base's.
 
-All eight continuous families take about 6 seconds with an estimated minimum on 5,000 different exact values, and a minute on 50,000, or on 5,000 different ranges. A known minimum takes two or three times as long as none.
+A known minimum takes two or three times as long as none. With an estimated one, all the families of a kind take about this long:
+
+| Observations | Seconds |
+|-|-:|
+| 5,000 different exact values | 6 |
+| 50,000 of them | 65 |
+| 5,000 weights of about 500 g, rounded to the milligram, or other very narrow ranges | 20 |
+| 5,000 different ranges that are each a tenth of a standard deviation wide | 35 |
+| 5,000 different ranges that are each nearly a standard deviation wide | 115 |
+| 1,000 long-tailed job times in whole seconds | 3 |
+| 365 counts of about a million, rounded to 10 | 1 |
+
+A known minimum is compared with values and ends as floats have them. One that's a hair under the smallest exact value, or under a range's top, can pick the wrong winner: `:rounded(0.3, 0.1)` ends a hair above 0.35. If it's within rounding of a range's end, it may also beat the estimated minimum.
 
 An estimated minimum has limits:
 - The tenth is a convention. A likelihood can grow without end as the minimum nears an exact value, so when the estimate is on the ceiling, the tenth decides its score.
 - Intervals near the ceiling are rough, and may not hold the true value as often as your confidence says.
 - Coarse bins say little about the minimum. Its interval may then run all the way from 0 to the ceiling.
+- A family whose peak is too near the ceiling for floats is excluded as `:beyond_precision`. It may still fit with a known minimum.
+- Values that were meant to be equal, but differ by more than that millionth, can still pick the wrong winner. Round them again first.
 
 ## Drawing in ticks or packs
 `rounded_quantile(share, step)` is the multiple of your step that's nearest to `quantile(share)`, for any distribution. A multiple is a whole number times the step, as floats multiply them, so ticks are counted from 0.
 
-`recorded_quantile(share, step)` is the same draw as it would be recorded. The two only differ where the nearest multiple is below the distribution's minimum.
+`recorded_quantile(share, step)` is the same draw as it would be recorded. It's the nearest multiple even if that's below the distribution's minimum, and every other rule here applies to both.
 - Use `rounded_quantile` when the minimum is a limit that your simulation relies on, such as a batch of at least one item. It never draws below it.
 - Use `recorded_quantile` when the draws should look like your records, above all after you fit `:rounded` values with an estimated minimum. That minimum is often above your lowest tick, which `rounded_quantile` would then never draw.
 
@@ -232,6 +246,9 @@ Other tests check that:
 - A family that includes a simpler one is never more than 2 behind it by AIC. With an estimated minimum, that's tried on one histogram, and NOTES.md has an exception.
 - Values on a grid get one histogram bar for each step, whatever the unit.
 - Rounding to a step agrees with a search of the multiples, for tiny and huge steps. Rounded draws stay in order for neighboring shares, and fitting up to a million of them as `:rounded` values gives their distribution back.
+- Values within a hundredth of a step of their ticks get the ticks' own fits and plots, and values that are a hair above the smallest don't change a score.
+- A narrow range's probability keeps its digits, and the weights, job times and counts above take at most 20 times as long as they would as exact values.
+- A draw as recorded gives each observed tick the share that its fit does, and a change of unit draws the same ticks.
 - A small fit finishes with any options that are in range.
 - A pile is found among thousands of values, and the true family among up to a million.
 - The cumulative and quantile plots match examples, the Kaplan-Meier estimate, and a slow model of which ranges are kept whole. Their observed side is the same for every family.
