@@ -74,6 +74,13 @@ test "a count on a histogram's edge is in the bin above it, and no other" {
     == :cannot_produce(0, :bin(-1.0, 0.0))
 }
 
+test "a range with equal ends is an exact value, and one with no top is a lower limit" {
+  ranges = [seen(:between(3.0, 3.0)), seen(:exact(5.0)), seen(:between(4.0, F64.infinity()))]
+  best = fit(ranges, [:exponential]).ranking[0]
+  expect best.parameters[0].estimate.round_to(3) == 6.0 and best.score.round_to(3) == 13.167
+  expect best == fit(exact([3.0, 5.0]) + [seen(:at_least(4.0))], [:exponential]).ranking[0]
+}
+
 test "a candidate that's named twice is ranked once" {
   expect ranked_families(fit(exact([1.0, 2.0]), [:gamma, :gamma])) == [:gamma]
 }

@@ -1,4 +1,6 @@
 import random
+import sim
+import tasks
 import ./helpers { agrees, typical }
 
 const continuous: List<Distribution> = [
@@ -123,6 +125,14 @@ test "a moved distribution is its base, measured from the minimum" {
   }
 
   for share in [0.001, 0.5, 0.999] { expect moved.quantile(share) == 30.0 + base.quantile(share) }
+}
+
+test "only a discrete distribution's minimum has to be a whole number from 0 up" {
+  sim.allow_panics(1)
+  counts = Distribution.moved(:poisson(2.0), each(1.5, -1.0))
+  median: F64? = tasks.isolated(() => counts.quantile(0.5)) catch _ { none }
+  expect median is none
+  expect Distribution.moved(:exponential(2.0), -1.5).quantile(0.5).round_to(4) == -0.1137
 }
 
 test "rounding doesn't make a family draw a minimum that it can't produce" {

@@ -139,6 +139,12 @@ test "AICc needs one more observation for an estimated minimum" {
     == [16.0, 16.0]
 }
 
+test "BIC charges for an estimated minimum, and not for a known one" {
+  (minimum, score) = each((Minimum.known(30.0), 27.704), (Minimum.estimated, 27.329))
+  report = distfit.fit(jobs, [:exponential], Options { criterion: :bic, minimum })
+  expect report.ranking[0].score.round_to(3) == score
+}
+
 test "an estimated minimum may be inside the first bin" {
   edges = [30.0, 32.0, 34.0, 36.0, 40.0, 45.0, 50.0, infinity]
   fit = fit_one(:weibull, distfit.histogram(edges, [10, 32, 38, 60, 40, 14, 6]), :estimated)

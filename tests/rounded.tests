@@ -189,6 +189,13 @@ test "a draw as it would be recorded may be below the minimum" {
   expect draws(batches, [0.1], 6.0) == [6.0] and recorded(batches, [0.1], 6.0) == [0.0]
 }
 
+test "a cut-off distribution's draw may be recorded below a negative minimum" {
+  cut = Distribution.cut_off(:normal(0.0, 9.0), -4.0)
+  shares = [0.01, 0.5]
+  expect shares.map(share => cut.quantile(share).round_to(3)) == [-3.833, 3.815]
+  expect recorded(cut, shares, 5.0) == [-5.0, 5.0] and draws(cut, shares, 5.0) == [0.0, 5.0]
+}
+
 test "each observed tick is drawn as recorded, at just the shares that the fit gives it" (
   seed: u32,
 ) {
