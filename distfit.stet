@@ -4,6 +4,7 @@
 pub module
 
 import ./src/criterion
+import ./src/cut_off_fit
 import ./src/distribution
 import ./src/estimate { Estimate, NoEstimate, estimate }
 import ./src/family
@@ -326,6 +327,8 @@ fn Study.most_likely(self, candidate: Family) -> (Estimate, List<Parameter>) fai
   }
 
   surface = Surface.new(candidate, @sample, @options.minimum.given())
+  if surface.is_cut_off() { return cut_off_fit.most_likely(surface, @options.confidence) }
+
   found = estimate(surface)
   (found, intervals.parameters_of(surface, found, @options.confidence))
 }

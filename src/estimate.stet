@@ -1,8 +1,9 @@
-// Finds a family's most likely parameters, or why it has none.
+// Finds a family's most likely parameters, or why it has none. A family that's cut off at a
+// minimum has a search of its own, in cut_off_fit.stet.
 import ./distribution { Distribution, Positive }
 import ./family { Family }
 import ./observation { Span }
-import ./search { Peak, Plateau, Search, maximize, maximize_among, maximize_beside, noise_at }
+import ./search { maximize, noise_at }
 import ./surface { Coordinate, Summit, Surface }
 
 pub type NoEstimate = no_maximum | beyond_precision
@@ -15,6 +16,8 @@ pub const max_noise = 0.1
 
 // The family has to be able to produce each of the sample's spans.
 pub fn estimate(surface: Surface) -> Estimate fails NoEstimate {
+  require not surface.is_cut_off()
+
   claim if succeeds { result.distribution.family() == surface.family }
   claim if succeeds { result.distribution.minimum() == surface.minimum }
 
@@ -33,9 +36,7 @@ pub fn estimate(surface: Surface) -> Estimate fails NoEstimate {
   }
 
   if spreads_without_end(surface, summit) { fail :no_maximum }
-  if not summit.is_settled or surface.is_at_float_limit(summit.place) { fail :beyond_precision }
-  if noise_at(summit.height, surface.noise()) > max_noise { fail :beyond_precision }
-  if falls_without_end(surface, summit) { fail :no_maximum }
+  check_precision(surface, summit)
 
   base = distribution else panic("a settled peak has a finite height")
   Estimate { distribution: base.starting_at(surface.minimum), summit }
@@ -45,6 +46,12 @@ pub fn estimate(surface: Surface) -> Estimate fails NoEstimate {
 pub fn rule_out(surface: Surface) fails NoEstimate {
   if slides_away(surface) or shrinks_to_a_point(surface) { fail :no_maximum }
   if has_inexact_counts(surface) { fail :beyond_precision }
+}
+
+// Fails if floats are too coarse to place this summit, or to compare it with another family's.
+pub fn check_precision(surface: Surface, summit: Summit) fails NoEstimate {
+  if not summit.is_settled or surface.is_at_float_limit(summit.place) { fail :beyond_precision }
+  if noise_at(summit.height, surface.noise()) > max_noise { fail :beyond_precision }
 }
 
 // Fits a simpler family, and returns the same distribution as a member of the surface's own,
@@ -70,7 +77,7 @@ fn special_case(surface: Surface, family: Family) -> Estimate? {
 pub fn climb(surface: Surface) -> Summit {
   outer: Coordinate = if surface.family.parameter_count == 1 { :position } else { :spread }
   var best = Summit { place: surface.start(), height: -F64.infinity(), is_settled: false }
-  peak = maximize_outer(surface, surface.search(outer, best.place.get(outer)), at => {
+  peak = maximize(surface.search(outer, best.place.get(outer)), at => {
     summit = surface.highest_with(outer, at, near: best.place)
     if summit.height > best.height { best = summit }
     summit.height
@@ -78,31 +85,6 @@ pub fn climb(surface: Surface) -> Summit {
 
   summit = surface.highest_with(outer, peak.at, near: best.place)
   Summit { ..summit, is_settled: summit.is_settled and peak.is_settled }
-}
-
-// A cut-off normal levels off into its exponential limit once it's wider than that is. For a
-// logistic or a Gumbel, that limit can be a peak of its own, beside a higher one that's narrower.
-fn maximize_outer(surface: Surface, search: Search, f: fn(F64) -> F64) -> Peak {
-  knee = exponential_limit(surface)?.place.position else return maximize(search, f)
-  if surface.family == :normal {
-    return maximize_beside(Plateau { knee, unit: 0.5 }, search, f)
-  }
-
-  maximize_among(List.filled_by(16, at => knee + F64(1 - at) / 8.0), search, f)
-}
-
-// A cut-off family comes as near as you like to any exponential, as its position falls. Returns the
-// most likely of those, or none if the family isn't cut off.
-pub fn exponential_limit(surface: Surface) -> Summit? {
-  if not surface.is_cut_off() { return none }
-  limit = Surface.new(:exponential, surface.sample, surface.minimum)
-  limit.highest_along(:position, limit.start())
-}
-
-// A real peak has to beat that limit.
-fn falls_without_end(surface: Surface, summit: Summit) -> Bool {
-  exponential_limit(surface) is some(limit)
-    and summit.height <= limit.height + min(100.0 * surface.noise(), max_noise)
 }
 
 fn has_floor(span: Span, surface: Surface) -> Bool {
@@ -126,10 +108,9 @@ fn shrinks_to_a_point(surface: Surface) -> Bool {
 }
 
 // If each value is only known to be below or above some limit, an endlessly wide curve can explain
-// them as a coin toss between very small and very large. A real peak has to beat that. A cut-off
-// curve can't toss that coin, since a wide one has no small values left.
+// them as a coin toss between very small and very large. A real peak has to beat that.
 pub fn spreads_without_end(surface: Surface, summit: Summit) -> Bool {
-  if surface.family.parameter_count == 1 or surface.is_cut_off() { return false }
+  if surface.family.parameter_count == 1 { return false }
 
   var small = 0.0, large = 0.0
   for span in surface.sample.spans {

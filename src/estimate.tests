@@ -1,6 +1,6 @@
 import ./distribution { Finite }
 import ./family { Family, Kind }
-import ./helpers { agrees, exactly, mixed_sample, seen }
+import ./helpers { agrees, exactly, is_close, mixed_sample, seen }
 import ./observation { Observation }
 import ./sample { Sample }
 
@@ -11,11 +11,6 @@ fn most_likely(
 ) -> Distribution {
   sample = Sample.new(observations, family.kind())
   estimate(Surface.new(family, sample, minimum)).distribution
-}
-
-fn is_close(found: Distribution, expected: Distribution, tolerance: F64 = 1e-6) -> Bool {
-  (a, b) = (found.parameters(), expected.parameters())
-  found.family() == expected.family() and every i in 0..a.size { agrees(a[i].1, b[i].1, tolerance) }
 }
 
 fn two_parameter_curves() -> List<Family> {
@@ -146,33 +141,4 @@ test "a family that's moved along with its values keeps its estimate" {
 test "values that could all be the minimum have no most likely position" {
   family = each(Kind.discrete.families() + [Family.exponential])
   expect most_likely(family, [seen(:exact(3.0)), seen(:between(2.0, 9.0))], 3.0) fails :no_maximum
-}
-
-test "a cut-off normal has a peak just when the values vary less than an exponential's" {
-  // Their mean is 1 above the minimum, and this is their standard deviation.
-  sd = each(0.5, 0.9, 0.99, 0.9999, 1.0001, 1.01, 1.4)
-  count = each(1, 100, 7000, 1_000_000)
-  values = [
-    seen(:exact(31.0 - sd / F64(2).sqrt()), 2 * count),
-    seen(:exact(31.0 + sd * F64(2).sqrt()), count),
-  ]
-  if sd > 1.0 {
-    expect most_likely(:normal, values, 30.0) fails :no_maximum
-    return
-  }
-
-  // The most likely one has the values' own mean and variance.
-  cut = most_likely(:normal, values, 30.0)
-  (center, variance) = (cut.parameters()[0].1, cut.parameters()[1].1.powi(2))
-  lift = variance * cut.density(30.0)
-  expect (center + lift).is_near(31.0, 1e-6)
-  expect (variance - lift * (center + lift - 30.0)).is_near(sd * sd, 1e-6)
-}
-
-test "a cut that's far below the values changes no estimate" {
-  (family, values) = (each(Family.normal, :logistic, :gumbel), mixed_sample(:continuous))
-  expect is_close(
-    most_likely(family, values, each(-1e3, -1e20, -1e300)),
-    most_likely(family, values),
-  )
 }

@@ -8,6 +8,11 @@ pub fn agrees(actual: F64, expected: F64, tolerance: F64) -> Bool {
   actual == expected or actual.is_near(expected, tolerance * expected.abs())
 }
 
+pub fn is_close(found: Distribution, expected: Distribution, tolerance: F64 = 1e-6) -> Bool {
+  (a, b) = (found.parameters(), expected.parameters())
+  found.family() == expected.family() and every i in 0..a.size { agrees(a[i].1, b[i].1, tolerance) }
+}
+
 pub fn seen(value: Value, count: Int = 1) -> Observation { Observation { value, count } }
 
 pub fn exactly(values: [F64]) -> List<Observation> { values.map(x => seen(:exact(x))) }

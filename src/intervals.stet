@@ -2,11 +2,10 @@
 // other parameter free, it fits nearly as well as the estimate does. Unlike a standard error, that
 // follows a lopsided likelihood, and never leaves the values that the parameter can have.
 import ./distribution { Share }
-import ./estimate { Estimate, exponential_limit }
-import ./family { Family }
+import ./estimate { Estimate }
 import ./search { Search, find_crossing }
 import ./special { normal_quantile }
-import ./surface { Coordinate, Summit, Surface }
+import ./surface { Coordinate, Place, Summit, Surface }
 
 // If the data sets no limit on one side, that end is as far as the parameter can go, such as 0 or
 // infinity.
@@ -14,13 +13,25 @@ pub data Parameter { name: Text, estimate: F64, low: F64, high: F64 }
 
 pub fn parameters_of(surface: Surface, found: Estimate, confidence: Share) -> List<Parameter> {
   z = z_for(confidence)
+  parameters_between(surface, found, (coordinate, direction) => {
+    find_end(surface, found.summit, coordinate, z, direction)
+  })
+}
+
+// Gives each parameter the two ends that `end_of` finds for its coordinate, in the directions -1
+// and 1.
+pub fn parameters_between(
+  surface: Surface,
+  found: Estimate,
+  end_of: fn(Coordinate, F64) -> End,
+) -> List<Parameter> {
   coordinates = surface.coordinates()
   var parameters = List<Parameter>()
   for at, (name, estimate) in found.distribution.parameters() {
     // A parameter may fall as its coordinate rises.
     along = coordinates[at]
-    a = find_end(surface, found.summit, along, z, direction: -1.0).value(surface, along, -1.0)
-    b = find_end(surface, found.summit, along, z, direction: 1.0).value(surface, along, 1.0)
+    a = end_of(along, -1.0).value(surface, along, -1.0)
+    b = end_of(along, 1.0).value(surface, along, 1.0)
     parameters.push(Parameter { name, estimate, low: min(a, b), high: max(a, b) })
   }
 
@@ -48,18 +59,22 @@ pub fn find_end(
   z: F64,
   direction: F64,
 ) -> End {
-  // An interval takes in a cut-off family's limit if that's within the drop, even across a dip.
-  var start = top.place.get(coordinate)
-  if exponential_limit(surface) is some(last) and top.height - last.height <= z * z / 2.0 {
-    if leads_to_exponential(surface.family, coordinate, direction) {
-      return End { at: direction * F64.infinity(), is_open: true }
-    }
+  walk_to_end(surface, top, coordinate, z, direction, top.place.get(coordinate), (at, near) => {
+    surface.highest_with(coordinate, at, near)
+  })
+}
 
-    // A logistic's or a Gumbel's scale becomes the exponential's mean.
-    is_scale = coordinate == :spread and surface.family != :normal
-    if is_scale and (last.place.position - start) * direction > 0.0 { start = last.place.position }
-  }
-
+// Walks to that end from a start that's inside the interval. `highest_at` returns the highest place
+// that has one value of the coordinate, searching from a place nearby.
+pub fn walk_to_end(
+  surface: Surface,
+  top: Summit,
+  coordinate: Coordinate,
+  z: F64,
+  direction: F64,
+  start: F64,
+  highest_at: fn(F64, Place) -> Summit,
+) -> End {
   // The surface's noise is a generous bound, and an end can usually be placed much more closely.
   base = surface.search(coordinate, start)
   search = Search { ..base, noise: 1e-7 + base.noise / 100.0 }
@@ -68,7 +83,7 @@ pub fn find_end(
   // The square root of the drop is nearly a straight line, so its crossing takes few tries to find.
   var near = top.place
   crossing = find_crossing(search, -z, limit, at => {
-    summit = surface.highest_with(coordinate, at, near)
+    summit = highest_at(at, near)
     beyond = (2.0 * max(top.height - summit.height, 0.0)).sqrt() - z
 
     // The surface can be flat at a float's limit, and a search from there wouldn't find its way
@@ -83,10 +98,5 @@ pub fn find_end(
   at = crossing else return End { at: limit, is_open: true }
 
   // If the other parameter has run out of floats, that's what made the drop, and not the data.
-  End { at, is_open: surface.is_at_float_limit(surface.highest_with(coordinate, at, near).place) }
-}
-
-// Says whether this is the way to a cut-off family's exponential limit.
-fn leads_to_exponential(family: Family, coordinate: Coordinate, direction: F64) -> Bool {
-  if coordinate == :position { direction < 0.0 } else { family == :normal and direction > 0.0 }
+  End { at, is_open: surface.is_at_float_limit(highest_at(at, near).place) }
 }

@@ -1,5 +1,4 @@
 import random
-import ./distribution { Finite }
 import ./estimate { estimate }
 import ./family { Family }
 import ./helpers { agrees, draw, exactly, mixed_sample, seen, typical }
@@ -10,10 +9,9 @@ fn intervals(
   family: Family,
   observations: [Observation],
   confidence: Share = 0.95,
-  minimum: Finite? = none,
 ) -> List<Parameter> {
   sample = Sample.new(observations, family.kind())
-  surface = Surface.new(family, sample, minimum)
+  surface = Surface.new(family, sample)
   parameters_of(surface, estimate(surface), confidence)
 }
 
@@ -74,13 +72,4 @@ test "an 80% interval holds the true value about 80% of the time" {
 
   // That's three standard errors either way.
   expect (F64(held) / F64(tried)).is_near(0.8, 0.12)
-}
-
-test "a cut-off family's position has no lower end if an exponential fits nearly as well" {
-  (family, values) =
-    (each(Family.normal, :logistic, :gumbel), exactly([31.0, 32.0, 34.0, 37.0, 41.0]))
-  [position, spread] = intervals(family, values, minimum: 30.0) else panic("there are two")
-  expect position.low == -F64.infinity() and position.high.is_finite()
-  expect spread.low > 0.0 and spread.high.is_finite() == (family != :normal)
-  expect intervals(family, values, 0.1, 30.0).all(each => (each.high - each.low).is_finite())
 }

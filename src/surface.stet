@@ -9,7 +9,7 @@ import ./family { Family }
 import ./likelihood { ln_likelihood_of }
 import ./observation { Span }
 import ./sample { Sample }
-import ./search { Peak, Plateau, Search, maximize, maximize_among, maximize_beside }
+import ./search { Peak, Search, maximize }
 import ./special { ln_zero }
 
 pub type Coordinate = position | spread
@@ -35,8 +35,8 @@ pub type Surface {
   pub readonly family: Family,
   pub readonly sample: read Sample,
   pub readonly minimum: Finite?,
-  center: F64,
-  width: F64,
+  pub readonly center: F64,
+  pub readonly width: F64,
 }
 
 pub fn Surface.new(family: Family, sample: Sample, minimum: Finite? = none) -> Surface {
@@ -132,7 +132,7 @@ pub fn Surface.start(self) -> Place {
 // Beyond this, e to a coordinate's power, or its reciprocal, would soon overflow.
 const max_exponent = 708.0
 
-pub fn Surface.search(self, coordinate: Coordinate, start: F64) -> Search {
+pub fn Surface.search(self, coordinate: Coordinate, start: F64, least_step: F64 = 0.0) -> Search {
   (low, high) = match (coordinate, @family) {
     (:position, :normal | :logistic | :gumbel | :lognormal) => (F64.min_value(), F64.max_value())
     // Below this, the probability would round to 1.
@@ -142,7 +142,7 @@ pub fn Surface.search(self, coordinate: Coordinate, start: F64) -> Search {
   }
 
   step = (if coordinate == :position { @width } else { 1.0 }) / @sample.size.sqrt()
-  Search { start, step, low, high, noise: @noise() }
+  Search { start, step: max(step, least_step), low, high, noise: @noise() }
 }
 
 // Noise can stop a search just short of a limit, so a place that's very near one counts too. The
@@ -180,14 +180,6 @@ pub fn Surface.highest_with(self, fixed: Coordinate, value: F64, near: Place) ->
     return @highest_of_dispersions(place)
   }
 
-  // A cut can give the spread two peaks: a narrow curve that loses little, and a wide one.
-  if @is_cut_off() {
-    stops = List.filled_by(28, at => near.spread + ((F64(at) - 11.5) / 4.0).sinh())
-    peak =
-      maximize_among(stops, @search(:spread, near.spread), at => @height(place.moved(:spread, at)))
-    return summit_at(peak, :spread, place)
-  }
-
   // The gamma has a narrow ridge where its mean stays the same, so its search starts on that.
   spread = near.spread + if @family == :gamma { value - near.position } else { 0.0 }
   @highest_along(:spread, Place { position: value, spread })
@@ -199,24 +191,20 @@ pub fn Surface.highest_along(
   start: Place,
   least_step: F64 = 0.0,
 ) -> Summit {
-  var search = @search(free, start.get(free))
-  search.step = max(search.step, least_step)
+  search = @search(free, start.get(free), least_step)
   peak = maximize(search, at => @height(start.moved(free, at)))
-  summit_at(peak, free, start)
+  summit_at(peak, start.moved(free, peak.at))
 }
 
-fn summit_at(peak: Peak, free: Coordinate, start: Place) -> Summit {
-  Summit { place: start.moved(free, peak.at), height: peak.value, is_settled: peak.is_settled }
+// Makes a summit of the peak that a search along one coordinate found at this place.
+pub fn summit_at(peak: Peak, place: Place) -> Summit {
+  Summit { place, height: peak.value, is_settled: peak.is_settled }
 }
 
 // A search along the spread may try a curve that's 1e80 times too wide, and then a narrow one. So
 // both the start and the step are measured in the curve's own scale. Otherwise the narrow one would
 // start too far away to get back, and the wide one's steps would be lost in rounding.
 fn Surface.highest_of_positions(self, spread: F64, near: Place) -> Summit {
-  if @is_cut_off() {
-    return summit_at(@best_cut_off_position(spread), :position, near.moved(:spread, spread))
-  }
-
   widening = spread - near.spread
   (position, scale) = match @family {
     // These two keep their means.
@@ -226,21 +214,6 @@ fn Surface.highest_of_positions(self, spread: F64, near: Place) -> Summit {
   }
 
   @highest_along(:position, Place { position, spread }, least_step: scale / 100.0)
-}
-
-// As its position falls, a cut-off logistic or Gumbel soon levels off into an exponential. A normal
-// doesn't, but a wide one has to fall by the square of its width to keep its mean.
-fn Surface.best_cut_off_position(self, spread: F64) -> Peak {
-  (minimum, scale) = (@family.bottom(@minimum), spread.exp())
-  fall = if @family == :normal { scale * (scale / max(@center - minimum, @width)) } else { 0.0 }
-  var search = @search(:position, @center - fall)
-  search.step = max(search.step, max(scale, fall) / 100.0)
-  if @family == :normal {
-    return maximize(search, position => @height(Place { position, spread }))
-  }
-
-  plateau = Plateau { knee: minimum, unit: -scale }
-  maximize_beside(plateau, search, position => @height(Place { position, spread }))
 }
 
 // Wide bins can give the dispersion two peaks, so this steps up from 0, and searches from each step

@@ -1,7 +1,6 @@
 // Checks an estimated minimum against fits with many known ones.
 import random
 import ../distfit { Family, Fit, Kind, Observation, Options }
-import ../src/helpers { seen }
 import ./profile { best_other, levels }
 import ./samples { Form, few_points }
 import ./textbook { ends_of, model_of, number_for }
