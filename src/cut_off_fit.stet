@@ -3,11 +3,12 @@
 // As its position falls, such a curve comes as near as you like to any exponential. So its
 // likelihood doesn't fall away on all sides, as the plain search expects. It levels off toward the
 // most likely exponential, which is called its limit here, and it can have a second peak.
+import ./climb { Summit, highest_along, summit_at }
 import ./distribution { Share }
 import ./estimate { Estimate, NoEstimate, check_precision, max_noise, rule_out }
 import ./intervals { End, Parameter }
 import ./search { Plateau, maximize, maximize_among, maximize_beside }
-import ./surface { Coordinate, Place, Summit, Surface, summit_at }
+import ./surface { Coordinate, Place, Surface }
 
 // The most likely exponential. `spread` is the logarithm of its mean, which is the spread of a
 // logistic or a Gumbel that has turned into it.
@@ -41,7 +42,7 @@ pub fn most_likely(surface: Surface, confidence: Share) -> (Estimate, List<Param
 
 fn limit_of(surface: Surface) -> Limit {
   exponential = Surface.new(:exponential, surface.sample, surface.minimum)
-  summit = exponential.highest_along(:position, exponential.start())
+  summit = highest_along(exponential, :position, exponential.start())
   Limit { spread: summit.place.position, height: summit.height }
 }
 

@@ -1,10 +1,11 @@
 // Finds a family's most likely parameters, or why it has none. A family that's cut off at a
 // minimum has a search of its own, in cut_off_fit.stet.
+import ./climb { Summit, climb }
 import ./distribution { Distribution, Positive }
 import ./family { Family }
 import ./observation { Span }
-import ./search { maximize, noise_at }
-import ./surface { Coordinate, Summit, Surface }
+import ./search { noise_at }
+import ./surface { Surface }
 
 pub type NoEstimate = no_maximum | beyond_precision
 
@@ -71,20 +72,6 @@ fn special_case(surface: Surface, family: Family) -> Estimate? {
   }
 
   Estimate { distribution, summit: Summit { ..summit, place: summit.place.moved(:spread, spread) } }
-}
-
-// Searches along one coordinate, and for each value that it tries, along the other.
-pub fn climb(surface: Surface) -> Summit {
-  outer: Coordinate = if surface.family.parameter_count == 1 { :position } else { :spread }
-  var best = Summit { place: surface.start(), height: -F64.infinity(), is_settled: false }
-  peak = maximize(surface.search(outer, best.place.get(outer)), at => {
-    summit = surface.highest_with(outer, at, near: best.place)
-    if summit.height > best.height { best = summit }
-    summit.height
-  })
-
-  summit = surface.highest_with(outer, peak.at, near: best.place)
-  Summit { ..summit, is_settled: summit.is_settled and peak.is_settled }
 }
 
 fn has_floor(span: Span, surface: Surface) -> Bool {

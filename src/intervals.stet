@@ -1,11 +1,12 @@
 // Confidence intervals by profile likelihood. A value is inside a parameter's interval if, with the
 // other parameter free, it fits nearly as well as the estimate does. Unlike a standard error, that
 // follows a lopsided likelihood, and never leaves the values that the parameter can have.
+import ./climb { Summit, highest_with }
 import ./distribution { Share }
 import ./estimate { Estimate }
 import ./search { Search, find_crossing }
 import ./special { normal_quantile }
-import ./surface { Coordinate, Place, Summit, Surface }
+import ./surface { Coordinate, Place, Surface }
 
 // If the data sets no limit on one side, that end is as far as the parameter can go, such as 0 or
 // infinity.
@@ -60,7 +61,7 @@ pub fn find_end(
   direction: F64,
 ) -> End {
   walk_to_end(surface, top, coordinate, z, direction, top.place.get(coordinate), (at, near) => {
-    surface.highest_with(coordinate, at, near)
+    highest_with(surface, coordinate, at, near)
   })
 }
 

@@ -3,12 +3,13 @@
 // The best likelihood can have several peaks along the way. It often rises again near an exact
 // value, and it has a corner wherever the minimum enters a range.
 import ./ceiling { Ceiling }
+import ./climb { Summit, climb }
 import ./distribution { Finite }
-import ./estimate { NoEstimate, climb, max_noise }
+import ./estimate { NoEstimate, max_noise }
 import ./family { Family }
 import ./sample { Sample }
 import ./search { Stop, noise_at, peaks_among }
-import ./surface { Summit, Surface }
+import ./surface { Surface }
 
 // The best fit with one minimum. A difference in height that's within `noise` means nothing.
 pub data Trial { minimum: Finite, summit: Summit, noise: F64 }

@@ -9,7 +9,7 @@ import ./family { Family }
 import ./likelihood { ln_likelihood_of }
 import ./observation { Span }
 import ./sample { Sample }
-import ./search { Peak, Search, maximize }
+import ./search { Search }
 import ./special { ln_zero }
 
 pub type Coordinate = position | spread
@@ -164,71 +164,4 @@ pub fn Surface.noise(self) -> F64 {
 // The further error in a height where a moved curve is narrow beside its distance from its start.
 pub fn Surface.blur(self) -> F64 {
   F64.epsilon() * @sample.size / F64(@sample.spans.size).sqrt() * (1.0 + @center.abs()) / @width
-}
-
-pub data Summit { place: Place, height: F64, is_settled: Bool }
-
-// Returns the highest place that has this value of one coordinate, searching from a place nearby.
-pub fn Surface.highest_with(self, fixed: Coordinate, value: F64, near: Place) -> Summit {
-  place = near.moved(fixed, value)
-  if @family.parameter_count == 1 {
-    return Summit { place, height: @height(place), is_settled: true }
-  }
-
-  if fixed == :spread { return @highest_of_positions(value, near) }
-  if @family == :negative_binomial and @sample.spans.any(span => span.high - span.low > 1.0) {
-    return @highest_of_dispersions(place)
-  }
-
-  // The gamma has a narrow ridge where its mean stays the same, so its search starts on that.
-  spread = near.spread + if @family == :gamma { value - near.position } else { 0.0 }
-  @highest_along(:spread, Place { position: value, spread })
-}
-
-pub fn Surface.highest_along(
-  self,
-  free: Coordinate,
-  start: Place,
-  least_step: F64 = 0.0,
-) -> Summit {
-  search = @search(free, start.get(free), least_step)
-  peak = maximize(search, at => @height(start.moved(free, at)))
-  summit_at(peak, start.moved(free, peak.at))
-}
-
-// Makes a summit of the peak that a search along one coordinate found at this place.
-pub fn summit_at(peak: Peak, place: Place) -> Summit {
-  Summit { place, height: peak.value, is_settled: peak.is_settled }
-}
-
-// A search along the spread may try a curve that's 1e80 times too wide, and then a narrow one. So
-// both the start and the step are measured in the curve's own scale. Otherwise the narrow one would
-// start too far away to get back, and the wide one's steps would be lost in rounding.
-fn Surface.highest_of_positions(self, spread: F64, near: Place) -> Summit {
-  widening = spread - near.spread
-  (position, scale) = match @family {
-    // These two keep their means.
-    :gamma => (near.position + widening, spread.exp())
-    :negative_binomial => (near.position, @parameter(:spread, spread))
-    else => (@center + (near.position - @center) * min(widening, 0.0).exp(), spread.exp())
-  }
-
-  @highest_along(:position, Place { position, spread }, least_step: scale / 100.0)
-}
-
-// Wide bins can give the dispersion two peaks, so this steps up from 0, and searches from each step
-// that's higher than those beside it. It stops at about 50 times the sample's size, where hardly
-// one value of the sample would be above 0.
-fn Surface.highest_of_dispersions(self, near: Place) -> Summit {
-  steps = (2.0 * (@center + @sample.size.ln() + 4.0)).to_int_clamped(8, 200)
-  places = List.filled_by(steps, at => near.moved(:spread, F64(at) / 2.0))
-  heights = places.map(place => @height(place))
-  var summits = List<Summit>()
-  for at, height in heights {
-    if at > 0 and heights[at - 1] >= height { continue }
-    if at + 1 < steps and heights[at + 1] > height { continue }
-    summits.push(@highest_along(:spread, places[at]))
-  }
-
-  summits.max_by(summit => summit.height) else panic("some step is the highest")
 }
