@@ -5,10 +5,11 @@
 // most likely exponential, which is called its limit here, and it can have a second peak.
 import ./climb { Summit, highest_along, summit_at }
 import ./distribution { Share }
-import ./estimate { Estimate, NoEstimate, check_precision, max_noise, rule_out }
+import ./estimate { Estimate, NoEstimate, check_precision, rule_out }
 import ./intervals { End, Parameter }
 import ./search { Plateau, maximize, maximize_among, maximize_beside }
 import ./surface { Coordinate, Place, Surface }
+import ./tolerance { max_noise }
 
 // The most likely exponential. `spread` is the logarithm of its mean, which is the spread of a
 // logistic or a Gumbel that has turned into it.
@@ -28,7 +29,8 @@ pub fn most_likely(surface: Surface, confidence: Share) -> (Estimate, List<Param
   check_precision(surface, summit)
 
   // A real peak has to beat the limit.
-  if summit.height <= limit.height + min(100.0 * surface.noise(), max_noise) { fail :no_maximum }
+  least_gain = min(tolerance.for_limit(surface.noise()), max_noise)
+  if summit.height <= limit.height + least_gain { fail :no_maximum }
 
   base = surface.base_at(summit.place) else panic("a settled peak has a finite height")
   found = Estimate { distribution: base.starting_at(surface.minimum), summit }

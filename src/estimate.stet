@@ -6,14 +6,11 @@ import ./family { Family }
 import ./observation { Span }
 import ./search { noise_at }
 import ./surface { Surface }
+import ./tolerance { max_noise }
 
 pub type NoEstimate = no_maximum | beyond_precision
 
 pub data Estimate { distribution: Distribution, summit: Summit }
-
-// With more rounding error than this in a log-likelihood, it would show in the scores and
-// intervals.
-pub const max_noise = 0.1
 
 // The family has to be able to produce each of the sample's spans.
 pub fn estimate(surface: Surface) -> Estimate fails NoEstimate {
@@ -31,7 +28,7 @@ pub fn estimate(surface: Surface) -> Estimate fails NoEstimate {
   // margin.
   simpler = surface.family.special_cases().filter_map(family => special_case(surface, family))
   if simpler.max_by(each => each.summit.height) is some(best)
-      and best.summit.height >= summit.height - min(10.0 * surface.noise(), max_noise) {
+      and best.summit.height >= summit.height - tolerance.for_tie(surface.noise()) {
     summit = best.summit
     distribution = best.distribution
   }
@@ -110,7 +107,7 @@ pub fn spreads_without_end(surface: Surface, summit: Summit) -> Bool {
   }
 
   coin_toss = -small * (large / small).log1p() - large * (small / large).log1p()
-  summit.height <= coin_toss + 100.0 * surface.noise()
+  summit.height <= coin_toss + tolerance.for_limit(surface.noise())
 }
 
 // From 2^53 up, a float can't tell a count from the next one.

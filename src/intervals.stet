@@ -7,6 +7,7 @@ import ./estimate { Estimate }
 import ./search { Search, find_crossing }
 import ./special { normal_quantile }
 import ./surface { Coordinate, Place, Surface }
+import ./tolerance
 
 // If the data sets no limit on one side, that end is as far as the parameter can go, such as 0 or
 // infinity.
@@ -76,9 +77,8 @@ pub fn walk_to_end(
   start: F64,
   highest_at: fn(F64, Place) -> Summit,
 ) -> End {
-  // The surface's noise is a generous bound, and an end can usually be placed much more closely.
   base = surface.search(coordinate, start)
-  search = Search { ..base, noise: 1e-7 + base.noise / 100.0 }
+  search = Search { ..base, noise: tolerance.for_interval_end(base.noise) }
   limit = if direction < 0.0 { search.low } else { search.high }
 
   // The square root of the drop is nearly a straight line, so its crossing takes few tries to find.

@@ -5,11 +5,12 @@
 import ./ceiling { Ceiling }
 import ./climb { Summit, climb }
 import ./distribution { Finite }
-import ./estimate { NoEstimate, max_noise }
+import ./estimate { NoEstimate }
 import ./family { Family }
 import ./sample { Sample }
 import ./search { Stop, noise_at, peaks_among }
 import ./surface { Surface }
+import ./tolerance
 
 // The best fit with one minimum. A difference in height that's within `noise` means nothing.
 pub data Trial { minimum: Finite, summit: Summit, noise: F64 }
@@ -101,7 +102,7 @@ pub fn Profile.trial(edit self, minimum: Finite) -> Trial {
 
   surface = @surface(minimum)
   summit = climb(surface)
-  noise = min(10.0 * noise_at(summit.height, surface.noise() + surface.blur()), max_noise)
+  noise = tolerance.for_tie(noise_at(summit.height, surface.noise() + surface.blur()))
   trial = Trial { minimum, summit, noise }
   @trials[minimum.bits()] = trial
   trial
