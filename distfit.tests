@@ -1,5 +1,5 @@
 import random
-import ./src/helpers { agrees, draw, mixed_sample, seen, typical }
+import ./tests/support/helpers { agrees, draw, mixed_sample, seen, typical }
 
 fn ranked_families(result: Report) -> List<Family> { result.ranking.map(each => each.family) }
 

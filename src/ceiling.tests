@@ -1,5 +1,5 @@
 import ./family { Kind }
-import ./helpers { seen }
+import ../tests/support/helpers { seen }
 import ./observation { Value }
 
 fn highest(kind: Kind, values: [Value]) -> F64 {

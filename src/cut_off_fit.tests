@@ -1,7 +1,7 @@
 import ./distribution { Distribution, Finite }
 import ./estimate { estimate }
 import ./family { Family }
-import ./helpers { exactly, is_close, mixed_sample, seen }
+import ../tests/support/helpers { exactly, is_close, mixed_sample, seen }
 import ./observation { Observation }
 import ./sample { Sample }
 

@@ -1,7 +1,7 @@
 import random
 import sim
 import tasks
-import ./helpers { agrees, typical }
+import ../tests/support/helpers { agrees, typical }
 
 const continuous: List<Distribution> = [
   :normal(3.0, 2.0),

@@ -1,5 +1,5 @@
 import random
-import ./helpers { agrees, draw, exactly, seen }
+import ../tests/support/helpers { agrees, draw, exactly, seen }
 import ./observation { Observation }
 
 fn cells_of(observations: [Observation], kind: Kind = :continuous) -> List<(F64, F64, F64)> {

@@ -1,6 +1,6 @@
 import ./distribution { Finite }
 import ./family { Family, Kind }
-import ./helpers { agrees, exactly, is_close, mixed_sample, seen }
+import ../tests/support/helpers { agrees, exactly, is_close, mixed_sample, seen }
 import ./observation { Observation }
 import ./sample { Sample }
 

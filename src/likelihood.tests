@@ -1,4 +1,4 @@
-import ./helpers { agrees, seen, typical }
+import ../tests/support/helpers { agrees, seen, typical }
 import ./observation { Value }
 
 fn ln_chance(distribution: Distribution, value: Value) -> F64 {

@@ -1,5 +1,5 @@
 import random
-import ./helpers { agrees, draw, exactly, seen, typical }
+import ../tests/support/helpers { agrees, draw, exactly, seen, typical }
 import ./observation { Observation }
 
 fn plot(

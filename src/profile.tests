@@ -1,4 +1,4 @@
-import ./helpers { exactly, seen }
+import ../tests/support/helpers { exactly, seen }
 import ./observation { Observation }
 
 fn most_likely(family: Family, observations: [Observation]) -> F64 {

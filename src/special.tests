@@ -1,5 +1,5 @@
 // The expected numbers were worked out with mpmath, to 60 digits or more.
-import ./helpers { agrees }
+import ../tests/support/helpers { agrees }
 
 test "the normal's tails are accurate far beyond where they'd underflow" {
   for (z, ln_below, ln_above) in [

@@ -1,6 +1,6 @@
 // How a report is printed.
 import ../distfit { Options, Value }
-import ./helpers { seen }
+import ../tests/support/helpers { seen }
 
 test "a discrete minimum and its worst stretch print as whole numbers" {
   counts = [16, 17, 17, 18, 18, 19, 19, 20, 21, 25].map(n => seen(:exact(F64(n)), 3))

@@ -1,8 +1,8 @@
 // Durations that are end times less start times, so that equal ones differ in their last digits.
 import random
 import ../distfit { Family, Kind, Observation, Options, Report, exact }
-import ../src/helpers { seen }
-import ./samples { few_points }
+import ./support/helpers { seen }
+import ./support/samples { few_points }
 
 fn estimated(observations: [Observation], candidates: [Family]) -> Report {
   distfit.fit(observations, candidates, Options { ..few_points, minimum: :estimated })

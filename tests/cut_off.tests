@@ -1,8 +1,8 @@
 // Checks the families that are cut off at a minimum against the textbook's formulas.
 import ../distfit { Distribution, Family, Options }
-import ../src/helpers { agrees, seen, typical }
-import ./samples { Form, few_points }
-import ./textbook { Model, ends_of, model_of }
+import ./support/helpers { agrees, seen, typical }
+import ./support/samples { Form, few_points }
+import ./support/textbook { Model, ends_of, model_of }
 
 test "a cut-off distribution is what's left of its base, scaled up to a total of 1" {
   base = each(typical[..3])

@@ -1,9 +1,9 @@
 // Checks an estimated minimum against fits with many known ones.
 import random
 import ../distfit { Family, Fit, Kind, Observation, Options }
-import ./profile { best_other, levels }
-import ./samples { Form, few_points }
-import ./textbook { ends_of, model_of, number_for }
+import ./support/samples { Form, few_points }
+import ./support/slow_search { Level, best_other, level_80, level_95, level_for }
+import ./support/textbook { ends_of, model_of, number_for }
 
 const infinity = F64.infinity()
 
@@ -139,7 +139,7 @@ test "no known minimum is more likely than the estimated one, and its interval h
 ) {
   set_time_limit(120s)
   case = generate(form, seed)
-  (confidence, cutoff) = levels[Int(seed) % levels.size]
+  Level { confidence, cutoff } = level_for(seed)
   if case.estimated(confidence) is some(fit) { case.expect_minimum(fit, cutoff) }
 }
 
@@ -148,7 +148,7 @@ test "the same holds when many ranges begin below the ceiling" (seed: u32) {
   var rng = random.new(seed)
   family = [Family.gamma, :weibull, :loglogistic, :lognormal, :exponential][rng.below(5)]
   case = Case { family, observations: samples.overlapping(edit rng) }
-  if case.estimated(levels[2].0) is some(fit) { case.expect_minimum(fit, levels[2].1) }
+  if case.estimated(level_95.confidence) is some(fit) { case.expect_minimum(fit, level_95.cutoff) }
 }
 
 test "the other parameters' intervals leave the minimum free" (seed: u32, form: Form) {
@@ -158,7 +158,7 @@ test "the other parameters' intervals leave the minimum free" (seed: u32, form: 
   // The search here starts from a known minimum's fit, so each minimum has to have one.
   if not case.has_a_peak() { return }
 
-  (confidence, cutoff) = levels[Int(seed) % levels.size]
+  Level { confidence, cutoff } = level_for(seed)
   fit = case.estimated(confidence) else return
   at = Int(seed) / 4 % case.family.parameter_count
   end = [fit.parameters[at].low, fit.parameters[at].high][Int(seed) / 8 % 2]
@@ -185,16 +185,16 @@ test "a family that does no better than a simpler one has its minimum, and ties 
 test "a minimum that's one float past a cliff doesn't widen the other intervals" {
   bins = distfit.histogram([30.0, 31.0, 45.0, 46.0, infinity], [95, 3, 1, 100])
   case = Case { family: :gamma, observations: bins }
-  fit = case.estimated(levels[1].0) else panic("it has a peak")
+  fit = case.estimated(level_80.confidence) else panic("it has a peak")
   expect fit.parameters[2].low == 30.0
   drop = fit.log_likelihood - case.best_height(0, fit.parameters[0].high.ln())
-  expect drop.is_near(levels[1].1, 1e-4)
+  expect drop.is_near(level_80.cutoff, 1e-4)
 }
 
 test "an end is found just past the corner that the estimate is on" {
   bins = distfit.histogram([30.0, 33.0, 56.0, 57.0, 63.0, 87.0], [63, 43, 2, 2, 21])
   case = Case { family: :loglogistic, observations: bins }
-  fit = case.estimated(levels[2].0) else panic("it has a peak")
+  fit = case.estimated(level_95.confidence) else panic("it has a peak")
   drop = fit.log_likelihood - case.best_height(0, fit.parameters[0].low.ln())
-  expect drop.is_near(levels[2].1, 1e-4)
+  expect drop.is_near(level_95.cutoff, 1e-4)
 }

@@ -1,6 +1,6 @@
 // The owner's worked examples of a minimum, and other fixed cases.
 import ../distfit { Family, Fit, Kind, Minimum, Observation, Options, Reason, Report }
-import ../src/helpers { seen }
+import ./support/helpers { seen }
 
 const infinity = F64.infinity()
 const jobs: List<Observation> = distfit.exact([31.0, 32.0, 34.0, 37.0, 41.0])

@@ -3,9 +3,9 @@
 import math
 import random
 import ../distfit { Distribution, Options }
-import ../src/helpers { seen, typical }
+import ./support/helpers { seen, typical }
 import ../src/likelihood { log_likelihood }
-import ./textbook { Model, model_of }
+import ./support/textbook { Model, model_of }
 
 // Integrates the textbook's density, by Gauss's three-point rule on each of many slices.
 fn slow_share(model: Model, low: F64, high: F64) -> F64 {

@@ -1,26 +1,10 @@
 // The cumulative and Q-Q plots of coarse records that are mixed with finer ones.
 import ../distfit { Family, Observation, Options, Plots, exact, histogram, rounded }
-import ../src/helpers { seen }
+import ./support/helpers { seen }
+import ./support/points { cumulative, expect_points, quantiles }
 
 fn plot(family: Family, observations: [Observation], options: Options = Options {}) -> Plots {
   distfit.fit(observations, [family], options).ranking[0].plots
-}
-
-// A value, and the share of the data that's plotted at it.
-pub type Point = (F64, F64)
-
-pub fn cumulative(plots: Plots) -> List<Point> {
-  plots.cumulative.map(point => (point.value, point.observed))
-}
-
-pub fn quantiles(plots: Plots) -> List<Point> {
-  plots.quantiles.map(point => (point.observed, point.share))
-}
-
-// A range's end may be rounded, and the shares are found by iteration.
-pub fn expect_points(actual: [Point], expected: [Point]) {
-  expect actual.map(point => point.0.round_to(9)) == expected.map(point => point.0.round_to(9))
-  for at, (_, share) in actual { expect share.is_near(expected[at].1, 1e-6) }
 }
 
 // An exponential with a mean of 1 fits these almost perfectly.

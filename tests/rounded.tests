@@ -3,8 +3,8 @@ import random
 import sim
 import tasks
 import ../distfit { Distribution, Family, Minimum, Options }
-import ../src/helpers { seen, typical }
-import ./textbook
+import ./support/helpers { seen, typical }
+import ./support/textbook
 
 const waits = Distribution.exponential(5.0)
 const orders = Distribution.poisson(10.0)

@@ -1,10 +1,10 @@
 // Tries the package's rules on generated data, both realistic and wild.
 import random
 import ../distfit { Distribution, Fit, Kind, Minimum, Observation, Options, Report, Value }
-import ../src/helpers { seen, typical }
+import ./support/helpers { seen, typical }
 import ../src/likelihood { log_likelihood }
-import ./samples { Drawn, Form, few_points }
-import ./textbook { Model, ends_of, model_of }
+import ./support/samples { Drawn, Form, few_points }
+import ./support/textbook { Model, ends_of, model_of }
 
 // Changes each parameter by a factor. A dispersion of 0 would stay there, so it's raised as well.
 fn nudged(distribution: Distribution, a: F64, b: F64) -> Distribution {

@@ -1,8 +1,8 @@
 // Rounded values that are a little off their ticks, as when they were saved to a few decimals.
 import random
 import ../distfit { Kind, Minimum, Observation, Options, rounded }
-import ../src/helpers { seen }
-import ./plots { cumulative, expect_points }
+import ./support/helpers { seen }
+import ./support/points { cumulative, expect_points }
 
 fn tally(values: [F64], step: F64, counts: [Int]) -> List<Observation> {
   List.filled_by(values.size, at => seen(:rounded(values[at], step), counts[at]))

@@ -1,11 +1,9 @@
 // Checks fits to large values and large counts, by the families whose answers have formulas.
 import random
 import ../distfit { Family, Fit }
-import ../src/helpers { seen }
-import ./samples { few_points }
-
-// How far the log-likelihood drops at each end of a 95% interval.
-const cutoff = 1.920729410347062
+import ./support/helpers { seen }
+import ./support/samples { few_points }
+import ./support/slow_search { level_95 }
 
 // Returns a whole number with up to this many digits, where each length is as likely as another.
 fn with_digits(most: F64, edit rng: random.Rng) -> F64 { F64(10).pow(most * rng.float()).round() }
@@ -13,7 +11,11 @@ fn with_digits(most: F64, edit rng: random.Rng) -> F64 { F64(10).pow(most * rng.
 // Checks a Poisson's fit to `size` counts that add up to `total`.
 fn expect_poisson(fit: Fit, size: F64, total: F64) {
   mean = fit.parameters[0]
-  for (value, drop) in [(mean.estimate, 0.0), (mean.low, cutoff), (mean.high, cutoff)] {
+  for (value, drop) in [
+    (mean.estimate, 0.0),
+    (mean.low, level_95.cutoff),
+    (mean.high, level_95.cutoff),
+  ] {
     excess = value * size / total - 1.0
     expect (total * (excess - excess.log1p())).is_near(drop, 0.1)
   }
@@ -58,7 +60,11 @@ test "at any count a fit is right or excluded, and it's only excluded beyond a t
   even = distfit.fit([seen(:exact(1.0), Int(many)), seen(:exact(3.0), Int(many))], [:normal])
   for fit in even.ranking {
     mean = fit.parameters[0]
-    for (value, drop) in [(mean.estimate, 0.0), (mean.low, cutoff), (mean.high, cutoff)] {
+    for (value, drop) in [
+      (mean.estimate, 0.0),
+      (mean.low, level_95.cutoff),
+      (mean.high, level_95.cutoff),
+    ] {
       expect (many * (value - 2.0).powi(2).log1p()).is_near(drop, 0.1)
     }
   }

@@ -1,9 +1,9 @@
 // Checks a fit's worst stretch and its histogram by counting with the textbook's formulas.
 import random
 import ../distfit { Fit, Minimum, Observation, Options, Stretch }
-import ../src/helpers { draw }
-import ./samples { Form, few_points }
-import ./textbook { Model, ends_of, model_of }
+import ./support/helpers { draw }
+import ./support/samples { Form, few_points }
+import ./support/textbook { Model, ends_of, model_of }
 
 const infinity = F64.infinity()
 

@@ -3,11 +3,11 @@
 import random
 import ../distfit { Family, Kind, Observation, Options, Value }
 import ../src/empirical { Empirical }
-import ../src/helpers { draw, seen, typical }
 import ../src/sample { Sample }
-import ./plots { Point, cumulative, expect_points, quantiles }
-import ./samples { Drawn, Form }
-import ./textbook
+import ./support/helpers { draw, seen, typical }
+import ./support/points { Point, cumulative, expect_points, quantiles }
+import ./support/samples { Drawn, Form }
+import ./support/textbook
 
 // The spots that `count` values may be at. For a discrete family, a spot is a count. For a
 // continuous one, spot 2n is the nth mark on a ruler, and 2n + 1 is all between it and the next.

@@ -1,7 +1,7 @@
 // Generates the kinds of data that callers really have.
 import random
-import ../distfit { Distribution, Kind, Observation, Options, Value }
-import ../src/helpers { draw, seen, typical }
+import ../../distfit { Distribution, Kind, Observation, Options, Value }
+import ./helpers { draw, seen, typical }
 import ./textbook { ends_of }
 
 pub const few_points = Options { plot_points: 5, histogram_bars: 4 }

@@ -1,7 +1,7 @@
 // Each family's textbook formulas, to judge the package by. It shares no arithmetic with the
 // package, and has to stay that way. It's slow, and only accurate for everyday numbers.
 import math { tau }
-import ../distfit { Distribution, Family, Kind, Observation, Value }
+import ../../distfit { Distribution, Family, Kind, Observation, Value }
 
 // A family and its parameters, in the README's order. One that can't be negative is kept as its
 // logarithm, and a probability as the logarithm of its odds, so that any numbers will do.

@@ -1,7 +1,7 @@
 import random
-import ./distribution { Distribution }
-import ./family { Family, Kind }
-import ./observation { Observation, Value }
+import ../../src/distribution { Distribution }
+import ../../src/family { Family, Kind }
+import ../../src/observation { Observation, Value }
 
 // Says whether a number is within this fraction of the expected one.
 pub fn agrees(actual: F64, expected: F64, tolerance: F64) -> Bool {
