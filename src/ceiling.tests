@@ -1,5 +1,5 @@
-import ./family { Kind }
 import ../tests/support/helpers { seen }
+import ./family { Kind }
 import ./observation { Value }
 
 fn highest(kind: Kind, values: [Value]) -> F64 {

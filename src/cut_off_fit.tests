@@ -1,7 +1,7 @@
+import ../tests/support/helpers { is_close, jobs, mixed_sample, seen }
 import ./distribution { Distribution, Finite }
 import ./estimate { estimate }
 import ./family { Family }
-import ../tests/support/helpers { exactly, is_close, mixed_sample, seen }
 import ./observation { Observation }
 import ./sample { Sample }
 
@@ -52,10 +52,9 @@ test "a cut that's far below the values changes no estimate" {
 }
 
 test "a cut-off family's position has no lower end if an exponential fits nearly as well" {
-  (family, values) =
-    (each(Family.normal, :logistic, :gumbel), exactly([31.0, 32.0, 34.0, 37.0, 41.0]))
-  [position, spread] = parameters(family, values, 30.0, 0.95) else panic("there are two")
+  family = each(Family.normal, :logistic, :gumbel)
+  [position, spread] = parameters(family, jobs, 30.0, 0.95) else panic("there are two")
   expect position.low == -F64.infinity() and position.high.is_finite()
   expect spread.low > 0.0 and spread.high.is_finite() == (family != :normal)
-  expect parameters(family, values, 30.0, 0.1).all(each => (each.high - each.low).is_finite())
+  expect parameters(family, jobs, 30.0, 0.1).all(each => (each.high - each.low).is_finite())
 }

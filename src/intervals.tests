@@ -1,7 +1,7 @@
 import random
+import ../tests/support/helpers { agrees, draw, exactly, mixed_sample, seen, typical }
 import ./estimate { estimate }
 import ./family { Family }
-import ../tests/support/helpers { agrees, draw, exactly, mixed_sample, seen, typical }
 import ./observation { Observation }
 import ./sample { Sample }
 

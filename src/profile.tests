@@ -1,4 +1,4 @@
-import ../tests/support/helpers { exactly, seen }
+import ../tests/support/helpers { exactly, jobs, seen }
 import ./observation { Observation }
 
 fn most_likely(family: Family, observations: [Observation]) -> F64 {
@@ -10,7 +10,7 @@ const curves: List<Family> = [:lognormal, :loglogistic, :weibull, :gamma]
 
 test "the most likely minimum may be 0, the ceiling, or between them" {
   expect most_likely(:gamma, exactly([4.0, 7.0, 8.0, 9.0, 9.5, 10.0])) == 0.0
-  expect most_likely(:gamma, exactly([31.0, 32.0, 34.0, 37.0, 41.0])) == 30.9
+  expect most_likely(:gamma, jobs) == 30.9
 
   // These counts halve every 2, from a start at 31.
   bins = [

@@ -1,6 +1,6 @@
 import random
-import ./distribution { Distribution, formula_of }
 import ../tests/support/helpers { agrees, draw, exactly, seen, typical }
+import ./distribution { Distribution, formula_of }
 import ./observation { Observation }
 
 fn worst(distribution: Distribution, observations: [Observation]) -> Stretch {

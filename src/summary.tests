@@ -1,10 +1,9 @@
 // How a report is printed.
 import ../distfit { Options, Value }
-import ../tests/support/helpers { seen }
+import ../tests/support/helpers { high_counts, seen }
 
 test "a discrete minimum and its worst stretch print as whole numbers" {
-  counts = [16, 17, 17, 18, 18, 19, 19, 20, 21, 25].map(n => seen(:exact(F64(n)), 3))
-  expect "{distfit.fit(counts, [:poisson], Options { minimum: :estimated })}" == """
+  expect "{distfit.fit(high_counts, [:poisson], Options { minimum: :estimated })}" == """
     30 observations, ranked by AIC
     1. poisson: 138.06
        mean 5 (2.66 to 8.24)

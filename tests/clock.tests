@@ -1,12 +1,9 @@
 // Durations that are end times less start times, so that equal ones differ in their last digits.
 import random
-import ../distfit { Family, Kind, Observation, Options, Report, exact }
-import ./support/helpers { seen }
-import ./support/samples { few_points }
-
-fn estimated(observations: [Observation], candidates: [Family]) -> Report {
-  distfit.fit(observations, candidates, Options { ..few_points, minimum: :estimated })
-}
+import ../distfit { Family, Observation, exact }
+import ./support/fits { fit_all, fit_one }
+import ./support/helpers { jobs, seen }
+import ./support/samples { shifted }
 
 fn durations(first: F64, second: F64) -> List<Observation> {
   exact([first, second, 3.3, 3.4, 3.5, 3.6, 3.7, 3.8, 3.9, 4.0, 4.2, 4.5])
@@ -14,7 +11,7 @@ fn durations(first: F64, second: F64) -> List<Observation> {
 
 test "a clock's last digit doesn't pick the winner" {
   (first, second) = each((11.2 - 8.1, 12.3 - 9.2), (3.0999999, 3.1000001))
-  report = estimated(durations(first, second), Kind.continuous.families())
+  report = fit_all(:continuous, durations(first, second), :estimated)
   best = report.ranking[0]
   expect best.family == :exponential and best.score.round_to(3) == 15.539
   expect best.parameters.map(each => each.estimate.round_to(3)) == [0.595, 3.08]
@@ -24,11 +21,10 @@ test "a clock's last digit doesn't pick the winner" {
 }
 
 test "values that are close, but really differ, still set the ceiling" {
-  close = estimated(durations(3.1, 3.10001), [:exponential]).ranking[0]
+  close = fit_one(:exponential, durations(3.1, 3.10001), :estimated)
   expect close.parameters[1].estimate.round_to(6) == 3.099999
 
-  late =
-    estimated(exact([31.0, 32.0, 34.0, 37.0, 41.0].map(x => x + 1e9)), [:exponential]).ranking[0]
+  late = fit_one(:exponential, shifted(jobs, 1e9), :estimated)
   expect late.parameters[1].estimate == 1_000_000_030.9 and late.score.round_to(3) == 28.11
 }
 
@@ -57,7 +53,7 @@ test "numbers that are a hair off get the score that the true ones do" (seed: u3
   set_time_limit(120s)
   family = [Family.gamma, :weibull, :loglogistic, :lognormal, :exponential][Int(seed) % 5]
   error = F64(10).powi(-9 - Int(seed) / 5 % 7)
-  typed = estimated(records(seed, 0.0), [family]).ranking[0]
-  measured = estimated(records(seed, error), [family]).ranking[0]
+  typed = fit_one(family, records(seed, 0.0), :estimated)
+  measured = fit_one(family, records(seed, error), :estimated)
   expect measured.score.is_near(typed.score, 1e-4)
 }

@@ -1,8 +1,8 @@
 // Checks the families that are cut off at a minimum against the textbook's formulas.
 import ../distfit { Distribution, Family, Options }
 import ./support/helpers { agrees, seen, typical }
-import ./support/samples { Form, few_points }
-import ./support/textbook { Model, ends_of, model_of }
+import ./support/samples { Form, above_a_gap, few_points, ranges_of }
+import ./support/textbook { Model, model_of }
 
 test "a cut-off distribution is what's left of its base, scaled up to a total of 1" {
   base = each(typical[..3])
@@ -30,10 +30,7 @@ test "nothing on a wide grid beats a cut-off fit, or the exponential if there's 
   observations = samples.generate(form, seed).observations
   minimum = samples.minimum_under(observations, :continuous, seed)
   options = Options { ..few_points, minimum: :known(minimum) }
-
-  // Without a gap between two values, an endlessly narrow curve is the best.
-  ranges = observations.filter(each => each.count > 0).map(each => ends_of(each.value, :continuous))
-  if not ranges.any(((_, high)) => ranges.any(((low, _)) => high + 1e-6 < low)) { return }
+  if above_a_gap(ranges_of(observations, :continuous)).is_empty() { return }
 
   limit = distfit.fit(observations, [:exponential], options).ranking[0]
   for family in [Family.normal, :logistic, :gumbel] {

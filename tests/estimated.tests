@@ -1,9 +1,9 @@
 // Checks an estimated minimum against fits with many known ones.
 import random
-import ../distfit { Family, Fit, Kind, Observation, Options }
-import ./support/samples { Form, few_points }
+import ../distfit { Family, Fit, Observation, Options }
+import ./support/samples { Form, Range, above_a_gap, few_points, ranges_of }
 import ./support/slow_search { Level, best_other, level_80, level_95, level_for }
-import ./support/textbook { ends_of, model_of, number_for }
+import ./support/textbook { model_of, number_for }
 
 const infinity = F64.infinity()
 
@@ -20,12 +20,10 @@ fn generate(form: Form, seed: u32) -> Case {
   }
 }
 
-fn Case.ranges(self) -> List<(F64, F64)> {
-  @observations.filter(each => each.count > 0).map(each => ends_of(each.value, @family.kind()))
-}
+fn Case.ranges(self) -> List<Range> { ranges_of(@observations, @family.kind()) }
 
 fn Case.lowest_top(self) -> F64 {
-  @ranges().map(range => range.1).min() else panic("there's an observation")
+  @ranges().map(range => range.high).min() else panic("there's an observation")
 }
 
 // This follows the owner's words, and shares nothing with the package.
@@ -34,8 +32,9 @@ fn Case.ceiling(self) -> F64 {
   top = @lowest_top()
   if @family.kind() == :discrete { return top.ceil() - 1.0 }
 
-  exact = ranges.filter(range => range.0 == range.1).map(range => range.0).min() else return top
-  ends = ranges.flat_map(range => [range.0, range.1])
+  exact =
+    ranges.filter(range => range.low == range.high).map(range => range.low).min() else return top
+  ends = ranges.flat_map(range => [range.low, range.high])
   above = ends.filter(end => exact + 1e-12 < end < infinity)
   millionth = min(exact, (above.max() else exact) - exact) / 1e6
   next = above.filter(end => not (end - exact < millionth)).min() else return 0.0
@@ -48,7 +47,7 @@ fn Case.minimums(self) -> List<F64> {
   all = List.filled_by(31, at => ceiling * (F64(at) / 30.0))
     + List.filled_by(40, at => ceiling * (1.0 - F64(0.75).powi(at + at * at / 20)))
     + List.filled_by(4, at => max(ceiling - F64(at + 1) * (ceiling - ceiling.nextafter(0.0)), 0.0))
-    + @ranges().map(range => range.0).filter(low => 0.0 < low < ceiling)
+    + @ranges().map(range => range.low).filter(low => 0.0 < low < ceiling)
   var minimums = all.map(x => if @family.kind() == :discrete { x.ceil() } else { x }).sorted()
   minimums.dedup()
   minimums
@@ -115,12 +114,10 @@ fn Case.best_height(self, at: Int, number: F64) -> F64 {
 }
 
 // A value that's bounded and clear of the lowest top rules out each endless way to a better fit.
-fn Case.has_a_peak(self) -> Bool {
-  ranges = @ranges()
-  ranges.any(((low, high)) => high < infinity and ranges.any(((_, top)) => top + 1e-6 < low))
-}
+fn Case.has_a_peak(self) -> Bool { above_a_gap(@ranges()).any(range => range.high < infinity) }
 
-fn Case.estimated(self, confidence: F64) -> Fit? {
+// Estimates the minimum. If the family is excluded, this checks that it deserved to be.
+fn Case.checked_fit(self, confidence: F64) -> Fit? {
   options = Options { ..few_points, confidence, minimum: :estimated }
   report = distfit.fit(@observations, [@family], options)
   if report.excluded.any(each => each.reason is not :cannot_produce(_, _)) and @has_a_peak() {
@@ -140,15 +137,19 @@ test "no known minimum is more likely than the estimated one, and its interval h
   set_time_limit(120s)
   case = generate(form, seed)
   Level { confidence, cutoff } = level_for(seed)
-  if case.estimated(confidence) is some(fit) { case.expect_minimum(fit, cutoff) }
+  if case.checked_fit(confidence) is some(fit) { case.expect_minimum(fit, cutoff) }
 }
 
-test "the same holds when many ranges begin below the ceiling" (seed: u32) {
+test "an estimated minimum and its interval are right when many ranges begin below the ceiling" (
+  seed: u32,
+) {
   set_time_limit(120s)
   var rng = random.new(seed)
   family = [Family.gamma, :weibull, :loglogistic, :lognormal, :exponential][rng.below(5)]
   case = Case { family, observations: samples.overlapping(edit rng) }
-  if case.estimated(level_95.confidence) is some(fit) { case.expect_minimum(fit, level_95.cutoff) }
+  if case.checked_fit(level_95.confidence) is some(fit) {
+    case.expect_minimum(fit, level_95.cutoff)
+  }
 }
 
 test "the other parameters' intervals leave the minimum free" (seed: u32, form: Form) {
@@ -159,7 +160,7 @@ test "the other parameters' intervals leave the minimum free" (seed: u32, form: 
   if not case.has_a_peak() { return }
 
   Level { confidence, cutoff } = level_for(seed)
-  fit = case.estimated(confidence) else return
+  fit = case.checked_fit(confidence) else return
   at = Int(seed) / 4 % case.family.parameter_count
   end = [fit.parameters[at].low, fit.parameters[at].high][Int(seed) / 8 % 2]
   number = number_for(case.family, at, end)
@@ -185,7 +186,7 @@ test "a family that does no better than a simpler one has its minimum, and ties 
 test "a minimum that's one float past a cliff doesn't widen the other intervals" {
   bins = distfit.histogram([30.0, 31.0, 45.0, 46.0, infinity], [95, 3, 1, 100])
   case = Case { family: :gamma, observations: bins }
-  fit = case.estimated(level_80.confidence) else panic("it has a peak")
+  fit = case.checked_fit(level_80.confidence) else panic("it has a peak")
   expect fit.parameters[2].low == 30.0
   drop = fit.log_likelihood - case.best_height(0, fit.parameters[0].high.ln())
   expect drop.is_near(level_80.cutoff, 1e-4)
@@ -194,7 +195,7 @@ test "a minimum that's one float past a cliff doesn't widen the other intervals"
 test "an end is found just past the corner that the estimate is on" {
   bins = distfit.histogram([30.0, 33.0, 56.0, 57.0, 63.0, 87.0], [63, 43, 2, 2, 21])
   case = Case { family: :loglogistic, observations: bins }
-  fit = case.estimated(level_95.confidence) else panic("it has a peak")
+  fit = case.checked_fit(level_95.confidence) else panic("it has a peak")
   drop = fit.log_likelihood - case.best_height(0, fit.parameters[0].low.ln())
   expect drop.is_near(level_95.cutoff, 1e-4)
 }

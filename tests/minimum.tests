@@ -1,9 +1,10 @@
 // The owner's worked examples of a minimum, and other fixed cases.
-import ../distfit { Family, Fit, Kind, Minimum, Observation, Options, Reason, Report }
-import ./support/helpers { seen }
+import ../distfit { Family, Fit, Kind, Minimum, Observation, Options, Reason }
+import ./support/fits { fit_all, fit_one }
+import ./support/helpers { high_counts, jobs, seen }
+import ./support/samples { shifted }
 
 const infinity = F64.infinity()
-const jobs: List<Observation> = distfit.exact([31.0, 32.0, 34.0, 37.0, 41.0])
 
 const batches: List<Observation> = [
   seen(:exact(1.0), 5),
@@ -11,14 +12,6 @@ const batches: List<Observation> = [
   seen(:exact(3.0)),
   seen(:exact(6.0)),
 ]
-
-fn fit_all(kind: Kind, observations: [Observation], minimum: Minimum) -> Report {
-  distfit.fit(observations, kind.families(), Options { minimum })
-}
-
-fn fit_one(family: Family, observations: [Observation], minimum: Minimum) -> Fit {
-  distfit.fit(observations, [family], Options { minimum }).ranking[0]
-}
 
 // Lists the estimates and then the score, each to three places.
 fn numbers(fit: Fit) -> List<F64> {
@@ -166,8 +159,7 @@ test "a minimum of 0 gives the usual estimates, and is still charged for" {
 }
 
 test "a discrete minimum and its interval are whole numbers" {
-  counts = [16, 17, 17, 18, 18, 19, 19, 20, 21, 25].map(n => seen(:exact(F64(n)), 3))
-  fit = fit_one(:poisson, counts, :estimated)
+  fit = fit_one(:poisson, high_counts, :estimated)
   expect numbers(fit) == [5.0, 14.0, 138.055] and interval(fit, "minimum") == (14.0, 11.0, 16.0)
 }
 
@@ -184,7 +176,7 @@ test "coarse bins can leave the minimum free up to the ceiling, and other ends o
 }
 
 test "a report prints enough of a minimum to place it among the values" {
-  values = distfit.exact([31.0, 32.0, 34.0, 37.0, 41.0].map(x => x + 1e6))
+  values = shifted(jobs, 1e6)
   report = distfit.fit(values, [:exponential], Options { minimum: :estimated })
   expect "{report}".lines()[3] == "   minimum 1000030.9 (1000028.9797 to 1000030.9)"
 }

@@ -3,8 +3,8 @@
 import math
 import random
 import ../distfit { Distribution, Options }
-import ./support/helpers { seen, typical }
 import ../src/likelihood { log_likelihood }
+import ./support/helpers { seen, typical }
 import ./support/textbook { Model, model_of }
 
 // Integrates the textbook's density, by Gauss's three-point rule on each of many slices.

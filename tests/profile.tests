@@ -1,5 +1,5 @@
 // Checks estimates and intervals by a plain search of the textbook's likelihood.
-import ../distfit { Family, Fit, Observation, Options }
+import ../distfit { Family, Options }
 import ./support/helpers { seen }
 import ./support/samples { Form, few_points }
 import ./support/slow_search {
@@ -23,7 +23,7 @@ test "an estimate is the peak, and its interval ends where the likelihood has dr
   }
 }
 
-test "the same goes for a family that's moved or cut off by a known minimum" (
+test "with a known minimum, an estimate is the peak, and its interval ends at the right drop" (
   seed: u32,
   form: Form,
 ) {

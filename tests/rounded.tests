@@ -2,8 +2,9 @@
 import random
 import sim
 import tasks
-import ../distfit { Distribution, Family, Minimum, Options }
-import ./support/helpers { seen, typical }
+import ../distfit { Distribution, Family }
+import ./support/fits { fit_one }
+import ./support/helpers { jobs, tally, typical }
 import ./support/textbook
 
 const waits = Distribution.exponential(5.0)
@@ -19,11 +20,6 @@ fn recorded(distribution: Distribution, shares: [F64], step: F64) -> List<F64> {
 
 fn are_in_order(distribution: Distribution, shares: [F64], step: F64) -> Bool {
   draws(distribution, shares, step).is_sorted() and recorded(distribution, shares, step).is_sorted()
-}
-
-fn fit_jobs(family: Family, minimum: Minimum) -> Distribution {
-  jobs = distfit.exact([31.0, 32.0, 34.0, 37.0, 41.0])
-  distfit.fit(jobs, [family], Options { minimum }).ranking[0].distribution
 }
 
 test "a rounded draw is the nearest multiple of the step" {
@@ -48,8 +44,10 @@ test "counts are drawn in whole packs" {
 }
 
 test "a fit with a minimum is drawn in ticks" {
-  expect draws(fit_jobs(:exponential, :known(30.0)), [0.01, 0.5, 0.95], 5.0) == [30.0, 35.0, 45.0]
-  expect draws(fit_jobs(:normal, :known(30.0)), [0.01, 0.5, 0.95], 5.0) == [30.0, 35.0, 40.0]
+  moved = fit_one(:exponential, jobs, :known(30.0)).distribution
+  cut = fit_one(:normal, jobs, :known(30.0)).distribution
+  expect draws(moved, [0.01, 0.5, 0.95], 5.0) == [30.0, 35.0, 45.0]
+  expect draws(cut, [0.01, 0.5, 0.95], 5.0) == [30.0, 35.0, 40.0]
 }
 
 test "a draw that floats can't round is the quantile" {
@@ -82,7 +80,7 @@ test "only a discrete distribution needs a whole step" {
 test "a multiple that's below the minimum gives way to the next one" {
   expect draws(:moved(waits, 31.0), [0.01, 0.5, 0.95], 5.0) == [35.0, 35.0, 45.0]
   expect draws(:moved(:poisson(2.0), 1.0), [0.01, 0.9999], 6.0) == [6.0, 12.0]
-  expect draws(fit_jobs(:exponential, :estimated), [0.01], 5.0) == [35.0]
+  expect draws(fit_one(:exponential, jobs, :estimated).distribution, [0.01], 5.0) == [35.0]
   expect draws(:moved(waits, 0.90000000000001), [0.001], 0.3) == [1.2]
   expect draws(:moved(orders, 3e15 + 1.0), [1e-9], 6.0) == [3e15 + 6.0]
   expect Distribution.cut_off(:normal(0.0, 9.0), -4.0).rounded_quantile(0.01, 5.0).bits() == 0
@@ -172,18 +170,12 @@ test "draws are in order at the extreme shares, and at round ones" {
   expect are_in_order(distribution, shares, step)
 }
 
-// The counts are for the ticks from `first` steps up.
-fn fit_ticks(family: Family, first: Int, step: F64, counts: [Int]) -> Distribution {
-  ticks =
-    List.filled_by(counts.size, at => seen(:rounded(F64(first + at) * step, step), counts[at]))
-  distfit.fit(ticks, [family], Options { minimum: :estimated }).ranking[0].distribution
-}
-
 test "a draw as it would be recorded may be below the minimum" {
-  jobs = fit_ticks(:exponential, 6, 5.0, [26, 47, 17, 6, 3, 1])
-  expect jobs.parameters()[0].1.round_to(3) == 4.922 and jobs.minimum()?.round_to(3) == 31.018
-  expect draws(jobs, [0.1, 0.25, 0.27, 0.9], 5.0) == [35.0, 35.0, 35.0, 40.0]
-  expect recorded(jobs, [0.1, 0.25, 0.27, 0.9], 5.0) == [30.0, 30.0, 35.0, 40.0]
+  minutes = tally([30.0, 35.0, 40.0, 45.0, 50.0, 55.0], 5.0, [26, 47, 17, 6, 3, 1])
+  fitted = fit_one(:exponential, minutes, :estimated).distribution
+  expect fitted.parameters()[0].1.round_to(3) == 4.922 and fitted.minimum()?.round_to(3) == 31.018
+  expect draws(fitted, [0.1, 0.25, 0.27, 0.9], 5.0) == [35.0, 35.0, 35.0, 40.0]
+  expect recorded(fitted, [0.1, 0.25, 0.27, 0.9], 5.0) == [30.0, 30.0, 35.0, 40.0]
 
   batches = Distribution.moved(:geometric(0.5), 1.0)
   expect draws(batches, [0.1], 6.0) == [6.0] and recorded(batches, [0.1], 6.0) == [0.0]
@@ -203,10 +195,10 @@ test "each observed tick is drawn as recorded, at just the shares that the fit g
   (family, unit) = each((Family.exponential, 1.0 / 60.0), (Family.geometric, 2.0))
   (first, step) = (1 + rng.below(30), F64(1 + rng.below(10)) * unit)
   counts = List.filled_by(3 + rng.below(3), _ => 10 + rng.below(50))
-  fitted = fit_ticks(family, first, step, counts)
+  ticks = List.filled_by(counts.size, at => F64(first + at) * step)
+  fitted = fit_one(family, tally(ticks, step, counts), :estimated).distribution
   model = textbook.model_of(fitted)
-  for at in 0..counts.size {
-    tick = F64(first + at) * step
+  for tick in ticks {
     (below, own) = (model.share(0.0, tick - step / 2.0), model.chance(:rounded(tick, step)))
     expect recorded(fitted, [below + 0.001 * own, below + 0.999 * own], step) == [tick, tick]
   }

@@ -1,10 +1,10 @@
 // Tries the package's rules on generated data, both realistic and wild.
 import random
 import ../distfit { Distribution, Fit, Kind, Minimum, Observation, Options, Report, Value }
-import ./support/helpers { seen, typical }
 import ../src/likelihood { log_likelihood }
-import ./support/samples { Drawn, Form, few_points }
-import ./support/textbook { Model, ends_of, model_of }
+import ./support/helpers { seen, typical }
+import ./support/samples { Drawn, Form, above_a_gap, few_points, ranges_of }
+import ./support/textbook { Model, model_of }
 
 // Changes each parameter by a factor. A dispersion of 0 would stay there, so it's raised as well.
 fn nudged(distribution: Distribution, a: F64, b: F64) -> Distribution {
@@ -118,13 +118,12 @@ test "a family is ranked if it can produce the values, and they show a place and
 ) {
   set_time_limit(120s)
   observations = samples.generate(form, seed).observations
-  ranges = observations.filter(each => each.count > 0).map(each => ends_of(each.value, kind))
+  ranges = ranges_of(observations, kind)
 
   // A value that's bounded on both sides rules out an endlessly wide or distant curve, and a gap
   // between two values rules out an endlessly narrow one.
-  is_anchored = ranges.any(((low, high)) => 0.0 < low and high < F64.infinity())
-  has_gap = ranges.any(((_, high)) => ranges.any(((low, _)) => high + 1e-6 < low))
-  if not (is_anchored and has_gap) { return }
+  is_anchored = ranges.any(range => 0.0 < range.low and range.high < F64.infinity())
+  if not is_anchored or above_a_gap(ranges).is_empty() { return }
 
   report = distfit.fit(observations, kind.families(), few_points)
   expect report.excluded.all(each => each.reason is :cannot_produce(_, _))
@@ -146,7 +145,9 @@ test "however many values are censored, the true parameters are no more likely t
   }
 }
 
-test "the same goes for a family that's cut off or moved" (seed: u32) {
+test "however many values are censored, a cut-off or moved fit is as likely as the truth" (
+  seed: u32,
+) {
   set_time_limit(120s)
   minimum = Minimum.known(4.0)
   for truth in [

@@ -1,16 +1,13 @@
 // Rounded values that are a little off their ticks, as when they were saved to a few decimals.
 import random
-import ../distfit { Kind, Minimum, Observation, Options, rounded }
-import ./support/helpers { seen }
+import ../distfit { Kind, Minimum, Options, rounded }
+import ./support/fits { fit_all }
+import ./support/helpers { tally }
 import ./support/points { cumulative, expect_points }
-
-fn tally(values: [F64], step: F64, counts: [Int]) -> List<Observation> {
-  List.filled_by(values.size, at => seen(:rounded(values[at], step), counts[at]))
-}
 
 test "ticks that were saved to four decimals get the right winner" {
   hours = tally([0.5, 0.5833, 0.6667, 0.75, 0.8333, 0.9167], 1.0 / 12.0, [26, 47, 17, 6, 3, 1])
-  report = distfit.fit(hours, Kind.continuous.families(), Options { minimum: :estimated })
+  report = fit_all(:continuous, hours, :estimated)
   best = report.ranking[0]
   expect best.family == :exponential and best.score.round_to(3) == 270.478
   expect best.parameters.map(each => each.estimate.round_to(5)) == [0.08203, 0.51697]

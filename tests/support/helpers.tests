@@ -1,3 +1,4 @@
+// Small helpers and fixed samples that any test may use.
 import random
 import ../../src/distribution { Distribution }
 import ../../src/family { Family, Kind }
@@ -16,6 +17,18 @@ pub fn is_close(found: Distribution, expected: Distribution, tolerance: F64 = 1e
 pub fn seen(value: Value, count: Int = 1) -> Observation { Observation { value, count } }
 
 pub fn exactly(values: [F64]) -> List<Observation> { values.map(x => seen(:exact(x))) }
+
+// Makes an observation of each rounded value, with the count that goes with it.
+pub fn tally(values: [F64], step: F64, counts: [Int]) -> List<Observation> {
+  List.filled_by(values.size, at => seen(:rounded(values[at], step), counts[at]))
+}
+
+// The minutes that five jobs took, where each needs 30 to set up.
+pub const jobs: List<Observation> = exactly([31.0, 32.0, 34.0, 37.0, 41.0])
+
+// Counts that are far from 0. A Poisson's most likely minimum for them is 14.
+pub const high_counts: List<Observation> =
+  [16, 17, 17, 18, 18, 19, 19, 20, 21, 25].map(n => seen(:exact(F64(n)), 3))
 
 // One distribution of each family.
 pub const typical: List<Distribution> = [

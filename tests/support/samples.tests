@@ -103,10 +103,27 @@ pub fn heavily_censored(truth: Distribution, seed: u32) -> List<Observation> {
   known + [seen(if is_lower { :at_least(limit) } else { :at_most(limit) }, rest)]
 }
 
+// The ends of a value, as the textbook has them.
+pub data Range { low: F64, high: F64 }
+
+// Lists the range of each value that was seen.
+pub fn ranges_of(observations: [Observation], kind: Kind) -> List<Range> {
+  observations.filter(each => each.count > 0).map(each => {
+    (low, high) = ends_of(each.value, kind)
+    Range { low, high }
+  })
+}
+
+// Lists the ranges that begin clearly above another's top. If there's none, the values could all be
+// the same, and an endlessly narrow curve fits them best.
+pub fn above_a_gap(ranges: [Range]) -> List<Range> {
+  ranges.filter(range => ranges.any(other => other.high + 1e-6 < range.low))
+}
+
 // Picks a minimum that's from just under the lowest top of any value to well below it.
 pub fn minimum_under(observations: [Observation], kind: Kind, seed: u32) -> F64 {
   var rng = random.new(Int(seed) + 1)
-  tops = observations.filter(each => each.count > 0).map(each => ends_of(each.value, kind).1)
+  tops = ranges_of(observations, kind).map(range => range.high)
   minimum = min(tops.min() else 0.0, 50.0) - 0.01 * F64(1000).pow(rng.float())
   if kind == :discrete { max(minimum.floor(), 0.0) } else { minimum }
 }
