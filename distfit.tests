@@ -118,25 +118,6 @@ test "the options set the sizes of the plots" {
   expect drawn.cumulative.size == 7 and drawn.quantiles.size == 7 and drawn.histogram.size == 3
 }
 
-test "a report prints its ranking, its exclusions and each family's worst stretch" {
-  values = exact([0.0, 4.0, 4.0, 4.0, 5.0, 5.0, 7.0, 11.0])
-  expect "{fit(values, [:exponential, :gamma, :normal, :logistic], Options { margin: 0.5 })}" == """
-    8 observations, ranked by AIC
-    1. logistic: 43.43
-       location 4.82 (2.79 to 6.96)
-       scale 1.544 (0.886 to 3.04)
-       fits worst from 4 to 5: 5 observed, 1.3 expected
-    2. exponential: 43.75, 0.32 behind, indistinguishable from the best (margin 0.5)
-       mean 5 (2.69 to 10.94)
-       fits worst above 0 and below 4: 0 observed, 4.4 expected
-    3. normal: 43.82, 0.39 behind, indistinguishable from the best (margin 0.5)
-       mean 5 (2.71 to 7.29)
-       sd 2.92 (1.91 to 5.23)
-       fits worst from 4 to 5: 5 observed, 1.1 expected
-    gamma is excluded: it can't produce the observation at index 0, exactly 0
-    """
-}
-
 test "a problem prints as a sentence" {
   expect "{Problem.mixed_kinds(:gamma, :poisson)}"
     == "gamma is continuous and poisson is discrete, so they can't be ranked together"

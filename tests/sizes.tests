@@ -1,6 +1,7 @@
 // Checks fits to large values and large counts, by the families whose answers have formulas.
 import random
 import ../distfit { Family, Fit }
+import ./support/fits { fit_all }
 import ./support/helpers { seen }
 import ./support/samples { few_points }
 import ./support/slow_search { level_95 }
@@ -93,4 +94,19 @@ test "a peak that's beyond floats is never ranked, whatever the counts" (seed: u
   var rng = random.new(seed)
   zeros = 1_000_000_000_000 / Int(with_digits([1.0, 7.0][rng.below(2)], edit rng))
   expect_beyond_floats(zeros, 10_000 * Int(with_digits(4.0, edit rng)))
+}
+
+test "a fit with a minimum is the same in any unit" {
+  (unit, is_known) = (each(1e-250, 1e-3, 1e250), each(true, false))
+  [plain, scaled] = [1.0, unit].map(each => {
+    values = distfit.exact([31.0, 33.0, 34.0, 35.0, 37.0, 41.0].map(x => x * each))
+    fit_all(:continuous, values, if is_known { :known(30.0 * each) } else { :estimated })
+  }) else panic("there are two units")
+
+  expect scaled.ranking.size == 8
+  for at, fit in scaled.ranking {
+    expected = plain.ranking[at].distribution
+    expect fit.family == expected.family()
+    expect (fit.distribution.quantile(0.1) / unit).is_near(expected.quantile(0.1), 1e-3)
+  }
 }

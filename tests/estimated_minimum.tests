@@ -1,11 +1,80 @@
-// Checks an estimated minimum against fits with many known ones.
+// Fits with an estimated minimum: worked examples, and then checks against many known minimums.
+// The ceiling is tested in src/ceiling.tests.
 import random
-import ../distfit { Family, Fit, Observation, Options }
+import ../distfit { Family, Fit, Kind, Minimum, Observation, Options }
+import ./support/fits { fit_all, fit_one, interval, numbers }
+import ./support/helpers { high_counts, jobs, seen }
 import ./support/samples { Form, Range, above_a_gap, few_points, ranges_of }
 import ./support/slow_search { Level, best_other, level_80, level_95, level_for }
 import ./support/textbook { model_of, number_for }
 
 const infinity = F64.infinity()
+
+test "an estimated minimum leaves alone the families that don't start at 0" {
+  expect fit_one(:normal, jobs, :estimated).score.round_to(3) == 31.09
+  family = each(Family.normal, :logistic, :gumbel)
+  expect fit_one(family, jobs, :estimated) == fit_one(family, jobs, :absent)
+}
+
+test "AICc needs one more observation for an estimated minimum" {
+  options = Options { criterion: :aicc, minimum: :estimated }
+  report = distfit.fit(jobs[..4], [:exponential, :gamma, :normal], options)
+  expect report.excluded.map(each => (each.family, each.reason))
+    == [(:gamma, :too_few_observations)]
+  expect report.ranking.map(fit => (fit.score + 2.0 * fit.log_likelihood).round_to(9))
+    == [16.0, 16.0]
+}
+
+test "BIC charges for an estimated minimum, and not for a known one" {
+  (minimum, score) = each((Minimum.known(30.0), 27.704), (Minimum.estimated, 27.329))
+  report = distfit.fit(jobs, [:exponential], Options { criterion: :bic, minimum })
+  expect report.ranking[0].score.round_to(3) == score
+}
+
+test "an estimated minimum may be inside the first bin" {
+  edges = [30.0, 32.0, 34.0, 36.0, 40.0, 45.0, 50.0, infinity]
+  fit = fit_one(:weibull, distfit.histogram(edges, [10, 32, 38, 60, 40, 14, 6]), :estimated)
+  expect interval(fit, "shape") == (1.47, 1.221, 1.817) and interval(fit, "scale").0 == 8.014
+  expect fit.score.round_to(3) == 699.342
+
+  (minimum, low, high) = interval(fit, "minimum")
+  expect (minimum.round_to(2), low.round_to(2), high) == (30.94, 29.84, 31.525)
+  expect fit.plots.histogram[0].low == fit.distribution.minimum()
+}
+
+test "a minimum of 0 gives the usual estimates, and is still charged for" {
+  values = distfit.exact([4.0, 7.0, 8.0, 9.0, 9.5, 10.0])
+  (moved, usual) = (fit_one(:gamma, values, :estimated), fit_one(:gamma, values, :absent))
+  expect numbers(moved) == [12.113, 0.654, 0.0, 32.552]
+  expect moved.parameters[1].estimate.round_to(4) == 0.6536
+  expect moved.distribution == :moved(usual.distribution, 0.0)
+  expect moved.score.is_near(usual.score + 2.0, 1e-13)
+}
+
+test "a discrete minimum and its interval are whole numbers" {
+  fit = fit_one(:poisson, high_counts, :estimated)
+  expect numbers(fit) == [5.0, 14.0, 138.055] and interval(fit, "minimum") == (14.0, 11.0, 16.0)
+}
+
+test "an estimated minimum doesn't change which values a family can produce" {
+  values = jobs + [seen(:exact(each(0.0, -1.0, 2.5)))]
+  kind = each(Kind.all)
+  expect fit_all(kind, values, :estimated).excluded == fit_all(kind, values, :absent).excluded
+}
+
+test "a discrete minimum among large counts is the best whole number" {
+  counts = [
+    seen(:exact(1e9 + 16.0), 3),
+    seen(:exact(1e9 + 17.0), 6),
+    seen(:exact(1e9 + 18.0), 6),
+    seen(:exact(1e9 + 19.0), 6),
+    seen(:exact(1e9 + 20.0), 3),
+    seen(:exact(1e9 + 21.0), 3),
+    seen(:exact(1e9 + 25.0), 3),
+  ]
+  expect interval(fit_one(:poisson, counts, :estimated), "minimum")
+    == (1e9 + 14.0, 1e9 + 11.0, 1e9 + 16.0)
+}
 
 // A family, and the observations to fit it to.
 data Case { family: Family, observations: List<Observation> }
