@@ -2,6 +2,7 @@ import random
 import sim
 import tasks
 import ../tests/support/helpers { agrees, typical }
+import ../tests/support/textbook { model_of }
 
 const continuous: List<Distribution> = [
   :normal(3.0, 2.0),
@@ -138,6 +139,24 @@ test "only a discrete distribution's minimum has to be a whole number from 0 up"
 test "rounding doesn't make a family draw a minimum that it can't produce" {
   expect Distribution.moved(:gamma(0.1, 1.0), 30.0).quantile(0.001) == F64(30).nextafter(31.0)
   expect Distribution.moved(:exponential(1.0), 30.0).quantile(1e-30) == 30.0
+}
+
+test "a cut-off distribution is what's left of its base, scaled up to a total of 1" {
+  base = each(typical[..3])
+  minimum = base.quantile(each(1e-9, 0.2, 0.45, 0.5, 0.7, 0.999999))
+  cut = Distribution.cut_off(base, minimum)
+  expect cut.family() == base.family() and cut.parameters() == base.parameters()
+
+  model = model_of(cut)
+  for x in [-1.0, 0.0, 1e-6, 1e-3, 1.0, 9.0].map(distance => minimum + distance) {
+    expect agrees(cut.density(x), model.chance(:exact(x)), 1e-12)
+    expect agrees(cut.cumulative(x), model.chance(:at_most(x)), 1e-8)
+  }
+
+  expect minimum <= cut.quantile(1e-300) < minimum + 1e-12
+  for share in [0.001, 0.5, 0.999999] {
+    expect agrees(model.chance(:at_most(cut.quantile(share))), share, 1e-9)
+  }
 }
 
 test "a curve that's cut off far out in its tail is an exponential" {

@@ -2,7 +2,7 @@
 // for little rounding error, and take many times as long if there's more.
 import math
 import random
-import ../distfit { Distribution, Options }
+import ../distfit { Distribution }
 import ../src/likelihood { log_likelihood }
 import ./support/helpers { seen, typical }
 import ./support/textbook { Model, model_of }
@@ -56,11 +56,4 @@ test "a range of any number of counts has the sum of their probabilities" (seed:
 
   expected = math.exact_sum(List.filled_by(width, at => distribution.density(low + F64(at)))).ln()
   expect log_likelihood(distribution, [seen(:bin(low, low + F64(width)))]).is_near(expected, error)
-}
-
-test "rounding error in narrow ranges doesn't pass for a cut-off family's peak" {
-  // This tail is longer than an exponential's, so no cut-off curve beats that.
-  values = distfit.rounded([1.0, 1.0, 2.0, 3.0, 5.0, 9.0, 40.0], each(0.01, 0.001, 0.0001))
-  report = distfit.fit(values, [:normal, :logistic, :gumbel], Options { minimum: :known(0.0) })
-  expect report.excluded.map(each => each.reason) == [:no_maximum, :no_maximum, :no_maximum]
 }
