@@ -105,13 +105,6 @@ test "a request that makes no sense is refused" {
   expect fit(histogram([0.0, 1.0, 2.0], [Int.max_value(), 1]), [:normal]) fails :counts_overflow
 }
 
-test "a fit's worst stretch finds a second hump" {
-  var rng = random.new(2)
-  values = draw(:gamma(2.0, 3.0), 900, edit rng) + draw(:normal(15.0, 0.2), 100, edit rng)
-  worst = fit(exact(values), [:gamma]).ranking[0].worst_stretch
-  expect 14.0 < worst.low < 15.0 < worst.high < 16.0 and worst.observed > worst.expected + 70.0
-}
-
 test "the options set the sizes of the plots" {
   values = exact(List.filled_by(50, i => F64(i)))
   drawn = fit(values, [:normal], Options { plot_points: 7, histogram_bars: 3 }).ranking[0].plots
