@@ -1,10 +1,12 @@
-// Checks fits to large values and large counts, by the families whose answers have formulas.
+// Fits to extreme values, counts and units. The families whose answers have formulas are checked by
+// those, and any other fit has to be sound.
 import random
-import ../distfit { Family, Fit }
+import ../distfit { Family, Fit, Kind, Minimum, Observation, Options, Value }
 import ./support/fits { fit_all }
 import ./support/helpers { seen }
 import ./support/samples { few_points }
 import ./support/slow_search { level_95 }
+import ./support/sound { expect_sound }
 
 // Returns a whole number with up to this many digits, where each length is as likely as another.
 fn with_digits(most: F64, edit rng: random.Rng) -> F64 { F64(10).pow(most * rng.float()).round() }
@@ -109,4 +111,80 @@ test "a fit with a minimum is the same in any unit" {
     expect fit.family == expected.family()
     expect (fit.distribution.quantile(0.1) / unit).is_near(expected.quantile(0.1), 1e-3)
   }
+}
+
+const wild_numbers = [
+  0.0,
+  -0.0,
+  1.0,
+  2.0,
+  3.0,
+  7.0,
+  0.1,
+  -1.0,
+  1000.0,
+  1001.0,
+  1.0000000000000002,
+  1e9,
+  1000000001.0,
+  4e15,
+  1e-9,
+  5e-324,
+  1e-300,
+  1e300,
+  -1e300,
+  F64.max_value(),
+  F64.min_value(),
+]
+
+const wild_counts = [0, 1, 1, 1, 1, 2, 5, 1000, 1_000_000_000, 1 << 38, 1 << 60]
+
+fn wild_observation(edit rng: random.Rng) -> Observation {
+  (a, b) = (wild_numbers[rng.below(wild_numbers.size)], wild_numbers[rng.below(wild_numbers.size)])
+  value: Value = match rng.below(7) {
+    0 if b > 0.0 => :rounded(a, b)
+    1 => :between(min(a, b), max(a, b))
+    2 if a != b => :bin(min(a, b), max(a, b))
+    3 => :at_least(a)
+    4 => :at_most(a)
+    else => :exact(a)
+  }
+
+  seen(value, wild_counts[rng.below(wild_counts.size)])
+}
+
+test "on wild data, each family is excluded or gets a sound fit" (seed: u32, kind: Kind) {
+  set_time_limit(120s)
+  var rng = random.new(seed)
+  observations = List.filled_by(1 + rng.below(4), _ => wild_observation(edit rng))
+  if observations.all(each => each.count == 0) { return }
+
+  report = distfit.fit(observations, kind.families(), few_points)
+  expect report.ranking.size + report.excluded.size == kind.families().size
+  expect_sound(report, observations)
+}
+
+test "on wild data with a wild minimum, each family is excluded or gets a sound fit" (
+  seed: u32,
+  kind: Kind,
+) {
+  set_time_limit(120s)
+  var rng = random.new(seed)
+  observations = List.filled_by(1 + rng.below(4), _ => wild_observation(edit rng))
+  if observations.all(each => each.count == 0) { return }
+
+  usable = wild_numbers.filter(x => kind.can_start_at(x))
+  minimum = each(Minimum.known(usable[rng.below(usable.size)]), Minimum.estimated)
+  options = Options { ..few_points, minimum }
+  expect_sound(distfit.fit(observations, kind.families(), options), observations)
+}
+
+test "a huge pile of zeros doesn't give a bar a negative count" {
+  observations = [
+    seen(:at_most(0.0), each(1 << 40, 1 << 60)),
+    seen(:at_least(7.0), each(100, 1_000_000_000)),
+    seen(:exact(1e9)),
+    seen(:rounded(3.0, 1.0000000000000002)),
+  ]
+  expect_sound(distfit.fit(observations, Kind.discrete.families(), few_points), observations)
 }

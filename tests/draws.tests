@@ -1,4 +1,4 @@
-// The owner's worked examples of a rounded draw, and the rules that it has to keep.
+// Worked examples of a rounded draw, and the rules that it has to keep.
 import random
 import sim
 import tasks

@@ -1,9 +1,10 @@
-// Tries the package's rules on generated data, both realistic and wild.
-import random
-import ../distfit { Distribution, Fit, Kind, Minimum, Observation, Options, Report, Value }
+// On realistic data, the right families are ranked, each at its most likely parameters and with the
+// textbook's score.
+import ../distfit { Distribution, Fit, Kind, Minimum, Observation, Options }
 import ../src/likelihood { log_likelihood }
-import ./support/helpers { seen, typical }
+import ./support/helpers { typical }
 import ./support/samples { Drawn, Form, above_a_gap, few_points, ranges_of }
+import ./support/sound { expect_sound }
 import ./support/textbook { Model, model_of }
 
 // Changes each parameter by a factor. A dispersion of 0 would stay there, so it's raised as well.
@@ -39,38 +40,6 @@ fn expect_most_likely(fit: Fit, observations: [Observation]) {
       expect is_as_likely(fit, nudged(fit.distribution, a, b), observations)
     }
   }
-}
-
-// A range is split by subtracting logarithms of probabilities. Those can be as low as -1e15, for a
-// range that's absurdly far from a fit, and then their last digits show in its count.
-fn splitting_error(fit: Fit, observations: [Observation]) -> F64 {
-  observations.filter(each => each.count > 0).sum(each => {
-    ln_chance = log_likelihood(fit.distribution, [seen(each.value)])
-    F64(each.count) * (8.0 * F64.epsilon() * ln_chance.abs()).expm1()
-  })
-}
-
-// A NaN fails each of these comparisons.
-fn expect_sound(report: Report, observations: [Observation]) {
-  size = F64(report.observation_count)
-  for fit in report.ranking {
-    error = size * 1e-6 + splitting_error(fit, observations)
-    for parameter in fit.parameters { expect parameter.low <= parameter.estimate <= parameter.high }
-    for stretch in fit.plots.histogram + [fit.worst_stretch] {
-      expect stretch.low <= stretch.high
-      expect 0.0 <= stretch.observed <= size + error
-      expect 0.0 <= stretch.expected <= size * 1.000001
-    }
-
-    expect fit.plots.histogram.sum(bar => bar.observed).is_near(size, error)
-    expect fit.plots.cumulative.all(
-      point => 0.0 < point.observed <= 1.0 and 0.0 <= point.fitted <= 1.0
-    )
-    expect fit.plots.quantiles.all(point => not point.fitted.is_nan())
-    expect fit.plots.cumulative.map(point => point.value).is_sorted()
-  }
-
-  expect not "{report}".contains("NaN")
 }
 
 test "on realistic data, no nearby parameters are more likely, and nor are the true ones" (
@@ -170,80 +139,4 @@ test "however many values are censored, a cut-off or moved fit is as likely as t
     expect log_likelihood(truth, observations) <= fit.log_likelihood + rounding
     expect_sound(report, observations)
   }
-}
-
-const wild_numbers = [
-  0.0,
-  -0.0,
-  1.0,
-  2.0,
-  3.0,
-  7.0,
-  0.1,
-  -1.0,
-  1000.0,
-  1001.0,
-  1.0000000000000002,
-  1e9,
-  1000000001.0,
-  4e15,
-  1e-9,
-  5e-324,
-  1e-300,
-  1e300,
-  -1e300,
-  F64.max_value(),
-  F64.min_value(),
-]
-
-const wild_counts = [0, 1, 1, 1, 1, 2, 5, 1000, 1_000_000_000, 1 << 38, 1 << 60]
-
-fn wild_observation(edit rng: random.Rng) -> Observation {
-  (a, b) = (wild_numbers[rng.below(wild_numbers.size)], wild_numbers[rng.below(wild_numbers.size)])
-  value: Value = match rng.below(7) {
-    0 if b > 0.0 => :rounded(a, b)
-    1 => :between(min(a, b), max(a, b))
-    2 if a != b => :bin(min(a, b), max(a, b))
-    3 => :at_least(a)
-    4 => :at_most(a)
-    else => :exact(a)
-  }
-
-  seen(value, wild_counts[rng.below(wild_counts.size)])
-}
-
-test "on wild data, each family is excluded or gets a sound fit" (seed: u32, kind: Kind) {
-  set_time_limit(120s)
-  var rng = random.new(seed)
-  observations = List.filled_by(1 + rng.below(4), _ => wild_observation(edit rng))
-  if observations.all(each => each.count == 0) { return }
-
-  report = distfit.fit(observations, kind.families(), few_points)
-  expect report.ranking.size + report.excluded.size == kind.families().size
-  expect_sound(report, observations)
-}
-
-test "on wild data with a wild minimum, each family is excluded or gets a sound fit" (
-  seed: u32,
-  kind: Kind,
-) {
-  set_time_limit(120s)
-  var rng = random.new(seed)
-  observations = List.filled_by(1 + rng.below(4), _ => wild_observation(edit rng))
-  if observations.all(each => each.count == 0) { return }
-
-  usable = wild_numbers.filter(x => kind.can_start_at(x))
-  minimum = each(Minimum.known(usable[rng.below(usable.size)]), Minimum.estimated)
-  options = Options { ..few_points, minimum }
-  expect_sound(distfit.fit(observations, kind.families(), options), observations)
-}
-
-test "a huge pile of zeros doesn't give a bar a negative count" {
-  observations = [
-    seen(:at_most(0.0), each(1 << 40, 1 << 60)),
-    seen(:at_least(7.0), each(100, 1_000_000_000)),
-    seen(:exact(1e9)),
-    seen(:rounded(3.0, 1.0000000000000002)),
-  ]
-  expect_sound(distfit.fit(observations, Kind.discrete.families(), few_points), observations)
 }
