@@ -13,6 +13,7 @@ import ./src/input
 import ./src/intervals
 import ./src/likelihood { log_likelihood }
 import ./src/minimum
+import ./src/numbers
 import ./src/observation { can_produce }
 import ./src/plots
 import ./src/profile { Profile }
@@ -30,10 +31,10 @@ pub type Support = family.Support
 pub type Distribution = distribution.Distribution
 pub type Movable = distribution.Movable
 pub type Unbounded = distribution.Unbounded
-pub type Finite = distribution.Finite
-pub type Positive = distribution.Positive
-pub type NonNegative = distribution.NonNegative
-pub type Share = distribution.Share
+pub type Finite = numbers.Finite
+pub type Positive = numbers.Positive
+pub type NonNegative = numbers.NonNegative
+pub type Share = numbers.Share
 pub type Criterion = criterion.Criterion
 pub type Minimum = minimum.Minimum
 pub type Problem = input.Problem

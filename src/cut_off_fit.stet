@@ -4,9 +4,10 @@
 // likelihood doesn't fall away on all sides, as the plain search expects. It levels off toward the
 // most likely exponential, which is called its limit here, and it can have a second peak.
 import ./climb { Summit, highest_along, summit_at }
-import ./distribution { Share }
+import ./distribution
 import ./estimate { Estimate, NoEstimate, check_precision, rule_out }
 import ./intervals { End, Parameter }
+import ./numbers { Share }
 import ./search { Plateau, maximize, maximize_among, maximize_beside }
 import ./surface { Coordinate, Place, Surface }
 import ./tolerance { max_noise }

@@ -3,9 +3,10 @@ import ../tests/support/helpers { is_close, jobs, mixed_sample, seen }
 import ../tests/support/samples { Form, above_a_gap, few_points, ranges_of }
 import ../tests/support/slow_search { expect_intervals, level_50, level_80 }
 import ../tests/support/textbook { Model }
-import ./distribution { Distribution, Finite }
+import ./distribution { Distribution }
 import ./estimate { estimate }
 import ./family { Family }
+import ./numbers { Finite, Share }
 import ./observation { Observation }
 import ./sample { Sample }
 

@@ -3,6 +3,7 @@ import sim
 import tasks
 import ../tests/support/helpers { agrees, typical }
 import ../tests/support/textbook { model_of }
+import ./numbers { Share }
 
 const continuous: List<Distribution> = [
   :normal(3.0, 2.0),

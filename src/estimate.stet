@@ -1,8 +1,9 @@
 // Finds a family's most likely parameters, or why it has none. A family that's cut off at a
 // minimum has a search of its own, in cut_off_fit.stet.
 import ./climb { Summit, climb }
-import ./distribution { Distribution, Positive }
+import ./distribution { Distribution }
 import ./family { Family }
+import ./numbers { Positive }
 import ./observation { Span }
 import ./search { noise_at }
 import ./surface { Surface }

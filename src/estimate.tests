@@ -1,6 +1,6 @@
 import ../tests/support/helpers { agrees, exactly, is_close, mixed_sample, seen }
-import ./distribution { Finite }
 import ./family { Family, Kind }
+import ./numbers { Finite }
 import ./observation { Observation }
 import ./sample { Sample }
 

@@ -2,9 +2,9 @@
 //
 // Each minimum that's within the drop uses up some of it, and what's left gives another parameter
 // an interval with that minimum fixed. The parameter's own interval takes in all of those.
-import ./distribution { Finite, Share }
 import ./estimate { Estimate }
 import ./intervals { End, Parameter, find_end }
+import ./numbers { Finite, Share }
 import ./profile { Profile }
 import ./search { Search, Stop, find_crossing, peaks_among }
 import ./surface { Coordinate }

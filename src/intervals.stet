@@ -2,8 +2,8 @@
 // other parameter free, it fits nearly as well as the estimate does. Unlike a standard error, that
 // follows a lopsided likelihood, and never leaves the values that the parameter can have.
 import ./climb { Summit, highest_with }
-import ./distribution { Share }
 import ./estimate { Estimate }
+import ./numbers { Share }
 import ./search { Search, find_crossing }
 import ./special { normal_quantile }
 import ./surface { Coordinate, Place, Surface }

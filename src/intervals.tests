@@ -7,6 +7,7 @@ import ../tests/support/slow_search {
 }
 import ./estimate { estimate }
 import ./family { Family }
+import ./numbers { Share }
 import ./observation { Observation }
 import ./sample { Sample }
 

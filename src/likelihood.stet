@@ -1,6 +1,7 @@
 // How likely a distribution makes some observations.
 import math { ExactSum }
-import ./distribution { Distribution, Formula, formula_of }
+import ./distribution { Distribution, formula_of }
+import ./formula { Formula }
 import ./observation { Observation, Span, can_produce, span_of }
 import ./special { ln_complement, ln_sum, ln_zero }
 

@@ -1,6 +1,6 @@
 // What the caller says about the lowest value that can occur.
-import ./distribution { Finite }
 import ./family { Family }
+import ./numbers { Finite }
 
 pub type Minimum = absent | known(F64) | estimated
 

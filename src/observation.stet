@@ -1,6 +1,6 @@
 // What a caller knows about the values that they observed, and which families can produce them.
-import ./distribution { Finite }
 import ./family { Family, Kind }
+import ./numbers { Finite }
 import ./ticks
 
 pub type Value =

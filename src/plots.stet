@@ -1,6 +1,8 @@
 // Points for drawing a fit against the data.
-import ./distribution { Distribution, Formula, Share, formula_of }
+import ./distribution { Distribution, formula_of }
 import ./empirical { Empirical }
+import ./formula { Formula }
+import ./numbers { Share }
 import ./observation { Span }
 import ./sample { Sample, hair }
 import ./stretch { Comparison, Stretch }

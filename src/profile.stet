@@ -4,9 +4,9 @@
 // value, and it has a corner wherever the minimum enters a range.
 import ./ceiling { Ceiling }
 import ./climb { Summit, climb }
-import ./distribution { Finite }
 import ./estimate { NoEstimate }
 import ./family { Family }
+import ./numbers { Finite }
 import ./sample { Sample }
 import ./search { Stop, noise_at, peaks_among }
 import ./surface { Surface }

@@ -1,9 +1,10 @@
 // What a caller gets back.
 import ./criterion { Criterion }
-import ./distribution { Distribution, Finite, NonNegative }
+import ./distribution { Distribution }
 import ./family { Family }
 import ./intervals { Parameter }
 import ./minimum { Minimum }
+import ./numbers { Finite, NonNegative }
 import ./observation { Value }
 import ./plots { Plots }
 import ./stretch { Stretch }

@@ -3,7 +3,7 @@
 // A range that's partly in a stretch is split in the fit's own proportions. So a fit is only said
 // to miss where the data contradicts it, and never because of a guess at where a range's values
 // were.
-import ./distribution { Formula }
+import ./formula { Formula }
 import ./likelihood { ln_probability }
 import ./sample { Sample }
 import ./special { ln_sum, ln_zero }

@@ -4,9 +4,10 @@
 // and `spread` makes it wider. Each parameter depends on just one of them, usually through a
 // logarithm.
 import math
-import ./distribution { Distribution, Finite, NonNegative, Positive, Share, formula_of }
+import ./distribution { Distribution, formula_of }
 import ./family { Family }
 import ./likelihood { ln_likelihood_of }
+import ./numbers { Finite, NonNegative, Positive, Share }
 import ./observation { Span }
 import ./sample { Sample }
 import ./search { Search }

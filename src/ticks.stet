@@ -1,7 +1,7 @@
 // Rounds a number to a multiple of a step, which is a whole number times the step, as floats
 // multiply them.
-import ./distribution { Finite, Positive }
 import ./family { Kind }
+import ./numbers { Finite, Positive }
 import ./sample { hair, rounding_error }
 
 // A half goes up, and so does a number that would otherwise go below the minimum. But a multiple
