@@ -1,12 +1,12 @@
 // A family together with values for its parameters.
 import ./counting { Counting }
 import ./cut_off { CutOff }
+import ./draws { rounded_in_order }
 import ./family { Family }
 import ./formula { Form, Formula }
 import ./numbers { Finite, NonNegative, Positive, Share }
 import ./special { Tails }
 import ./standard { Axis, Curve, Placed }
-import ./ticks
 
 pub type Distribution =
   | normal(mean: Finite, sd: Positive)
@@ -160,7 +160,7 @@ pub fn Distribution.rounded_quantile(self, share: Share, step: Positive) -> F64 
   claim if @minimum() is some(minimum) { not (result < minimum) }
   claim not identical(result, -0.0)
 
-  @rounded_in_order(share, step, lowest: @minimum())
+  rounded_in_order(self, share, step, :within_minimum)
 }
 
 // The same, as it would be recorded: the nearest multiple, even if that's below the minimum.
@@ -169,52 +169,11 @@ pub fn Distribution.recorded_quantile(self, share: Share, step: Positive) -> F64
 
   claim not identical(result, -0.0)
 
-  @rounded_in_order(share, step, lowest: none)
+  rounded_in_order(self, share, step, :as_recorded)
 }
 
 fn Distribution.can_step_by(self, step: Positive) -> Bool {
   @family().kind() == :continuous or step == step.floor()
-}
-
-fn Distribution.rounded_in_order(self, share: Share, step: Positive, lowest: Finite?) -> F64 {
-  proved require lowest is none or lowest == @minimum()
-
-  claim if lowest is some(minimum) { not (result < minimum) }
-  claim not identical(result, -0.0)
-
-  // A quantile's last digits can fall as the share rises, and rounding could make that a whole
-  // step. So this halves a fixed block of shares, and keeps each draw between those on its two
-  // sides. The block's ends nearly always agree, which settles it at once.
-  place = share.bits()
-  var low = place - place % share_block, high = low + share_block
-  var least = @rounded_at(low, step, lowest), most = @rounded_at(high, step, lowest)
-  while low < place and least != most {
-    invariant if lowest is some(minimum) { not (least < minimum or most < minimum) }
-    invariant not (identical(least, -0.0) or identical(most, -0.0))
-    decreases high - low
-
-    middle = low + (high - low) / 2
-    drawn = @rounded_at(middle, step, lowest).clamp(least, most)
-    if middle <= place { (low, least) = (middle, drawn) } else { (high, most) = (middle, drawn) }
-  }
-
-  least
-}
-
-// Shares that are this many floats apart differ by a part in 1e10, which is far more than a
-// quantile's rounding error can undo.
-const share_block: u64 = 1 << 20
-
-// `place` is a share's bits. The outermost blocks end at 0 and 1, which take the nearest share's
-// draw.
-fn Distribution.rounded_at(self, place: u64, step: Positive, lowest: Finite?) -> F64 {
-  proved require lowest is none or lowest == @minimum()
-
-  claim if lowest is some(minimum) { not (result < minimum) }
-  claim not identical(result, -0.0)
-
-  share = F64.from_bits(place).clamp(5e-324, F64(1).nextafter(0.0))
-  ticks.nearest_multiple(@quantile(share), step, lowest, @family().kind())
 }
 
 pub fn formula_of(distribution: Distribution) -> Formula {

@@ -1,21 +1,7 @@
-import random
 import sim
 import tasks
-import ../tests/support/helpers { agrees, typical }
+import ../tests/support/helpers { agrees, typical, varied_continuous, varied_discrete }
 import ../tests/support/textbook { model_of }
-import ./numbers { Share }
-
-const continuous: List<Distribution> = [
-  :normal(3.0, 2.0),
-  :logistic(-3.0, 2.0),
-  :gumbel(3.0, 2.0),
-  :lognormal(1.0, 0.5),
-  :loglogistic(3.0, 2.0),
-  :weibull(0.7, 2.0),
-  :gamma(0.3, 2.0),
-  :gamma(1e6, 2.0),
-  :exponential(4.0),
-]
 
 // The expected numbers come from the textbook formulas, worked out with mpmath.
 test "each continuous family has its textbook density and cumulative probability" {
@@ -37,27 +23,19 @@ test "each continuous family has its textbook density and cumulative probability
 }
 
 test "a continuous quantile undoes the cumulative probability" {
-  distribution = each(continuous)
+  distribution = each(varied_continuous)
   for share in [1e-30, 0.001, 0.3, 0.5, 0.9, 0.999999] {
     expect agrees(distribution.cumulative(distribution.quantile(share)), share, 1e-10)
   }
 }
 
 test "the extreme floats have all of a distribution between them" {
-  distribution = each(continuous + discrete)
+  distribution = each(varied_continuous + varied_discrete)
   expect distribution.cumulative(F64.min_value()) == 0.0
   expect distribution.cumulative(F64.max_value()) == 1.0
   expect distribution.density(F64.min_value()) == 0.0
   expect distribution.density(F64.max_value()) == 0.0
 }
-
-const discrete: List<Distribution> = [
-  :poisson(0.1),
-  :poisson(1e9),
-  :geometric(0.3),
-  :negative_binomial(40.0, 3.0),
-  :negative_binomial(1e9, 1e-9),
-]
 
 // The expected cumulative probabilities were added up one count at a time.
 test "each discrete family has its textbook probabilities" {
@@ -93,7 +71,7 @@ test "each discrete family has its textbook probabilities" {
 }
 
 test "a discrete quantile is the first count that reaches the share" {
-  distribution = each(discrete)
+  distribution = each(varied_discrete)
   for share in [1e-30, 0.001, 0.35, 0.5, 0.9, 0.999999] {
     count = distribution.quantile(share)
     expect count == count.floor()
@@ -111,7 +89,7 @@ test "a count that reaches a share exactly is its quantile" {
 }
 
 test "a discrete quantile undoes the cumulative probability" (position: u16) {
-  distribution = each(discrete)
+  distribution = each(varied_discrete)
   count = distribution.quantile((F64(position) + 0.5) / 65536.0)
   expect distribution.quantile(distribution.cumulative(count)) == count
 }
@@ -178,25 +156,11 @@ test "a curve that's cut off far out in its tail is an exponential" {
 }
 
 test "a curve that's cut off far below its values is unchanged" {
-  base = each(continuous[..3])
+  base = each(varied_continuous[..3])
   cut = Distribution.cut_off(base, each(-1e4, -1e300))
   for share in [1e-30, 0.3, 0.999999] {
     x = base.quantile(share)
     expect agrees(cut.quantile(share), x, 1e-12) and agrees(cut.cumulative(x), share, 1e-12)
     expect cut.density(x) == base.density(x)
-  }
-}
-
-// `rounded_quantile` relies on this to keep the draws of different blocks in order.
-test "quantiles are in order from one block of shares to the next" (seed: u64) {
-  var rng = random.new(seed)
-  cut = continuous[..3].map(base => Distribution.cut_off(base, 1.0))
-  for distribution in continuous + discrete + cut {
-    for share in [rng.float(), rng.float().ldexp(-rng.below(1060)), 1.0 - rng.float() * 1e-8, 0.5] {
-      block = max(share.bits() / share_block, 1)
-      ends =
-        [block - 1, block, block + 1].filter_map(at => Share.of(F64.from_bits(at * share_block)))
-      expect ends.map(end => distribution.quantile(end)).is_sorted()
-    }
   }
 }

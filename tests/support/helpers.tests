@@ -47,6 +47,27 @@ pub const typical: List<Distribution> = [
 
 expect typical.map(distribution => distribution.family()) == Family.all.list()
 
+// More distributions of each kind, including some with extreme parameters.
+pub const varied_continuous: List<Distribution> = [
+  :normal(3.0, 2.0),
+  :logistic(-3.0, 2.0),
+  :gumbel(3.0, 2.0),
+  :lognormal(1.0, 0.5),
+  :loglogistic(3.0, 2.0),
+  :weibull(0.7, 2.0),
+  :gamma(0.3, 2.0),
+  :gamma(1e6, 2.0),
+  :exponential(4.0),
+]
+
+pub const varied_discrete: List<Distribution> = [
+  :poisson(0.1),
+  :poisson(1e9),
+  :geometric(0.3),
+  :negative_binomial(40.0, 3.0),
+  :negative_binomial(1e9, 1e-9),
+]
+
 pub fn draw(distribution: Distribution, size: Size, edit rng: random.Rng) -> List<F64> {
   List.filled_by(size, _ => distribution.quantile(rng.float()))
 }

@@ -2,10 +2,10 @@
 import random
 import sim
 import tasks
-import ../distfit { Distribution, Family }
-import ./support/fits { fit_one }
-import ./support/helpers { jobs, tally, typical }
-import ./support/textbook
+import ../distfit { Family }
+import ../tests/support/fits { fit_one }
+import ../tests/support/helpers { jobs, tally, typical, varied_continuous, varied_discrete }
+import ../tests/support/textbook
 
 const waits = Distribution.exponential(5.0)
 const orders = Distribution.poisson(10.0)
@@ -118,6 +118,20 @@ test "a rounded draw is the nearest multiple that the minimum allows" (seed: u64
       .map(multiple => max(multiple, minimum))
     expect distribution.rounded_quantile(share, step)
       == allowed.min_by(multiple => (multiple - quantile).abs())
+  }
+}
+
+// `rounded_in_order` relies on this to keep the draws of different blocks in order.
+test "quantiles are in order from one block of shares to the next" (seed: u64) {
+  var rng = random.new(seed)
+  cut = varied_continuous[..3].map(base => Distribution.cut_off(base, 1.0))
+  for distribution in varied_continuous + varied_discrete + cut {
+    for share in [rng.float(), rng.float().ldexp(-rng.below(1060)), 1.0 - rng.float() * 1e-8, 0.5] {
+      block = max(share.bits() / share_block, 1)
+      ends =
+        [block - 1, block, block + 1].filter_map(at => Share.of(F64.from_bits(at * share_block)))
+      expect ends.map(end => distribution.quantile(end)).is_sorted()
+    }
   }
 }
 
