@@ -4,8 +4,9 @@
 // lower limits as well, it's the Kaplan-Meier estimate.
 import ./apportion { Cover, apportion }
 import ./family { Kind }
-import ./observation { Span }
-import ./sample { Sample, without_slack }
+import ./sample { Sample }
+import ./slack { without_slack }
+import ./span { Span }
 
 // The cells are in order and don't overlap. The data says how many values are in each, but not
 // where they are inside it. `before[i]` is the count in the cells before cell i, and ends with the
@@ -39,7 +40,10 @@ fn innermost_spans(spans: [Span]) -> (List<Span>, List<Cover>) {
   var places = List<Span>()
   var covers = spans.map(span => Cover { start: 0, end: 0, count: span.count })
   var opened: F64? = none, reached = -F64.infinity()
-  for end in sorted_ends(spans.map(without_slack)) {
+
+  // Counts are given slack here too. That only matters above 1e14, where spans that overlap by a
+  // few counts are taken to touch.
+  for end in sorted_ends(spans.map(span => without_slack(span, :continuous))) {
     span = spans[end.span_index]
     if end.is_low() {
       covers[end.span_index].start = places.size

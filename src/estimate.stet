@@ -4,8 +4,8 @@ import ./climb { Summit, climb }
 import ./distribution { Distribution }
 import ./family { Family }
 import ./numbers { Positive }
-import ./observation { Span }
 import ./search { noise_at }
+import ./span { Span }
 import ./surface { Surface }
 import ./tolerance { max_noise }
 

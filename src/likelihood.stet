@@ -2,7 +2,8 @@
 import math { ExactSum }
 import ./distribution { Distribution, formula_of }
 import ./formula { Formula }
-import ./observation { Observation, Span, can_produce, span_of }
+import ./observation { Observation, can_produce, span_of }
+import ./span { Span }
 import ./special { ln_complement, ln_sum, ln_zero }
 
 // Adds up the logarithms of each exact value's density and each range's probability. The sum is

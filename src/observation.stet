@@ -1,6 +1,7 @@
 // What a caller knows about the values that they observed, and which families can produce them.
 import ./family { Family, Kind }
 import ./numbers { Finite }
+import ./span { Span }
 import ./ticks
 
 pub type Value =
@@ -181,11 +182,6 @@ proof fn rounding_keeps_value(x: F64, step: F64) {
   claim if x.is_finite() and step > 0.0 { x - step / 2.0 <= x <= x + step / 2.0 }
 }
 
-// An observation as the calculations see it. It's an exact point if its ends are equal, and
-// otherwise includes `low` but not `high`. The count 3 is the span from 3 to 4, so both kinds are
-// alike.
-pub data Span { low: F64, high: F64, count: F64 }
-
 pub fn span_of(observation: Observation, kind: Kind) -> Span {
   range = range_of(observation.value, kind)
   count = F64(observation.count)
@@ -204,5 +200,3 @@ pub fn span_of(observation: Observation, kind: Kind) -> Span {
     }
   }
 }
-
-pub fn Span.is_point(self) -> Bool { @low == @high }

@@ -3,8 +3,9 @@ import ./distribution { Distribution, formula_of }
 import ./empirical { Empirical }
 import ./formula { Formula }
 import ./numbers { Share }
-import ./observation { Span }
-import ./sample { Sample, hair }
+import ./sample { Sample }
+import ./slack
+import ./span { Span }
 import ./stretch { Comparison, Stretch }
 import ./whole
 
@@ -118,8 +119,8 @@ fn histogram(
 
     // Near 0, a target is the difference of two larger numbers, and has their rounding error.
     magnitude = max(low.abs() * (1.0 - fraction), high.abs() * fraction)
-    edge = outside_cells(empirical, min(target, high), hair(empirical.kind, magnitude))
-    least_width = hair(empirical.kind, edge)
+    edge = outside_cells(empirical, min(target, high), slack.of_number(magnitude, empirical.kind))
+    least_width = slack.of_number(edge, empirical.kind)
     if not (start.position + least_width < edge < top - least_width) { continue }
 
     end = comparison.cut_below(edge)

@@ -1,6 +1,8 @@
 // The observations, in the form that's searched and plotted.
 import ./family { Kind }
-import ./observation { Observation, Span, span_of }
+import ./observation { Observation, span_of }
+import ./slack
+import ./span { Span }
 
 // The spans are in order, and equal ones are merged, so rounded data costs only as much as it has
 // different values. `size` is the total of their counts, and `edges` has their ends in order,
@@ -15,8 +17,8 @@ pub fn Sample.new(observations: [Observation], kind: Kind) -> Sample {
 // Moves onto this edge each range's end that only rounding has kept from it.
 pub fn Sample.joined_at(self, edge: F64) -> Sample {
   spans = @spans.map(span => Span {
-    low: if span.low.is_near(edge, slack(span, edge)) { edge } else { span.low },
-    high: if span.high.is_near(edge, slack(span, edge)) { edge } else { span.high },
+    low: if span.low.is_near(edge, slack.of_end(span, edge, @kind)) { edge } else { span.low },
+    high: if span.high.is_near(edge, slack.of_end(span, edge, @kind)) { edge } else { span.high },
     count: span.count,
   })
 
@@ -46,30 +48,9 @@ fn of_spans(take seen: List<Span>, kind: Kind) -> Sample {
 pub fn Sample.has_common_point(self) -> Bool {
   var low = -F64.infinity(), high = F64.infinity()
   for span in @spans {
-    low = max(low, span.low - slack(span, span.low))
-    high = min(high, span.high + slack(span, span.high))
+    low = max(low, span.low - slack.of_end(span, span.low, @kind))
+    high = min(high, span.high + slack.of_end(span, span.high, @kind))
   }
 
   low <= high
-}
-
-// How far rounding may have moved one of a span's ends. 0.1 + 0.05 isn't quite 0.2 - 0.05, but the
-// spans of those two rounded values are meant to touch, with no gap or overlap.
-pub fn slack(span: Span, end: F64) -> F64 {
-  error = rounding_error(end)
-  if (end.abs() + error).is_finite() { min(error, (span.high - span.low) / 8.0) } else { 0.0 }
-}
-
-// Moves both ends inward, so that spans that were meant to touch don't overlap.
-pub fn without_slack(span: Span) -> Span {
-  Span { ..span, low: span.low + slack(span, span.low), high: span.high - slack(span, span.high) }
-}
-
-// How far a few steps of arithmetic may have moved a number.
-pub fn rounding_error(x: F64) -> F64 { 8.0 * F64.epsilon() * x.abs() }
-
-// Numbers of this size that are no further apart than this were meant to be the same, like
-// 2.6 + 0.05 and 2.7 - 0.05. Counts have no rounding error.
-pub fn hair(kind: Kind, x: F64) -> F64 {
-  if kind == :discrete { 0.0 } else { rounding_error(x) }
 }

@@ -8,9 +8,9 @@ import ./distribution { Distribution, formula_of }
 import ./family { Family }
 import ./likelihood { ln_likelihood_of }
 import ./numbers { Finite, NonNegative, Positive, Share }
-import ./observation { Span }
 import ./sample { Sample }
 import ./search { Search }
+import ./span { Span }
 import ./special { ln_zero }
 
 pub type Coordinate = position | spread

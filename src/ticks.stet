@@ -2,7 +2,7 @@
 // multiply them.
 import ./family { Kind }
 import ./numbers { Finite, Positive }
-import ./sample { hair, rounding_error }
+import ./slack
 
 // A half goes up, and so does a number that would otherwise go below the minimum. But a multiple
 // that's only below it by rounding gives the minimum itself. Returns x if the step is too fine to
@@ -22,7 +22,7 @@ pub fn nearest_multiple(
       and (result == whole * step
         or (result == minimum
           and whole * step < result
-          and result - whole * step <= hair(kind, result)))
+          and result - whole * step <= slack.of_number(result, kind)))
   }
 
   if not (x.abs() + step > x.abs()) { return x }
@@ -31,7 +31,7 @@ pub fn nearest_multiple(
   while minimum is some(lowest) and -F64.infinity() < count * step < lowest {
     invariant count == count.floor()
 
-    if lowest - count * step <= hair(kind, lowest) { return lowest }
+    if lowest - count * step <= slack.of_number(lowest, kind) { return lowest }
     count = whole_after(count)
   }
 
@@ -51,9 +51,13 @@ pub fn snapped(x: F64, step: F64) -> F64 {
   if not (multiple - step / 2.0 <= x < multiple + step / 2.0) { return x }
 
   // 0.33 and 0.67 are just a hundredth of a step from their thirds, so rounding mustn't decide.
-  distance = (x - multiple).abs() - min(rounding_error(x), step / 1e6)
+  distance = (x - multiple).abs() - min(slack.of_number(x, :continuous), most_slack(step))
   if 100.0 * distance <= step { multiple } else { x }
 }
+
+// A number that's huge beside its step has more slack than a hundredth of that step. This limit
+// keeps the slack from widening the hundredth by any amount that matters.
+fn most_slack(step: F64) -> F64 { step / 1e6 }
 
 fn nearest_count(x: F64, step: Positive) -> F64 {
   // The quotient is rounded, so it finds a multiple beside x, but not always the nearer one.

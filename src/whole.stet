@@ -4,8 +4,9 @@
 // are few, its shares there say little, so the plots only show the share at the range's top.
 import ./empirical { Empirical, End, sorted_ends }
 import ./family { Kind }
-import ./observation { Span }
-import ./sample { Sample, hair, without_slack }
+import ./sample { Sample }
+import ./slack { without_slack }
+import ./span { Span }
 
 // This many values that cut a range are enough to plot inside it, however large its own count is.
 const enough_cutting = 100.0
@@ -35,19 +36,13 @@ pub fn merge_cells(empirical: Empirical, sample: Sample) -> Empirical {
   Empirical { kind, cells, before, size: empirical.size }
 }
 
-// Counts have no rounding error, and a cell of them goes by its last, which is where it's drawn.
+// A cell of counts goes by its last, which is where it's drawn.
 fn is_above(cell: Span, range: Span, kind: Kind) -> Bool {
-  match kind {
-    :discrete => cell.high > range.high
-    :continuous => without_slack(cell).low >= without_slack(range).high
-  }
+  if kind == :discrete { cell.high > range.high } else { is_below(range, cell, kind) }
 }
 
-fn is_below(cell: Span, range: Span, kind: Kind) -> Bool {
-  match kind {
-    :discrete => cell.high <= range.low
-    :continuous => without_slack(cell).high <= without_slack(range).low
-  }
+fn is_below(span: Span, other: Span, kind: Kind) -> Bool {
+  without_slack(span, kind).high <= without_slack(other, kind).low
 }
 
 // Lists the ranges that are kept whole, in order, apart from those inside another. Two can't partly
@@ -85,11 +80,7 @@ data Layout { spans: [Span], ends: List<End>, interiors: List<Interior> }
 data Interior { start: Int, end: Int }
 
 fn Layout.new(sample: Sample) -> Layout {
-  ends = match sample.kind {
-    :discrete => sorted_ends(sample.spans)
-    :continuous => sorted_ends(sample.spans.map(without_slack))
-  }
-
+  ends = sorted_ends(sample.spans.map(span => without_slack(span, sample.kind)))
   var interiors = List.filled(sample.spans.size, Interior { start: 0, end: 0 }), first = 0
   for past in 1..=ends.size {
     if past < ends.size and is_same_end(ends[first], ends[past], sample.kind) { continue }
@@ -107,7 +98,7 @@ fn Layout.new(sample: Sample) -> Layout {
 fn is_same_end(first: End, second: End, kind: Kind) -> Bool {
   // The larger of the two may be infinite.
   size = min(first.position.abs(), second.position.abs())
-  first.side == second.side and second.position - first.position <= hair(kind, size)
+  first.side == second.side and second.position - first.position <= slack.of_number(size, kind)
 }
 
 // A span cuts a range if it covers some but not all of it, which is when it has an end inside. Each
