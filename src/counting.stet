@@ -48,31 +48,39 @@ const few_counts = 64.0
 // own probabilities are nearly the same.
 pub fn Counting.ln_narrow(self, low: F64, width: F64) -> F64? {
   if low < 0.0 or width < 1.0 { return none }
+  if width <= few_counts { @ln_by_adding(low, width) } else { @ln_by_gauss(low, width) }
+}
 
+fn Counting.ln_by_adding(self, low: F64, width: F64) -> F64? {
   // Adding up is exact, so it only asks that the middle third of the range be gentle.
+  if not @is_gentle_around(low + (width - 1.0) / 2.0, reach: width / 6.0) { return none }
+
+  var total = 1.0
+  for at in reverse 0..Int(width) - 1 { total = 1.0 + total * (1.0 + @growth_after(low + F64(at))) }
+
+  @ln_mass(low) + total.ln()
+}
+
+// Takes the counts' mean probability from five points among them.
+fn Counting.ln_by_gauss(self, low: F64, width: F64) -> F64? {
   middle = low + (width - 1.0) / 2.0
-  reach = width / if width <= few_counts { 6.0 } else { 2.0 }
-  arc = Arc {
-    slope: @growth_after(middle) * reach,
-    bend: -@curvature(middle) * reach * reach,
-    skew: reach / middle,
-  }
-
-  if not arc.is_gentle() { return none }
-  if width <= few_counts {
-    var total = 1.0
-    for at in reverse 0..Int(width) - 1 {
-      total = 1.0 + total * (1.0 + @growth_after(low + F64(at)))
-    }
-
-    return @ln_mass(low) + total.ln()
-  }
+  if not @is_gentle_around(middle, reach: width / 2.0) { return none }
 
   excess = gauss_points(width).sum(((offset, weight)) => {
     weight * (@ln_mass_ratio(middle, -offset).expm1() + @ln_mass_ratio(middle, offset).expm1())
   })
 
   @ln_mass(middle) + (width * (1.0 + excess)).ln()
+}
+
+fn Counting.is_gentle_around(self, middle: F64, reach: F64) -> Bool {
+  arc = Arc {
+    slope: @growth_after(middle) * reach,
+    bend: -@curvature(middle) * reach * reach,
+    skew: reach / middle,
+  }
+
+  arc.is_gentle()
 }
 
 // Returns how much more likely the next count is, as a part of this one's probability.

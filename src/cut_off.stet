@@ -27,7 +27,7 @@ pub fn CutOff.ln_density(self, x: F64) -> F64 {
 
 // Two tails whose logarithms are this close say less about what's between them than the density
 // does.
-const least_gap = 1e-5
+const close_tails_gap = 1e-5
 
 pub fn CutOff.tails(self, x: F64) -> Tails {
   if x <= @minimum { return special.all_above }
@@ -36,12 +36,16 @@ pub fn CutOff.tails(self, x: F64) -> Tails {
     distance = @distance_to(x)
     ln_above = @whole.curve.ln_density_ratio(@start, distance)
       + (@whole.curve.ln_mills_ratio(@start + distance) - @ln_mills)
-    return if -ln_above < least_gap { @tails_near_minimum(x) } else { tails_from_above(ln_above) }
+    return if -ln_above < close_tails_gap {
+      @tails_near_minimum(x)
+    } else {
+      tails_from_above(ln_above)
+    }
   }
 
   Tails { ln_below, ln_above } = @whole.tails(x)
   if ln_below == ln_zero { return special.all_above }
-  if ln_below - @sides.ln_below < least_gap { return @tails_near_minimum(x) }
+  if ln_below - @sides.ln_below < close_tails_gap { return @tails_near_minimum(x) }
   if ln_above < ln_below { return tails_from_above(ln_above - @sides.ln_above) }
   tails_from_below(ln_below + ln_complement(@sides.ln_below - ln_below) - @sides.ln_above)
 }
@@ -58,6 +62,8 @@ pub fn CutOff.ln_narrow(self, low: F64, width: F64) -> F64? {
 
 fn CutOff.distance_to(self, x: F64) -> F64 { (x - @minimum) / @whole.scale }
 
+// Takes the lower tail from the density, where the whole curve's tails are too close to subtract.
+// probability.stet lists the other places that do so.
 fn CutOff.tails_near_minimum(self, x: F64) -> Tails {
   width = x - @minimum
   tails_from_below(width.ln() + @ln_density(@minimum + width / 2.0))

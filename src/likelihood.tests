@@ -1,9 +1,5 @@
-import ../tests/support/helpers { agrees, seen, typical }
+import ../tests/support/helpers { agrees, ln_chance, seen, typical }
 import ./observation { Value }
-
-fn ln_chance(distribution: Distribution, value: Value) -> F64 {
-  log_likelihood(distribution, [seen(value)])
-}
 
 test "a family can produce exactly the values that it gives some likelihood" {
   distribution = each(typical)
@@ -41,35 +37,10 @@ test "a range of counts includes the ends that it says it does" {
   expect agrees(ln_chance(poisson, :at_least(3.0)).exp(), 1.0 - poisson.cumulative(2.0), 1e-14)
 }
 
-test "a finely rounded value has its density times its step" {
-  distribution = each(typical.filter(each => each.family().kind() == :continuous))
-  step = F64(1).ldexp(each(-24, -45))
-  expected = distribution.density(3.0) * step
-  expect agrees(ln_chance(distribution, :rounded(3.0, step)).exp(), expected, 1e-12)
-}
-
-test "a narrow range of huge counts has the sum of their probabilities" {
-  geometric = Distribution.geometric(1e-14)
-  expected = [1e14, 1e14 + 1.0, 1e14 + 2.0].sum(count => geometric.density(count))
-  expect agrees(ln_chance(geometric, :between(1e14, 1e14 + 2.0)).exp(), expected, 1e-12)
-}
-
-// mpmath gives the expected number.
-test "a range far out in either tail is unlikely, but not impossible" {
-  expect agrees(ln_chance(:normal(0.0, 1.0), :between(100.0, 101.0)), -5005.524208694205, 1e-14)
-  expect agrees(ln_chance(:normal(0.0, 1.0), :between(-101.0, -100.0)), -5005.524208694205, 1e-14)
-}
-
 test "a count repeats an observation, and an empty bin says nothing" {
   gamma = Distribution.gamma(2.0, 3.0)
   counted = [seen(:exact(4.0), 2), seen(:bin(-2.0, -1.0), 0)]
   expect log_likelihood(gamma, counted) == 2.0 * ln_chance(gamma, :exact(4.0))
-}
-
-test "a wide range may hold very little of a far wider distribution" {
-  lognormal = Distribution.lognormal(0.0, 1e6)
-  expected = lognormal.cumulative(1e9) - lognormal.cumulative(1000.0)
-  expect agrees(ln_chance(lognormal, :between(1000.0, 1e9)).exp(), expected, 1e-9)
 }
 
 test "a family with a minimum can produce exactly the values that it gives some likelihood" {

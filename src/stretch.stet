@@ -4,7 +4,7 @@
 // to miss where the data contradicts it, and never because of a guess at where a range's values
 // were.
 import ./formula { Formula }
-import ./likelihood { ln_probability }
+import ./probability { ln_probability }
 import ./sample { Sample }
 import ./special { ln_sum, ln_zero }
 

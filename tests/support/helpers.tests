@@ -2,6 +2,7 @@
 import random
 import ../../src/distribution { Distribution }
 import ../../src/family { Family, Kind }
+import ../../src/likelihood { log_likelihood }
 import ../../src/observation { Observation, Value }
 
 // Says whether a number is within this fraction of the expected one.
@@ -17,6 +18,10 @@ pub fn is_close(found: Distribution, expected: Distribution, tolerance: F64 = 1e
 pub fn seen(value: Value, count: Int = 1) -> Observation { Observation { value, count } }
 
 pub fn exactly(values: [F64]) -> List<Observation> { values.map(x => seen(:exact(x))) }
+
+pub fn ln_chance(distribution: Distribution, value: Value) -> F64 {
+  log_likelihood(distribution, [seen(value)])
+}
 
 // Makes an observation of each rounded value, with the count that goes with it.
 pub fn tally(values: [F64], step: F64, counts: [Int]) -> List<Observation> {

@@ -3,9 +3,34 @@
 import math
 import random
 import ../distfit { Distribution }
-import ../src/likelihood { log_likelihood }
-import ./support/helpers { seen, typical }
-import ./support/textbook { Model, model_of }
+import ../tests/support/helpers { agrees, ln_chance, seen, typical }
+import ../tests/support/textbook { Model, model_of }
+import ./likelihood { log_likelihood }
+
+test "a finely rounded value has its density times its step" {
+  distribution = each(typical.filter(each => each.family().kind() == :continuous))
+  step = F64(1).ldexp(each(-24, -45))
+  expected = distribution.density(3.0) * step
+  expect agrees(ln_chance(distribution, :rounded(3.0, step)).exp(), expected, 1e-12)
+}
+
+test "a narrow range of huge counts has the sum of their probabilities" {
+  geometric = Distribution.geometric(1e-14)
+  expected = [1e14, 1e14 + 1.0, 1e14 + 2.0].sum(count => geometric.density(count))
+  expect agrees(ln_chance(geometric, :between(1e14, 1e14 + 2.0)).exp(), expected, 1e-12)
+}
+
+// mpmath gives the expected number.
+test "a range far out in either tail is unlikely, but not impossible" {
+  expect agrees(ln_chance(:normal(0.0, 1.0), :between(100.0, 101.0)), -5005.524208694205, 1e-14)
+  expect agrees(ln_chance(:normal(0.0, 1.0), :between(-101.0, -100.0)), -5005.524208694205, 1e-14)
+}
+
+test "a wide range may hold very little of a far wider distribution" {
+  lognormal = Distribution.lognormal(0.0, 1e6)
+  expected = lognormal.cumulative(1e9) - lognormal.cumulative(1000.0)
+  expect agrees(ln_chance(lognormal, :between(1000.0, 1e9)).exp(), expected, 1e-9)
+}
 
 // Integrates the textbook's density, by Gauss's three-point rule on each of many slices.
 fn slow_share(model: Model, low: F64, high: F64) -> F64 {
