@@ -1,7 +1,7 @@
 // Words a report for a person to read.
 import ./family { Kind }
 import ./intervals { Parameter }
-import ./report { Report }
+import ./report { Fit, Report }
 import ./stretch { Stretch }
 
 pub fn summary_of(report: Report) -> Text {
@@ -12,7 +12,7 @@ pub fn summary_of(report: Report) -> Text {
   for at, fit in report.ranking {
     mark = if fit.distribution is :cut_off(_, _) { " (cut off)" } else { "" }
     lines.push("{at + 1}. {fit.family}{mark}: {fit.score.to_fixed(2)}{standing(report, at)}")
-    for parameter in fit.parameters { lines.push("   {parameter_text(parameter)}") }
+    for text in parameter_texts(fit) { lines.push("   {text}") }
     lines.push("   fits worst {stretch_text(fit.worst_stretch, fit.family.kind())}")
   }
 
@@ -29,14 +29,20 @@ fn standing(report: Report, at: Int) -> Text {
   "{behind}, indistinguishable from the best (margin {report.margin})"
 }
 
-fn parameter_text(parameter: Parameter) -> Text {
-  // A minimum is a place among the caller's values, and is often on an end of its interval.
-  if parameter.name == "minimum" {
-    Parameter { estimate, low, high, .. } = parameter
-    width = high - low
-    return "minimum {end_text(estimate, width)} ({end_text(low, width)} to {end_text(high, width)})"
-  }
+// An estimated minimum comes after the family's own parameters.
+fn parameter_texts(fit: Fit) -> List<Text> {
+  own = fit.family.parameter_count
+  fit.parameters[..own].map(parameter_text) + fit.parameters[own..].map(minimum_text)
+}
 
+// A minimum is a place among the caller's values, and is often on an end of its interval.
+fn minimum_text(minimum: Parameter) -> Text {
+  Parameter { name, estimate, low, high } = minimum
+  width = high - low
+  "{name} {end_text(estimate, width)} ({end_text(low, width)} to {end_text(high, width)})"
+}
+
+fn parameter_text(parameter: Parameter) -> Text {
   (under, over) = (parameter.estimate - parameter.low, parameter.high - parameter.estimate)
   low = shortened(parameter.low, min(under, parameter.low.abs()))
   high = shortened(parameter.high, min(over, parameter.high.abs()))
