@@ -8,15 +8,15 @@ import ./src/cut_off_fit
 import ./src/distribution
 import ./src/estimate { Estimate, NoEstimate, estimate }
 import ./src/family
-import ./src/free_minimum
 import ./src/input
 import ./src/intervals
 import ./src/likelihood { log_likelihood }
 import ./src/minimum
+import ./src/minimum_estimate { Profile }
+import ./src/minimum_intervals
 import ./src/numbers
 import ./src/observation { can_produce }
 import ./src/plots
-import ./src/profile { Profile }
 import ./src/report
 import ./src/sample { Sample }
 import ./src/stretch
@@ -324,7 +324,7 @@ fn Study.most_likely(self, candidate: Family) -> (Estimate, List<Parameter>) fai
   if @options.minimum.is_estimated_for(candidate) {
     var minimums = Profile.new(candidate, @sample)
     moved = estimate(Surface.new(candidate, @sample, minimums.most_likely()))
-    return (moved, free_minimum.parameters_of(edit minimums, moved, @options.confidence))
+    return (moved, minimum_intervals.parameters_of(edit minimums, moved, @options.confidence))
   }
 
   surface = Surface.new(candidate, @sample, @options.minimum.given())

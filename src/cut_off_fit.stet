@@ -6,7 +6,7 @@
 import ./climb { Summit, highest_along, summit_at }
 import ./distribution
 import ./estimate { Estimate, NoEstimate, check_precision, rule_out }
-import ./intervals { End, Parameter }
+import ./intervals { IntervalEnd, Parameter }
 import ./numbers { Share }
 import ./search { Plateau, maximize, maximize_among, maximize_beside }
 import ./surface { Coordinate, Place, Surface }
@@ -118,12 +118,12 @@ fn interval_end(
   coordinate: Coordinate,
   z: F64,
   direction: F64,
-) -> End {
+) -> IntervalEnd {
   // An interval takes in the limit if that's within the drop, even across a dip.
   var start = top.place.get(coordinate)
   at_limit = limit.place_on(surface).get(coordinate)
   if top.height - limit.height <= z * z / 2.0 and (at_limit - start) * direction > 0.0 {
-    if not at_limit.is_finite() { return End { at: at_limit, is_open: true } }
+    if not at_limit.is_finite() { return IntervalEnd { at: at_limit, is_open: true } }
     start = at_limit
   }
 

@@ -30,9 +30,9 @@ pub fn Empirical.new(sample: Sample) -> Empirical {
 // value that's "at least 5" is taken to have outlasted one that's exactly 5.
 pub type Side = range_high | point_low | point_high | range_low
 
-pub data End { position: F64, side: Side, span_index: Int }
+pub data SpanEnd { position: F64, side: Side, span_index: Int }
 
-pub fn End.is_low(self) -> Bool { @side is :point_low | :range_low }
+pub fn SpanEnd.is_low(self) -> Bool { @side is :point_low | :range_low }
 
 // The most likely estimate only puts values where some span begins and the very next end closes
 // one. Returns those places, and which of them each span covers.
@@ -64,8 +64,8 @@ fn innermost_spans(spans: [Span]) -> (List<Span>, List<Cover>) {
   (places, covers)
 }
 
-pub fn sorted_ends(spans: [Span]) -> List<End> {
-  var ends = List<End>()
+pub fn sorted_ends(spans: [Span]) -> List<SpanEnd> {
+  var ends = List<SpanEnd>()
   for span_index, span in spans {
     (low, high) = if span.is_point() {
       (Side.point_low, Side.point_high)
@@ -73,8 +73,8 @@ pub fn sorted_ends(spans: [Span]) -> List<End> {
       (Side.range_low, Side.range_high)
     }
 
-    ends.push(End { position: span.low, side: low, span_index })
-    ends.push(End { position: span.high, side: high, span_index })
+    ends.push(SpanEnd { position: span.low, side: low, span_index })
+    ends.push(SpanEnd { position: span.high, side: high, span_index })
   }
 
   ends.sort_by(end => (end.position, Int(end.side)))

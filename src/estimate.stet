@@ -72,17 +72,17 @@ fn special_case(surface: Surface, family: Family) -> Estimate? {
   Estimate { distribution, summit: Summit { ..summit, place: summit.place.moved(:spread, spread) } }
 }
 
-fn has_floor(span: Span, surface: Surface) -> Bool {
+fn is_bounded_below(span: Span, surface: Surface) -> Bool {
   span.low > surface.family.bottom(surface.minimum)
 }
 
-fn has_ceiling(span: Span) -> Bool { span.high < F64.infinity() }
+fn is_bounded_above(span: Span) -> Bool { span.high < F64.infinity() }
 
 // If nothing holds the values up, or nothing holds them down, moving further that way always fits
 // better.
 fn slides_away(surface: Surface) -> Bool {
   spans = surface.sample.spans
-  not spans.any(span => has_floor(span, surface)) or not spans.any(has_ceiling)
+  not spans.any(span => is_bounded_below(span, surface)) or not spans.any(is_bounded_above)
 }
 
 // If the values could all be the same, a narrower curve always fits better.
@@ -99,7 +99,7 @@ pub fn spreads_without_end(surface: Surface, summit: Summit) -> Bool {
 
   var small = 0.0, large = 0.0
   for span in surface.sample.spans {
-    match (has_floor(span, surface), has_ceiling(span)) {
+    match (is_bounded_below(span, surface), is_bounded_above(span)) {
       (true, true) => return false
       (false, true) => small += span.count
       (true, false) => large += span.count
@@ -115,6 +115,6 @@ pub fn spreads_without_end(surface: Surface, summit: Summit) -> Bool {
 fn has_inexact_counts(surface: Surface) -> Bool {
   surface.family.kind() == :discrete
     and surface.sample.spans.any(
-      span => (if has_ceiling(span) { span.high } else { span.low }) >= F64(1 << 53)
+      span => (if is_bounded_above(span) { span.high } else { span.low }) >= F64(1 << 53)
     )
 }

@@ -25,7 +25,7 @@ pub fn parameters_of(surface: Surface, found: Estimate, confidence: Share) -> Li
 pub fn parameters_between(
   surface: Surface,
   found: Estimate,
-  end_of: fn(Coordinate, F64) -> End,
+  end_of: fn(Coordinate, F64) -> IntervalEnd,
 ) -> List<Parameter> {
   coordinates = surface.coordinates()
   var parameters = List<Parameter>()
@@ -43,10 +43,10 @@ pub fn parameters_between(
 pub fn z_for(confidence: Share) -> F64 { -normal_quantile((1.0 - confidence) / 2.0) }
 
 // Where the search along a coordinate stopped. It's open if the data isn't what stopped it.
-pub data End { at: F64, is_open: Bool }
+pub data IntervalEnd { at: F64, is_open: Bool }
 
 // Returns the parameter's value at an end that's in this direction.
-pub fn End.value(self, surface: Surface, coordinate: Coordinate, direction: F64) -> F64 {
+pub fn IntervalEnd.value(self, surface: Surface, coordinate: Coordinate, direction: F64) -> F64 {
   if not @is_open { return surface.parameter(coordinate, @at) }
 
   stops_at_zero = direction < 0.0 and surface.search(coordinate, @at).low == 0.0
@@ -60,7 +60,7 @@ pub fn find_end(
   coordinate: Coordinate,
   z: F64,
   direction: F64,
-) -> End {
+) -> IntervalEnd {
   walk_to_end(surface, top, coordinate, z, direction, top.place.get(coordinate), (at, near) => {
     highest_with(surface, coordinate, at, near)
   })
@@ -76,7 +76,7 @@ pub fn walk_to_end(
   direction: F64,
   start: F64,
   highest_at: fn(F64, Place) -> Summit,
-) -> End {
+) -> IntervalEnd {
   base = surface.search(coordinate, start)
   search = Search { ..base, noise: tolerance.for_interval_end(base.noise) }
   limit = if direction < 0.0 { search.low } else { search.high }
@@ -96,8 +96,8 @@ pub fn walk_to_end(
     beyond
   })
 
-  at = crossing else return End { at: limit, is_open: true }
+  at = crossing else return IntervalEnd { at: limit, is_open: true }
 
   // If the other parameter has run out of floats, that's what made the drop, and not the data.
-  End { at, is_open: surface.is_at_float_limit(highest_at(at, near).place) }
+  IntervalEnd { at, is_open: surface.is_at_float_limit(highest_at(at, near).place) }
 }

@@ -23,7 +23,7 @@ const negligible = 1e-3
 
 // Returns the highest point of a function between two limits.
 pub fn maximize(search: Search, f: fn(F64) -> F64) -> Peak {
-  bracket = narrow(surround(search, f), search.noise, false, f)
+  bracket = tighten(surround(search, f), search.noise, false, f)
   best = bracket.best
   is_settled =
     best.value.is_finite() and bracket.headroom() <= negligible + noise_at(best.value, search.noise)
@@ -75,7 +75,7 @@ pub fn peaks_among(stops: [Stop], is_whole: Bool, f: fn(F64) -> F64) -> List<Pro
   for at, best in probes {
     if at > 0 and probes[at - 1].value >= best.value { continue }
     if bracket_around(probes, at, stops[at].noise) is some(bracket) {
-      peaks.push(narrow(bracket, stops[at].noise, is_whole, f).best)
+      peaks.push(tighten(bracket, stops[at].noise, is_whole, f).best)
     }
   }
 
@@ -148,7 +148,7 @@ fn stride(first: F64, taken: Int) -> F64 { first.ldexp(taken + taken * taken / 4
 
 // Brent's method: it tries the top of a parabola through the three best points, and cuts the
 // bracket's wider side by the golden ratio whenever that's doing badly.
-fn narrow(start: Bracket, least_noise: F64, is_whole: Bool, f: fn(F64) -> F64) -> Bracket {
+fn tighten(start: Bracket, least_noise: F64, is_whole: Bool, f: fn(F64) -> F64) -> Bracket {
   var bracket = start
   var (second, third) = higher_first(start.left, start.right)
   var last_move = F64.infinity(), earlier_move = F64.infinity()

@@ -2,7 +2,7 @@
 //
 // Turnbull's estimate moves all of a range's count onto any finer observations inside it. If those
 // are few, its shares there say little, so the plots only show the share at the range's top.
-import ./empirical { Empirical, End, sorted_ends }
+import ./empirical { Empirical, SpanEnd, sorted_ends }
 import ./family { Kind }
 import ./sample { Sample }
 import ./slack { without_slack }
@@ -73,7 +73,7 @@ fn kept_whole(sample: Sample) -> List<Span> {
 fn is_finite_range(span: Span) -> Bool { -F64.infinity() < span.low < span.high < F64.infinity() }
 
 // All of the spans' ends in order, and for each span, which of them are inside it.
-data Layout { spans: [Span], ends: List<End>, interiors: List<Interior> }
+data Layout { spans: [Span], ends: List<SpanEnd>, interiors: List<Interior> }
 
 // The ends `start..end` are inside a span, and aren't the same as its own. So two ranges have equal
 // interiors just when they're the same but for rounding.
@@ -95,7 +95,7 @@ fn Layout.new(sample: Sample) -> Layout {
   Layout { spans: sample.spans, ends, interiors }
 }
 
-fn is_same_end(first: End, second: End, kind: Kind) -> Bool {
+fn is_same_end(first: SpanEnd, second: SpanEnd, kind: Kind) -> Bool {
   // The larger of the two may be infinite.
   size = min(first.position.abs(), second.position.abs())
   first.side == second.side and second.position - first.position <= slack.of_number(size, kind)

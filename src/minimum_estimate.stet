@@ -15,6 +15,7 @@ import ./tolerance
 // The best fit with one minimum. A difference in height that's within `noise` means nothing.
 pub data Trial { minimum: Finite, summit: Summit, noise: F64 }
 
+// The profile likelihood of the minimum, which is the best fit at each one that's been tried.
 pub type Profile {
   family: Family,
   sample: Sample,

@@ -3,9 +3,9 @@
 // Each minimum that's within the drop uses up some of it, and what's left gives another parameter
 // an interval with that minimum fixed. The parameter's own interval takes in all of those.
 import ./estimate { Estimate }
-import ./intervals { End, Parameter, find_end }
+import ./intervals { IntervalEnd, Parameter, find_end }
+import ./minimum_estimate { Profile }
 import ./numbers { Finite, Share }
-import ./profile { Profile }
 import ./search { Search, Stop, find_crossing, peaks_among }
 import ./surface { Coordinate }
 
@@ -133,7 +133,7 @@ fn Region.end_with(
   minimum: Finite,
   coordinate: Coordinate,
   direction: F64,
-) -> End {
+) -> IntervalEnd {
   left = max(@z * @z - @spent(edit profile, minimum), 0.0).sqrt()
   summit = profile.trial(minimum).summit
   surface = profile.surface(minimum)
@@ -143,5 +143,5 @@ fn Region.end_with(
   // This is the one coordinate whose meaning depends on the surface.
   own = profile.surface(@minimum)
   spread = own.spread_for_dispersion(surface.parameter(:spread, end.at))
-  End { ..end, at: min(spread, own.search(:spread, spread).high) }
+  IntervalEnd { ..end, at: min(spread, own.search(:spread, spread).high) }
 }
