@@ -11,7 +11,7 @@ pub fn Arc.is_gentle(self) -> Bool {
 
 // Returns the mean of f(t) / f(0), or none unless the arc is gentle. The equation gives each term
 // of Taylor's series from the two before it, and the odd ones cancel over the range.
-pub fn Arc.mean_height(self) -> F64? {
+pub fn Arc.mean_density_ratio(self) -> F64? {
   if not @is_gentle() { return none }
 
   // The terms soon shrink tenfold each, so this many are more than enough.

@@ -3,21 +3,21 @@ import ./search { Peak, maximize }
 import ./surface { Coordinate, Place, Surface }
 
 // The highest place that a search found, and whether floats were fine enough to settle on it.
-pub data Summit { place: Place, height: F64, is_settled: Bool }
+pub data Summit { place: Place, log_likelihood: F64, is_settled: Bool }
 
 // Makes a summit of the peak that a search along one coordinate found at this place.
 pub fn summit_at(peak: Peak, place: Place) -> Summit {
-  Summit { place, height: peak.value, is_settled: peak.is_settled }
+  Summit { place, log_likelihood: peak.value, is_settled: peak.is_settled }
 }
 
 // Searches along one coordinate, and for each value that it tries, along the other.
 pub fn climb(surface: Surface) -> Summit {
   outer: Coordinate = if surface.family.parameter_count == 1 { :position } else { :spread }
-  var best = Summit { place: surface.start(), height: -F64.infinity(), is_settled: false }
+  var best = Summit { place: surface.start(), log_likelihood: -F64.infinity(), is_settled: false }
   peak = maximize(surface.search(outer, best.place.get(outer)), at => {
     summit = highest_with(surface, outer, at, near: best.place)
-    if summit.height > best.height { best = summit }
-    summit.height
+    if summit.log_likelihood > best.log_likelihood { best = summit }
+    summit.log_likelihood
   })
 
   summit = highest_with(surface, outer, peak.at, near: best.place)
@@ -28,7 +28,7 @@ pub fn climb(surface: Surface) -> Summit {
 pub fn highest_with(surface: Surface, fixed: Coordinate, value: F64, near: Place) -> Summit {
   if surface.family.parameter_count == 1 {
     place = near.moved(fixed, value)
-    return Summit { place, height: surface.height(place), is_settled: true }
+    return Summit { place, log_likelihood: surface.log_likelihood(place), is_settled: true }
   }
 
   match fixed {
@@ -70,7 +70,7 @@ fn best_spread(surface: Surface, position: F64, near: Place) -> Summit {
 fn best_of_dispersions(surface: Surface, position: F64) -> Summit {
   steps = (2.0 * (surface.center + surface.sample.size.ln() + 4.0)).to_int_clamped(8, 200)
   places = List.filled_by(steps, at => Place { position, spread: F64(at) / 2.0 })
-  values = places.map(place => surface.height(place))
+  values = places.map(place => surface.log_likelihood(place))
   var summits = List<Summit>()
   for at, value in values {
     if at > 0 and values[at - 1] >= value { continue }
@@ -78,7 +78,7 @@ fn best_of_dispersions(surface: Surface, position: F64) -> Summit {
     summits.push(highest_along(surface, :spread, places[at]))
   }
 
-  summits.max_by(summit => summit.height) else panic("some step is the highest")
+  summits.max_by(summit => summit.log_likelihood) else panic("some step is the highest")
 }
 
 // Searches along one coordinate, and holds the other where it starts.
@@ -89,6 +89,6 @@ pub fn highest_along(
   least_step: F64 = 0.0,
 ) -> Summit {
   search = surface.search(free, start.get(free), least_step)
-  peak = maximize(search, at => surface.height(start.moved(free, at)))
+  peak = maximize(search, at => surface.log_likelihood(start.moved(free, at)))
   summit_at(peak, start.moved(free, peak.at))
 }

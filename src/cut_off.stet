@@ -56,8 +56,8 @@ pub fn CutOff.ln_narrow(self, low: F64, width: F64) -> F64? {
 
   reach = width / @whole.scale / 2.0
   distance = @distance_to(low) + reach
-  height = try @whole.curve.mean_height(@start + distance, reach)
-  @whole.curve.ln_density_ratio(@start, distance) - @ln_mills + (2.0 * reach * height).ln()
+  mean_ratio = try @whole.curve.mean_density_ratio(@start + distance, reach)
+  @whole.curve.ln_density_ratio(@start, distance) - @ln_mills + (2.0 * reach * mean_ratio).ln()
 }
 
 fn CutOff.distance_to(self, x: F64) -> F64 { (x - @minimum) / @whole.scale }

@@ -14,7 +14,7 @@ import ./tolerance { max_noise }
 
 // The most likely exponential. `spread` is the logarithm of its mean, which is the spread of a
 // logistic or a Gumbel that has turned into it.
-data Limit { spread: F64, height: F64 }
+data Limit { spread: F64, log_likelihood: F64 }
 
 // The family has to be able to produce each of the sample's spans.
 pub fn most_likely(surface: Surface, confidence: Share) -> (Estimate, List<Parameter>)
@@ -31,9 +31,9 @@ pub fn most_likely(surface: Surface, confidence: Share) -> (Estimate, List<Param
 
   // A real peak has to beat the limit.
   least_gain = min(tolerance.for_limit(surface.noise()), max_noise)
-  if summit.height <= limit.height + least_gain { fail :no_maximum }
+  if summit.log_likelihood <= limit.log_likelihood + least_gain { fail :no_maximum }
 
-  base = surface.base_at(summit.place) else panic("a settled peak has a finite height")
+  base = surface.base_at(summit.place) else panic("a settled peak has a finite log-likelihood")
   found = Estimate { distribution: base.starting_at(surface.minimum), summit }
   z = intervals.z_for(confidence)
   parameters = intervals.parameters_between(surface, found, (coordinate, direction) => {
@@ -46,7 +46,7 @@ pub fn most_likely(surface: Surface, confidence: Share) -> (Estimate, List<Param
 fn limit_of(surface: Surface) -> Limit {
   exponential = Surface.new(:exponential, surface.sample, surface.minimum)
   summit = highest_along(exponential, :position, exponential.start())
-  Limit { spread: summit.place.position, height: summit.height }
+  Limit { spread: summit.place.position, log_likelihood: summit.log_likelihood }
 }
 
 // Searches along the spread, and for each one that it tries, along the position.
@@ -56,13 +56,10 @@ fn find_summit(surface: Surface, limit: Limit) -> Summit {
     // A normal levels off once it's wider than the limit. Its gap from the limit goes as
     // 1 / sd², so each half unit of spread takes it e times nearer.
     plateau = Plateau { knee: limit.spread, unit: 0.5 }
-    maximize_beside(plateau, search, spread => best_position(surface, spread).height)
+    maximize_beside(plateau, search, spread => best_position(surface, spread).log_likelihood)
   } else {
-    maximize_among(
-      spreads_near_limit(limit),
-      search,
-      spread => best_position(surface, spread).height,
-    )
+    stops = spreads_near_limit(limit)
+    maximize_among(stops, search, spread => best_position(surface, spread).log_likelihood)
   }
 
   summit = best_position(surface, peak.at)
@@ -83,23 +80,19 @@ fn best_position(surface: Surface, spread: F64) -> Summit {
   peak = if surface.family == :normal {
     fall = scale * (scale / max(surface.center - minimum, surface.width))
     search = surface.search(:position, surface.center - fall, least_step: max(scale, fall) / 100.0)
-    maximize(search, position => surface.height(Place { position, spread }))
+    maximize(search, position => surface.log_likelihood(Place { position, spread }))
   } else {
     search = surface.search(:position, surface.center, least_step: scale / 100.0)
     plateau = Plateau { knee: minimum, unit: -scale }
-    maximize_beside(plateau, search, position => surface.height(Place { position, spread }))
+    maximize_beside(plateau, search, position => surface.log_likelihood(Place { position, spread }))
   }
 
   summit_at(peak, Place { position: peak.at, spread })
 }
 
 fn best_spread(surface: Surface, position: F64, near: Place) -> Summit {
-  peak = maximize_among(
-    spreads_around(near.spread),
-    surface.search(:spread, near.spread),
-    spread => { surface.height(Place { position, spread }) },
-  )
-
+  (stops, search) = (spreads_around(near.spread), surface.search(:spread, near.spread))
+  peak = maximize_among(stops, search, spread => surface.log_likelihood(Place { position, spread }))
   summit_at(peak, Place { position, spread: peak.at })
 }
 
@@ -122,7 +115,8 @@ fn interval_end(
   // An interval takes in the limit if that's within the drop, even across a dip.
   var start = top.place.get(coordinate)
   at_limit = limit.place_on(surface).get(coordinate)
-  if top.height - limit.height <= z * z / 2.0 and (at_limit - start) * direction > 0.0 {
+  if top.log_likelihood - limit.log_likelihood <= z * z / 2.0
+      and (at_limit - start) * direction > 0.0 {
     if not at_limit.is_finite() { return IntervalEnd { at: at_limit, is_open: true } }
     start = at_limit
   }

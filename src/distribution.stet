@@ -97,7 +97,7 @@ pub fn Distribution.parameters(self) -> List<(Text, F64)> {
   }
 }
 
-// Returns the height of the density curve at x, or for a discrete family, the probability of x.
+// Returns the density at x, or for a discrete family, the probability of x.
 pub fn Distribution.density(self, x: Finite) -> F64 {
   require @has_usable_minimum()
 

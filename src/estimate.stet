@@ -28,8 +28,8 @@ pub fn estimate(surface: Surface) -> Estimate fails NoEstimate {
   // includes. The two then tie exactly, and rounding can't decide whether they're within the
   // margin.
   simpler = surface.family.special_cases().filter_map(family => special_case(surface, family))
-  if simpler.max_by(each => each.summit.height) is some(best)
-      and best.summit.height >= summit.height - tolerance.for_tie(surface.noise()) {
+  if simpler.max_by(each => each.summit.log_likelihood) is some(best)
+      and best.summit.log_likelihood >= summit.log_likelihood - tolerance.for_tie(surface.noise()) {
     summit = best.summit
     distribution = best.distribution
   }
@@ -37,7 +37,7 @@ pub fn estimate(surface: Surface) -> Estimate fails NoEstimate {
   if spreads_without_end(surface, summit) { fail :no_maximum }
   check_precision(surface, summit)
 
-  base = distribution else panic("a settled peak has a finite height")
+  base = distribution else panic("a settled peak has a finite log-likelihood")
   Estimate { distribution: base.starting_at(surface.minimum), summit }
 }
 
@@ -50,7 +50,7 @@ pub fn rule_out(surface: Surface) fails NoEstimate {
 // Fails if floats are too coarse to place this summit, or to compare it with another family's.
 pub fn check_precision(surface: Surface, summit: Summit) fails NoEstimate {
   if not summit.is_settled or surface.is_at_float_limit(summit.place) { fail :beyond_precision }
-  if noise_at(summit.height, surface.noise()) > max_noise { fail :beyond_precision }
+  if noise_at(summit.log_likelihood, surface.noise()) > max_noise { fail :beyond_precision }
 }
 
 // Fits a simpler family, and returns the same distribution as a member of the surface's own,
@@ -108,7 +108,7 @@ pub fn spreads_without_end(surface: Surface, summit: Summit) -> Bool {
   }
 
   coin_toss = -small * (large / small).log1p() - large * (small / large).log1p()
-  summit.height <= coin_toss + tolerance.for_limit(surface.noise())
+  summit.log_likelihood <= coin_toss + tolerance.for_limit(surface.noise())
 }
 
 // From 2^53 up, a float can't tell a count from the next one.

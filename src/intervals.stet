@@ -85,7 +85,7 @@ pub fn walk_to_end(
   var near = top.place
   crossing = find_crossing(search, -z, limit, at => {
     summit = highest_at(at, near)
-    beyond = (2.0 * max(top.height - summit.height, 0.0)).sqrt() - z
+    beyond = (2.0 * max(top.log_likelihood - summit.log_likelihood, 0.0)).sqrt() - z
 
     // The surface can be flat at a float's limit, and a search from there wouldn't find its way
     // back.

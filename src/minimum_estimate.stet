@@ -12,7 +12,8 @@ import ./search { Stop, noise_at, peaks_among }
 import ./surface { Surface }
 import ./tolerance
 
-// The best fit with one minimum. A difference in height that's within `noise` means nothing.
+// The best fit with one minimum. A difference in log-likelihood that's within `noise` means
+// nothing.
 pub data Trial { minimum: Finite, summit: Summit, noise: F64 }
 
 // The profile likelihood of the minimum, which is the best fit at each one that's been tried.
@@ -52,7 +53,8 @@ fn survey(family: Family, take sample: Sample, ceiling: Ceiling) -> Profile {
   profile.add_corners()
 
   stops = profile.trials_at_stops().map(trial => Stop { at: trial.minimum, noise: trial.noise })
-  peaks = peaks_among(stops, profile.is_whole(), minimum => profile.trial(minimum).summit.height)
+  peaks =
+    peaks_among(stops, profile.is_whole(), minimum => profile.trial(minimum).summit.log_likelihood)
   profile.add_stops(peaks.map(peak => peak.at))
   profile
 }
@@ -72,13 +74,13 @@ fn Profile.add_corners(edit self) {
   @add_stops(corners.chunks(corners.size / 40 + 1).map(chunk => chunk[0]))
 
   for _ in corners {
-    heights = @trials_at_stops().map(trial => trial.summit.height)
-    leading = heights.sorted().last_items(8)[0]
+    values = @trials_at_stops().map(trial => trial.summit.log_likelihood)
+    leading = values.sorted().last_items(8)[0]
     var more = List<F64>()
     for at in 1..@stops.size {
       first = corners.partition_point(corner => corner <= @stops[at - 1])
       end = corners.partition_point(corner => corner < @stops[at])
-      if first < end and max(heights[at - 1], heights[at]) > leading {
+      if first < end and max(values[at - 1], values[at]) > leading {
         more.push(corners[(first + end) / 2])
       }
     }
@@ -103,7 +105,7 @@ pub fn Profile.trial(edit self, minimum: Finite) -> Trial {
 
   surface = @surface(minimum)
   summit = climb(surface)
-  noise = tolerance.for_tie(noise_at(summit.height, surface.noise() + surface.blur()))
+  noise = tolerance.for_tie(noise_at(summit.log_likelihood, surface.noise() + surface.blur()))
   trial = Trial { minimum, summit, noise }
   @trials[minimum.bits()] = trial
   trial
@@ -126,8 +128,8 @@ fn Profile.best(edit self) -> Trial {
 fn Profile.best_preferring(edit self, favorites: [F64]) -> Trial {
   @add_stops(favorites)
   trials = (favorites + @stops).map(stop => @trial(stop))
-  height = trials.map(trial => trial.summit.height).max() else panic("0 was tried")
-  trials.first_where(trial => trial.summit.height + trial.noise >= height)
+  highest = trials.map(trial => trial.summit.log_likelihood).max() else panic("0 was tried")
+  trials.first_where(trial => trial.summit.log_likelihood + trial.noise >= highest)
     else panic("the best ties with itself")
 }
 

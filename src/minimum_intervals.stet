@@ -9,14 +9,14 @@ import ./numbers { Finite, Share }
 import ./search { Search, Stop, find_crossing, peaks_among }
 import ./surface { Coordinate }
 
-// The fits whose log-likelihood is within z² / 2 of the best, which has this minimum and height.
-data Region { minimum: Finite, height: F64, z: F64 }
+// The fits that are within z² / 2 of the best, which has this minimum and log-likelihood.
+data Region { minimum: Finite, log_likelihood: F64, z: F64 }
 
 pub fn parameters_of(edit profile: Profile, found: Estimate, confidence: Share) -> List<Parameter> {
   minimum = found.distribution.minimum() else panic("it was fitted with a minimum")
   region = Region {
     minimum,
-    height: profile.trial(minimum).summit.height,
+    log_likelihood: profile.trial(minimum).summit.log_likelihood,
     z: intervals.z_for(confidence),
   }
 
@@ -46,7 +46,7 @@ pub fn parameters_of(edit profile: Profile, found: Estimate, confidence: Share) 
 
 // Returns twice the drop in log-likelihood that this minimum costs.
 fn Region.spent(self, edit profile: Profile, minimum: Finite) -> F64 {
-  2.0 * max(@height - profile.trial(minimum).summit.height, 0.0)
+  2.0 * max(@log_likelihood - profile.trial(minimum).summit.log_likelihood, 0.0)
 }
 
 fn Region.has(self, edit profile: Profile, minimum: Finite) -> Bool {

@@ -105,8 +105,8 @@ pub fn gamma_ln_narrow(shape: F64, low: F64, width: F64, mean: F64) -> F64? {
   if skew < F64.smallest_normal() { return none }
 
   slope = (shape * (1.0 - ratio) - 1.0) * skew
-  height = try Arc { slope, bend: shape * ratio * skew * skew, skew }.mean_height()
-  gamma_ln_kernel(shape, middle, mean) + (2.0 * skew * height).ln()
+  mean_ratio = try Arc { slope, bend: shape * ratio * skew * skew, skew }.mean_density_ratio()
+  gamma_ln_kernel(shape, middle, mean) + (2.0 * skew * mean_ratio).ln()
 }
 
 // Below this shape, a lower tail is so near 1 that its logarithm would be lost in rounding, and the

@@ -61,20 +61,20 @@ const narrow_length = 0.2
 
 // Returns the mean density within `reach` of z, divided by that at z. Returns none unless that
 // range is narrow, and the density changes little across it.
-pub fn Curve.mean_height(self, z: F64, reach: F64) -> F64? {
+pub fn Curve.mean_density_ratio(self, z: F64, reach: F64) -> F64? {
   if not (F64.smallest_normal() < reach < narrow_length / 2.0) { return none }
   match self {
-    :normal => Arc { slope: -z * reach, bend: reach * reach }.mean_height()
+    :normal => Arc { slope: -z * reach, bend: reach * reach }.mean_density_ratio()
     :logistic => {
       (sinh, cosh_less_one) = hyperbolic(reach)
       sinh / reach / (1.0 + cosh_less_one / (1.0 + z.cosh()))
     }
-    :largest_extreme => smallest_extreme_mean_height(-z, reach)
-    :smallest_extreme => smallest_extreme_mean_height(z, reach)
+    :largest_extreme => smallest_extreme_mean_density_ratio(-z, reach)
+    :smallest_extreme => smallest_extreme_mean_density_ratio(z, reach)
   }
 }
 
-fn smallest_extreme_mean_height(z: F64, reach: F64) -> F64? {
+fn smallest_extreme_mean_density_ratio(z: F64, reach: F64) -> F64? {
   hazard = z.exp()
   if not (F64.smallest_normal() < hazard * reach < 0.25) { return none }
 
@@ -122,8 +122,8 @@ pub fn Placed.ln_narrow(self, low: F64, width: F64) -> F64? {
   (start, length) = if is_linear { (low, width) } else { (low.ln(), (width / low).log1p()) }
   reach = length / @scale / 2.0
   z = (start - @location) / @scale + reach
-  height = try @curve.mean_height(z, reach)
-  @curve.ln_density(z) + (2.0 * reach * height).ln()
+  mean_ratio = try @curve.mean_density_ratio(z, reach)
+  @curve.ln_density(z) + (2.0 * reach * mean_ratio).ln()
 }
 
 pub fn Placed.quantile(self, share: F64) -> F64 {

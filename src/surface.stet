@@ -114,7 +114,7 @@ pub fn Surface.base_at(self, place: Place) -> Distribution? {
 }
 
 // Where the arithmetic overflows, a place counts as lower than any other.
-pub fn Surface.height(self, place: Place) -> F64 {
+pub fn Surface.log_likelihood(self, place: Place) -> F64 {
   base = @base_at(place) else return ln_zero
   formula = formula_of(base.starting_at(@minimum))
   total = math.sum_of(@sample.spans, span => span.count * ln_likelihood_of(formula, span))
@@ -156,13 +156,15 @@ pub fn Surface.is_at_float_limit(self, place: Place) -> Bool {
   })
 }
 
-// About how much rounding error a height has. Each observation adds a term of about this size.
+// About how much rounding error a log-likelihood has. Each observation adds a term of about this
+// size.
 pub fn Surface.noise(self) -> F64 {
   ln_magnitude = if @family.support == :any_number { 0.0 } else { @center.abs() }
   4.0 * F64.epsilon() * @sample.size * (2.0 + @width.ln().abs() + ln_magnitude)
 }
 
-// The further error in a height where a moved curve is narrow beside its distance from its start.
+// The further error in a log-likelihood where a moved curve is narrow beside its distance from its
+// start.
 pub fn Surface.blur(self) -> F64 {
   F64.epsilon() * @sample.size / F64(@sample.spans.size).sqrt() * (1.0 + @center.abs()) / @width
 }

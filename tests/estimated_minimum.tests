@@ -162,20 +162,20 @@ fn Case.expect_minimum(self, fit: Fit, cutoff: F64) {
 }
 
 // Returns the best log-likelihood with this minimum, and one parameter held at this number.
-fn Case.height(self, minimum: F64, at: Int, number: F64) -> F64 {
+fn Case.log_likelihood(self, minimum: F64, at: Int, number: F64) -> F64 {
   best_other(@known(minimum) else return -infinity, @observations, at, number).value
 }
 
 // The same, with the minimum free. It tries ever shorter steps from the best of many.
-fn Case.best_height(self, at: Int, number: F64) -> F64 {
-  var minimum = @minimums().max_by(each => @height(each, at, number)) else panic("0 is one")
-  var best = @height(minimum, at, number)
+fn Case.best_log_likelihood(self, at: Int, number: F64) -> F64 {
+  var minimum = @minimums().max_by(each => @log_likelihood(each, at, number)) else panic("0 is one")
+  var best = @log_likelihood(minimum, at, number)
   for round in 0..35 {
     var step = (@lowest_top() - minimum) * F64(0.6).powi(round - 2)
     if @family.kind() == :discrete { step = step.ceil() }
     for other in [minimum - step, minimum + step].filter(each => 0.0 <= each <= @ceiling()) {
-      height = @height(other, at, number)
-      if height > best { (minimum, best) = (other, height) }
+      log_likelihood = @log_likelihood(other, at, number)
+      if log_likelihood > best { (minimum, best) = (other, log_likelihood) }
     }
   }
 
@@ -234,7 +234,7 @@ test "the other parameters' intervals leave the minimum free" (seed: u32, form: 
   end = [fit.parameters[at].low, fit.parameters[at].high][Int(seed) / 8 % 2]
   number = number_for(case.family, at, end)
   if number.is_finite() {
-    expect (fit.log_likelihood - case.best_height(at, number)).is_near(cutoff, 1e-4)
+    expect (fit.log_likelihood - case.best_log_likelihood(at, number)).is_near(cutoff, 1e-4)
   }
 }
 
@@ -257,7 +257,7 @@ test "a minimum that's one float past a cliff doesn't widen the other intervals"
   case = Case { family: :gamma, observations: bins }
   fit = case.checked_fit(level_80.confidence) else panic("it has a peak")
   expect fit.parameters[2].low == 30.0
-  drop = fit.log_likelihood - case.best_height(0, fit.parameters[0].high.ln())
+  drop = fit.log_likelihood - case.best_log_likelihood(0, fit.parameters[0].high.ln())
   expect drop.is_near(level_80.cutoff, 1e-4)
 }
 
@@ -265,6 +265,6 @@ test "an end is found just past the corner that the estimate is on" {
   bins = distfit.histogram([30.0, 33.0, 56.0, 57.0, 63.0, 87.0], [63, 43, 2, 2, 21])
   case = Case { family: :loglogistic, observations: bins }
   fit = case.checked_fit(level_95.confidence) else panic("it has a peak")
-  drop = fit.log_likelihood - case.best_height(0, fit.parameters[0].low.ln())
+  drop = fit.log_likelihood - case.best_log_likelihood(0, fit.parameters[0].low.ln())
   expect drop.is_near(level_95.cutoff, 1e-4)
 }
