@@ -36,11 +36,8 @@ pub fn CutOff.tails(self, x: F64) -> Tails {
     distance = @distance_to(x)
     ln_above = @whole.curve.ln_density_ratio(@start, distance)
       + (@whole.curve.ln_mills_ratio(@start + distance) - @ln_mills)
-    return if -ln_above < close_tails_gap {
-      @tails_near_minimum(x)
-    } else {
-      tails_from_above(ln_above)
-    }
+    if -ln_above < close_tails_gap { return @tails_near_minimum(x) }
+    return tails_from_above(ln_above)
   }
 
   Tails { ln_below, ln_above } = @whole.tails(x)

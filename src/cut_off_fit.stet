@@ -4,7 +4,6 @@
 // likelihood doesn't fall away on all sides, as the plain search expects. It levels off toward the
 // most likely exponential, which is called its limit here, and it can have a second peak.
 import ./climb { Summit, highest_along, summit_at }
-import ./distribution
 import ./estimate { Estimate, NoEstimate, check_precision, rule_out }
 import ./intervals { IntervalEnd, Parameter }
 import ./numbers { Share }
