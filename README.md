@@ -1,10 +1,16 @@
 # distfit
-Finds which probability distribution fits your observations, whether they're exact, rounded, binned or only known to be past a limit. It fits each family that you name by maximum likelihood, ranks them with a penalty for complexity, and shows where each one misses.
+This package finds which probability distribution fits your observations, so that a simulation can draw durations or sizes like the ones that you've seen. The observations may be exact, rounded, binned or only known to be past a limit. It fits each family that you name by maximum likelihood, ranks the families with a penalty for complexity, and shows where each one misses.
 
-Add it to a Stet project with `stet add PATH/TO/THIS/FOLDER stats/distfit`.
+## From observations to a draw
+Add the package to a Stet project with `stet add PATH/TO/THIS/FOLDER stats/distfit`. Then there are four steps.
+1. Make a list of your observations.
+2. Pass it to `fit`, with the families to try.
+3. Read the report. It only compares your candidates, so see where the best one misses before you rely on it.
+4. To draw a value, take that distribution's `quantile` of a uniform random share, which has to be above 0 and below 1.
 
 ```stet
-import stats/distfit { Observation }
+import random
+import stats/distfit { Observation, Share }
 
 fn main() {
   timed = distfit.exact([0.8, 1.3, 1.7, 2.2, 2.4, 2.9, 3.3, 3.8, 4.6, 5.9, 7.4, 11.2])
@@ -16,6 +22,12 @@ fn main() {
 
   best = report.best() else return
   Console.print("19 in 20 take under {best.distribution.quantile(0.95).to_fixed(1)}")
+
+  var rng = random.new(1)
+  for _ in 0..3 {
+    share = Share.of(rng.float()) else continue  // A share can't be 0.
+    Console.print("A simulated job takes {best.distribution.quantile(share).to_fixed(1)}")
+  }
 }
 ```
 ```text
@@ -33,8 +45,11 @@ fn main() {
    sd 3.115 (2.593 to 3.823)
    fits worst from 0 to 4: 38 observed, 23.9 expected
 19 in 20 take under 11.9
+A simulated job takes 5.2
+A simulated job takes 3.6
+A simulated job takes 4.0
 ```
-demo/main.stet is a longer example.
+A lower score is better, and each parameter is followed by its 95% interval. demo/main.stet is a longer example.
 
 ## What you pass
 An `Observation` is a `value` and a `count`, which is 1 by default. `exact(values)`, `rounded(values, step)` and `histogram(edges, counts)` make lists of them, which you can join.
@@ -47,7 +62,7 @@ An `Observation` is a `value` and a `count`, which is 1 by default. `exact(value
 | `:bin(low, high)` | from low up to, but not including, high |
 | `:at_least(x)`, `:at_most(x)` | x or beyond |
 
-For continuous families, a rounded value that's within a hundredth of a step of a multiple of its step is taken as that multiple, everywhere. So 0.5833 with a step of 1/12 is fitted and plotted as 7/12, though an exclusion still names it as you passed it. A value that's further off, or whose step is too fine for it, stays as given. Values that are further off their ticks, such as 5-minute ticks in hours to two decimals, can still give the wrong winner and plots, so round them again first.
+For continuous families, a rounded value that's within a hundredth of a step of a *tick*, which is a multiple of its step, is taken as that tick. So 0.5833 with a step of 1/12 is fitted and plotted as 7/12, though an exclusion names it as you passed it.
 
 The candidates have to be all continuous or all discrete. `Kind.continuous.families()` and `Kind.discrete.families()` list the catalog.
 
@@ -76,22 +91,17 @@ The candidates have to be all continuous or all discrete. `Kind.continuous.famil
 `fit` fails with a `Problem` if there are no candidates or observations, the candidates are of both kinds, the counts overflow, or an observation makes no sense, such as a NaN or a backward range. After those, it fails with `:bad_minimum` if a known minimum isn't finite, or for discrete candidates isn't a whole number from 0 up.
 
 ## What you get
-A `Report` has a `ranking` of fits, best first, and the families that were `excluded`, each with a reason. `best()` is none if all were excluded. `indistinguishable()` lists the best family and those within the margin of it. Each fit has:
-- `family`, `log_likelihood` and `score`, where a lower score is better.
-- `distribution`, such as `:gamma(shape, scale)`, with `density`, `cumulative`, `quantile`, `rounded_quantile` and `recorded_quantile` (see below). To draw from it in a simulation, take the quantile of a uniform number that's above 0 and below 1. A discrete quantile is the first count at which `cumulative`, as floats compute it, reaches the share. So rounding can decide a tie: `:geometric(0.5)` at 7/8 gives 3, and not 2.
-- `parameters`, each with its `estimate` and a profile-likelihood interval from `low` to `high`.
-- `worst_stretch`, the range of values where the `observed` and `expected` counts differ the most. It describes the miss, and isn't a test of significance.
-- `plots`, with points for `cumulative` (or P-P), `quantiles` (Q-Q) and `histogram` plots.
-
-A ranking only compares the candidates, so look at the best one's plots before you rely on it.
-
-Time grows with the number of different observations. All eight continuous families take about a second for a million values on a thousand ticks, 5 seconds for 100,000 different exact values, and a minute for a million. Ranges that all differ take two or three times as long as exact values if they're narrow, which is under about a tenth of the values' standard deviation, and six times if they're wide.
+A `Report` has a `ranking` of fits, best first, and the families that were `excluded`, each with a reason. `best()` is none if all were excluded. `indistinguishable()` lists the best family and those within the margin of it. Besides its `family`, `log_likelihood` and `score`, a fit has four parts.
+- Its `distribution`, such as `:gamma(shape, scale)`, has `density`, `cumulative` and `quantile`. A discrete quantile is the first count at which `cumulative` reaches the share.
+- Its `parameters` each have an `estimate`, and a profile-likelihood interval from `low` to `high`.
+- Its `worst_stretch` is the range of values where the `observed` and `expected` counts differ the most. That describes the miss, and isn't a test of significance.
+- Its `plots` have points for `cumulative` (or P-P), `quantiles` (Q-Q) and `histogram` plots.
 
 ## Values that have a minimum
 A job may take at least its 30 minutes of setup, and a batch holds at least one item. Give that minimum, or have it estimated. A fit's distribution, worst stretch and plots stay in your own units.
 
 ```stet
-import distfit { Distribution, Options }
+import stats/distfit { Distribution, Options }
 
 fn main() {
   minutes = distfit.exact([31.0, 32.0, 34.0, 37.0, 41.0])
@@ -128,42 +138,18 @@ Half take under 34.1
 
 **An estimated minimum** is each family's own most likely one, from 0 up to a ceiling. The normal, logistic and Gumbel get none, and are fitted as usual.
 - The ceiling is the lowest top of any observation, which for a discrete family is the last count that it holds. For a continuous family, it also stays below the smallest exact value, by a tenth of the distance to the next higher exact value or finite end of a range. If there's none, or that falls below 0, the ceiling is 0.
-- So that a clock's last digit can't set the ceiling, it passes over any value or end that's above the smallest exact value by less than a millionth of the smaller of these: that smallest value, and its distance to the highest finite value or end. The values are still scored as you gave them.
-- It's the fit's last parameter, named "minimum", and is a whole number for a discrete family. Every criterion charges for it, even when it's 0, as it is if no other does better.
+- The minimum is the fit's last parameter, named "minimum", and is a whole number for a discrete family. Every criterion charges for it, even when it's 0, as it is if no other does better.
 - Its interval stops at 0 and at the ceiling. The other parameters' intervals leave it free to move.
 
 You can build a `:moved` or `:cut_off` distribution yourself, from a base of the right family that has no minimum yet. `minimum()` returns its minimum, and `parameters()` just its base's.
 
-A known minimum takes two or three times as long as none. With an estimated one, all the families of a kind take about this long:
-
-| Observations | Seconds |
-|-|-:|
-| 5,000 different exact values | 6 |
-| 50,000 of them | 65 |
-| 5,000 weights of about 500 g, rounded to the milligram, or other very narrow ranges | 20 |
-| 5,000 different ranges that are each a tenth of a standard deviation wide | 35 |
-| 5,000 different ranges that are each nearly a standard deviation wide | 115 |
-| 1,000 long-tailed job times in whole seconds | 3 |
-| 365 counts of about a million, rounded to 10 | 1 |
-
-A known minimum is compared with values and ends as floats have them. One that's a hair under the smallest exact value, or under a range's top, can pick the wrong winner: `:rounded(0.3, 0.1)` ends a hair above 0.35. If it's within rounding of a range's end, it may also beat the estimated minimum.
-
-An estimated minimum has limits:
-- The tenth is a convention. A likelihood can grow without end as the minimum nears an exact value, so when the estimate is on the ceiling, the tenth decides its score.
-- Intervals near the ceiling are rough, and may not hold the true value as often as your confidence says.
-- Coarse bins say little about the minimum. Its interval may then run all the way from 0 to the ceiling.
-- A family whose peak is too near the ceiling for floats is excluded as `:beyond_precision`. It may still fit with a known minimum.
-- Values that were meant to be equal, but differ by more than that millionth, can still pick the wrong winner. Round them again first.
-
 ## Drawing in ticks or packs
-`rounded_quantile(share, step)` is the multiple of your step that's nearest to `quantile(share)`, for any distribution. A multiple is a whole number times the step, as floats multiply them, so ticks are counted from 0.
-
-`recorded_quantile(share, step)` is the same draw as it would be recorded. It's the nearest multiple even if that's below the distribution's minimum, and every other rule here applies to both.
-- Use `rounded_quantile` when the minimum is a limit that your simulation relies on, such as a batch of at least one item. It never draws below it.
-- Use `recorded_quantile` when the draws should look like your records, above all after you fit `:rounded` values with an estimated minimum. That minimum is often above your lowest tick, which `rounded_quantile` would then never draw.
+Two methods of any distribution return the multiple of your step that's nearest to `quantile(share)`, counting from 0. They differ only where that multiple is below the distribution's minimum.
+- `rounded_quantile(share, step)` then gives the next multiple, which raises the draws' mean. Use it when your simulation relies on the minimum, as with a batch of at least one item.
+- `recorded_quantile(share, step)` still gives the nearest. Use it when the draws should look like your records, above all after you fit `:rounded` values with an estimated minimum. That minimum is often above your lowest tick, which `rounded_quantile` would never draw.
 
 ```stet
-import distfit { Distribution }
+import stats/distfit { Distribution }
 
 fn main() {
   job = Distribution.moved(:exponential(5.0), 31.0)
@@ -179,15 +165,7 @@ fn main() {
 37.0 is drawn as 35, or recorded as 35
 46.0 is drawn as 45, or recorded as 45
 ```
-- The step has to be finite and above 0, and for a discrete distribution a whole number.
-- A half goes up, as in a `:rounded` observation, so -2.5 gives -2 with a step of 1.
-- If the nearest multiple is below the minimum, as 30 is here, `rounded_quantile` gives the next one. That raises the draws' mean, unless your minimum is itself a multiple.
-- If a multiple is under a continuous distribution's minimum only by rounding (a few parts in 1e15), `rounded_quantile` gives the minimum itself in its place. So with a step of 0.3, a minimum of 0.9 is drawn as 0.9, and recorded as 0.8999999999999999.
-- A draw may be 0, or the minimum itself, even for a lognormal. It's never a negative zero.
-- If floats can't hold the multiple, or the step is too fine to change a number of that size, you get the quantile.
-- A larger share never gives a smaller draw. A normal's or a lognormal's quantile can fall in its last digits as the share rises, and where that would put two draws out of order, one takes the other's value.
-
-A rounded draw costs two quantiles, or up to about twenty if the step is under a billionth of the distribution's spread.
+The step has to be finite and above 0, and for a discrete distribution a whole number. A half goes up, so -2.5 gives -2 with a step of 1. A draw may be 0, or the minimum itself, even for a lognormal. A larger share never gives a smaller draw.
 
 ## Ranges in the plots
 The observed shares in the cumulative and Q-Q plots are Turnbull's estimate from all of your observations. They come from your data alone, and are the same for every ranked family. The data can't say where a range's values lie inside it, so the plots follow this rule:
@@ -196,63 +174,73 @@ The observed shares in the cumulative and Q-Q plots are Turnbull's estimate from
 - A range with two finite ends is *kept whole* if the counts of the observations that cut it add up to less than its own count, and also to less than 100.
 - A range that's kept whole has one point at its top, with the whole share up to there, and no point inside it. If one such range lies inside another, only the outer one is drawn. The Q-Q plot leaves out a point whose share is 1.
 
-Any other range's count goes to the finer observations inside it, so exact values with lower limits give the Kaplan-Meier estimate. That's also the rule's limit: a few values inside an open-ended range still stand for all of its count, which can make a good fit look bad there.
+Any other range's count goes to the finer observations inside it, so exact values with lower limits give the Kaplan-Meier estimate.
 
 ## What's proved
-These rules are proved for every call that finishes. That a call finishes, and doesn't panic, is only tested.
-
-`exact`, `rounded` and `histogram` make one observation of each value or bin, in order, and a histogram's bins leave out their tops.
-
-A distribution that has a minimum has no `quantile` or `rounded_quantile` below it, and its density and cumulative share are 0 below it.
-
-A rounded draw is never a negative zero, in either way of rounding. That it's a multiple of your step, that it's the nearest one, and that a larger share never gives a smaller draw are only tested.
-
-`fit` fails just when your request has one of the problems under "What you pass". Which problem it names is only tested. In every report:
+These rules are proved for every call that finishes.
+- `exact`, `rounded` and `histogram` make one observation of each value or bin, in order, and a histogram's bins leave out their tops.
+- `fit` fails just when your request has one of the problems under "What you pass".
 - Each candidate comes back exactly once, ranked or excluded.
-- A family that can't produce some observation is excluded, naming the first such observation, and no other family is given that reason. That holds for every form of value, with or without a known minimum. A rounded value's ends are taken as floats compute them. For a continuous family it's only ever moved to a multiple whose range holds it. That this happens just within a hundredth of a step is only tested.
+- A family that can't produce some observation is excluded, naming the first such observation, and no other family is given that reason. That holds for every form of value, with or without a known minimum. A rounded value's ends are taken as floats compute them, and it's only ever moved to a tick whose range holds it.
 - `:too_few_observations` is only given under AICc, to a family that doesn't have two more observations than parameters.
 - Each ranked family's score is its penalty less twice its log-likelihood, and the function that works out that likelihood is given your whole list.
 - Each ranked distribution has the minimum that you gave, or none if you asked for none. With an estimated one, just the families that start at 0 are moved.
 - Discrete and continuous families are never ranked together.
 - The ranking is in order of score, and equal scores are in your order. `indistinguishable()` has exactly the families within your margin of the best.
 - The search for the worst stretch skips none of the places that it's given, however many there are.
-
-The rest of a report is only tested. That includes:
-- that the parameters and an estimated minimum are the most likely ones, and that their intervals are right
-- that the log-likelihood counts each observation, with the right range and probability
-- the penalty, and that an estimated minimum counts as a parameter, both there and for `:too_few_observations`
-- that a family that could be fitted isn't excluded as `:no_maximum` or `:beyond_precision`
-- that the stretch that you get is really the worst, and that its counts and the plots are right.
+- A distribution that has a minimum has no `quantile` or `rounded_quantile` below it, and its density and cumulative share are 0 below it.
+- A rounded draw is never a negative zero, in either way of rounding.
 
 ## What's only tested
-Each family's probabilities, estimates and intervals are compared on fixed samples with values that were worked out separately at high precision.
+Everything else is only tested. Fixed samples are compared with values that were worked out separately at high precision. Generated ones, of up to a few hundred values, are judged by slow models such as tests/support/textbook.tests, which shares no arithmetic with the package. The tests check these things:
+- The parameters and an estimated minimum are the most likely ones, and their intervals are right. The tests search from a few starts, so they could miss a distant second peak.
+- The log-likelihood counts each observation with the right range and probability, and just the values within a hundredth of a step of a tick are moved to it.
+- The penalty is right, and an estimated minimum counts as a parameter, both there and for `:too_few_observations`.
+- A family that could be fitted isn't excluded as `:no_maximum` or `:beyond_precision`, and a request that fails names the right problem.
+- The worst stretch is really the worst, and its counts and the plots are right.
+- A rounded draw is the nearest multiple that's allowed, and a larger share never gives a smaller one.
+- The true family comes back from up to a million values.
+- A call finishes and doesn't panic, even with extreme numbers and counts. How accurate those fits are is only tested in a few cases, such as a Poisson's mean for counts up to a trillion.
 
-Generated samples have up to a few hundred values: mixed records, histograms of a few coarse bins, and lumpy data that follows no family. Their fits are judged by tests/textbook.tests, which shares no arithmetic with the package.
-- Each log-likelihood and AIC score is the textbook's.
-- A plain search finds no parameters that are more likely than the estimate. It climbs from a few starts, so it could miss a distant second peak.
-- Each end of an interval is where the best log-likelihood has dropped by the right amount, at four levels of confidence. An end is only left open if the likelihood doesn't drop that far at the points that are tried, or the other parameter runs out of floats first.
-- No stretch is worse than the worst one, and it and each histogram bar have the right counts.
-- A family that can produce the values is ranked, if two of them are apart and one is positive and bounded on both sides.
+## Limits
+**A bad argument panics.** That's so for an option that's out of range, a `histogram` without one more edge than counts, and a bad argument to a distribution, such as a discrete one's minimum or step of 1.5.
 
-Scores, estimates, intervals and stretches with a minimum are judged in the same way.
-- No known minimum, of up to a hundred or so from 0 to the ceiling, is more likely than the estimated one, and those within the drop are in its interval. The package itself tries a few dozen and closes in on each peak, so it could miss a very narrow one.
-- Nothing on a wide grid beats a cut-off fit, or beats the exponential if the cut-off family is excluded.
+**Some data can mislead.**
+- Rounded values that are more than a hundredth of a step off their ticks stay as given, and can give the wrong winner and plots. That happens to 5-minute ticks in hours to two decimals, so round those again first.
+- In the plots, a few values inside an open-ended range stand for all of its count, which can make a good fit look bad there.
 
-Other tests check that:
-- Intervals hold the true value about as often as they should.
-- With up to 100 billion values past a limit, the true continuous family is ranked, and its estimate is at least as likely as the truth.
-- A negative binomial's intervals are right when nearly all values are in one bin.
-- The Poisson's and the normal's means and their intervals match their formulas for counts up to a trillion. Past that they either match or are excluded as `:beyond_precision`.
-- A family that includes a simpler one is never more than 2 behind it by AIC. With an estimated minimum, that's tried on one histogram, and NOTES.md has an exception.
-- Values on a grid get one histogram bar for each step, whatever the unit.
-- Rounding to a step agrees with a search of the multiples, for tiny and huge steps. Rounded draws stay in order for neighboring shares, and fitting up to a million of them as `:rounded` values gives their distribution back.
-- Values within a hundredth of a step of their ticks get the ticks' own fits and plots, and values that are a hair above the smallest don't change a score.
-- A narrow range's probability keeps its digits, and the weights, job times and counts above take at most 20 times as long as they would as exact values.
-- A draw as recorded gives each observed tick the share that its fit does, and a change of unit draws the same ticks.
-- A small fit finishes with any options that are in range.
-- A pile is found among thousands of values, and the true family among up to a million.
-- The cumulative and quantile plots match examples, the Kaplan-Meier estimate, and a slow model of which ranges are kept whole. Their observed side is the same for every family.
-- The true family plots close to a histogram that has a few exact values too.
-- Extreme numbers and counts give an exclusion, or a fit whose numbers are in range, and no panic. How accurate such a fit is isn't tested, apart from the cases above.
+**An estimated minimum is rough.**
+- The ceiling's tenth is a convention. A likelihood can grow without end as the minimum nears an exact value, so when the estimate is on the ceiling, the tenth decides its score.
+- So that a clock's last digit can't set the ceiling, it passes over any value or end that's barely above the smallest exact value. The gap has to be under a millionth both of that smallest value, and of its distance to the highest finite value or end. The values are still scored as you gave them. Values that were meant to be equal, but differ by more, can pick the wrong winner, so round them again first.
+- Intervals near the ceiling may not hold the true value as often as your confidence says. With coarse bins, the minimum's may run all the way from 0 to the ceiling.
+- The search tries a few dozen minimums and closes in on each peak, so it could miss a very narrow one.
+- A family whose peak is too near the ceiling for floats is excluded as `:beyond_precision`. It may still fit with a known minimum.
 
-An option that's out of range, a `histogram` without one more edge than counts, or a bad argument to a distribution, such as a discrete one's minimum or step of 1.5, is checked at run time, and panics. A distribution that you build yourself may give NaN if the product or the reciprocal of its parameters is beyond floats, as with `:gamma(1e-300, 1e-100)`.
+**A float's last digits can matter.**
+- A known minimum is compared with values and ends as floats have them, so a range whose top is a hair above the minimum excludes no continuous family. For example, `:rounded(0.3, 0.1)` ends a hair above 0.35, and `:rounded(0.1, 0.1)` a hair above 0.15. Such a minimum, or one that's a hair under the smallest exact value, can pick the wrong winner. One that's within rounding of a range's end may also beat the estimated minimum.
+- Rounding can decide a tie in a discrete quantile, so `:geometric(0.5)` at 7/8 gives 3, and not 2.
+- A multiple is a whole number times the step, as floats multiply them. With a step of 0.1, a quantile of 0.25 is nearer to 0.2 than to 0.30000000000000004.
+- If floats can't hold the multiple, or the step is too fine for a number of that size, a draw is the plain quantile, and a rounded value stays as given.
+- If a multiple is under a continuous distribution's minimum only by rounding (a few parts in 1e15), `rounded_quantile` gives the minimum itself in its place. So with a step of 0.3, a minimum of 0.9 is drawn as 0.9, and recorded as 0.8999999999999999.
+- A normal's or a lognormal's `quantile` can fall in its last digits as the share rises. Where that would put two rounded draws out of order, one takes the other's value.
+- A distribution that you build yourself may give NaN if the product or the reciprocal of its parameters is beyond floats, as with `:gamma(1e-300, 1e-100)`.
+
+## Times
+Time grows with the number of different observations. All the families of a kind take about this long together:
+
+| Observations | Minimum | Seconds |
+|-|-|-:|
+| A million values on a thousand ticks | absent | 1 |
+| 100,000 different exact values | absent | 5 |
+| A million of them | absent | 60 |
+| 5,000 different exact values | estimated | 6 |
+| 50,000 of them | estimated | 65 |
+| 5,000 weights of about 500 g, rounded to the milligram, or other very narrow ranges | estimated | 20 |
+| 5,000 different ranges that are each a tenth of a standard deviation wide | estimated | 35 |
+| 5,000 different ranges that are each nearly a standard deviation wide | estimated | 115 |
+| 1,000 long-tailed job times in whole seconds | estimated | 3 |
+| 365 counts of about a million, rounded to 10 | estimated | 1 |
+
+A known minimum takes two or three times as long as none. With none, ranges that all differ take two or three times as long as exact values if they're under about a tenth of the values' standard deviation wide, and six times if they're wider.
+
+A rounded draw costs two quantiles, or up to about twenty if the step is under a billionth of the distribution's spread.
