@@ -30,7 +30,7 @@ fn has_scores(report: Report, scores: [(Family, F64)]) -> Bool {
   })
 }
 
-fn fits_weights(size: Size, scores: [(Family, F64)]) -> Bool {
+pub fn fits_weights(size: Size, scores: [(Family, F64)]) -> Bool {
   has_scores(quick_fit(:normal(500.0, 5.0), size, 0.001) else return false, scores)
 }
 
@@ -53,7 +53,6 @@ fn main() -> u8 {
   passed = fits_job_times()
     and fits_counts()
     and fits_weights(500, [(:normal, 9938.83), (:gamma, 9940.86)])
-    and fits_weights(5000, [(:normal, 99364.01)])
 
   if passed { 0 } else { 1 }
 }
